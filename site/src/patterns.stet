@@ -3,19 +3,19 @@ import json { Json }
 import ./music { Note, Pitch, beat_count, pitch_count }
 
 // `voices` is how many singers each note of the pattern needs. The dealer holds a pattern back
-// until the choir has `layers_needed` layers.
-pub table Pattern | title: Str        | points: Int | voices: Int | layers_needed: Int {
+// until `first_round`, which is counted from 0.
+pub table Pattern | title: Str        | points: Int | voices: Int | first_round: Int {
   rising          | "Rising pairs"    | 10          | 1           | 0
   falling         | "Falling pairs"   | 10          | 1           | 0
   leaps           | "Leaps of faith"  | 10          | 1           | 0
   held            | "Held breaths"    | 10          | 1           | 1
   echoes          | "Echoes"          | 10          | 1           | 1
   thirds          | "Sweet thirds"    | 10          | 1           | 1
-  ladders         | "Ladders"         | 20          | 1           | 2
-  cascades        | "Cascades"        | 20          | 1           | 2
-  arches          | "Arches"          | 15          | 1           | 2
-  chords          | "Full chords"     | 25          | 1           | 2
-  unison          | "Three in unison" | 25          | 3           | 2
+  ladders         | "Ladders"         | 20          | 1           | 3
+  cascades        | "Cascades"        | 20          | 1           | 3
+  arches          | "Arches"          | 15          | 1           | 3
+  chords          | "Full chords"     | 25          | 1           | 3
+  unison          | "Three in unison" | 25          | 3           | 3
 }
 
 pub Pattern is Json

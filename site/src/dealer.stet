@@ -1,0 +1,108 @@
+// Chooses each round's request. A search proposes a goal that's worth playing for, and
+// `make_request` lifts it clear of what the choir already sings, which is the part that's proved.
+import random { Rng }
+import ./hand { hand_size, notes_per_layer, shuffled_deck }
+import ./judge { Request, combinations, is_met }
+import ./music { Beat, Layer, Note, Pitch, Singer, beat_count, round_count, without }
+import ./patterns { Pattern }
+
+// In these first rounds, the goal is fitted to the player's own cards.
+const gentle_rounds = 2
+const rehearsal_steps = 200
+
+// Whether the request needs a new note, even if any one of the layers is erased.
+pub fn needs_new_notes(request: Request, layers: [Layer]) -> Bool {
+  not is_met(request, layers)
+    and layers.all(layer => not is_met(request, without(layers, layer.singer)))
+}
+
+// `asked` has the patterns of the earlier rounds, which aren't asked for again.
+pub fn choose_request(
+  round: Singer,
+  layers: [Layer],
+  cards: [Pitch],
+  asked: [Pattern],
+  edit rng: Rng,
+) -> Request {
+  claim needs_new_notes(result, layers)
+
+  // Later goals are fitted to two other hands, so the player's own may fall short of one. That's
+  // what makes a redraw worth its risk.
+  trial_hands: List<List<Pitch>> = if round < gentle_rounds {
+    [cards]
+  } else {
+    [shuffled_deck(edit rng)[..hand_size], shuffled_deck(edit rng)[..hand_size]]
+  }
+
+  choices = patterns_for(round, asked, edit rng)
+  for pattern in choices {
+    var reach = Int.max_value()
+    for trial in trial_hands {
+      reach = min(reach, rehearse(pattern, layers, trial, edit rng))
+    }
+
+    request = make_request(pattern, layers, reach)
+    if request.goal <= reach { return request }
+  }
+
+  make_request(choices[0], layers, 0)
+}
+
+// The patterns that this round may ask for, with the three-note ones first once they're allowed.
+fn patterns_for(round: Singer, asked: [Pattern], edit rng: Rng) -> List<Pattern> {
+  var choices = Pattern.all.filter(it => it.first_round <= round and not asked.has(it))
+  rng.shuffle(edit choices)
+  choices.sort_by(pattern => pattern.first_round < gentle_rounds)
+  choices
+}
+
+// The goal is about three quarters of the way from what's sung already to `reach`.
+fn make_request(pattern: Pattern, layers: [Layer], reach: Int) -> Request {
+  claim needs_new_notes(result, layers)
+
+  sung = combinations(pattern, layers).size
+  var goal = max(sung + 1, reach - (reach - sung) / 4)
+  for at, layer in layers {
+    invariant goal > sung
+    invariant every earlier in layers[..at] {
+      goal > combinations(pattern, without(layers, earlier.singer)).size
+    }
+
+    goal = max(goal, combinations(pattern, without(layers, layer.singer)).size + 1)
+  }
+
+  Request { pattern, goal }
+}
+
+// The most combinations that a short search can make by adding a layer of these cards. It swaps two
+// cards or two beats at a time, and keeps each swap that does no harm.
+fn rehearse(pattern: Pattern, layers: [Layer], cards: [Pitch], edit rng: Rng) -> Int {
+  places = patterns.places(pattern)
+  var kept = Seating { cards, beats: List.filled_by(beat_count, beat => beat) }
+  var best = 0
+  for _ in 0..rehearsal_steps {
+    tried = kept.shaken(edit rng)
+    hearing = judge.hear(layers + [tried.layer()])
+    count = places.count(place => hearing.counts(place, pattern))
+    if count >= best { (kept, best) = (tried, count) }
+  }
+
+  best
+}
+
+// The first four cards are sung on the first four beats.
+type Seating { cards: List<Pitch>, beats: List<Beat> }
+
+// Who sings a layer makes no difference to the judge.
+fn Seating.layer(self) -> Layer {
+  notes = List.filled_by(notes_per_layer, at => Note { beat: @beats[at], pitch: @cards[at] })
+  Layer { singer: round_count - 1, notes }
+}
+
+fn Seating.shaken(self, edit rng: Rng) -> Seating {
+  var next = self
+  sung = rng.below(notes_per_layer)
+  next.beats.swap(sung, rng.below(beat_count))
+  if rng.chance(0.3) { next.cards.swap(sung, rng.below(@cards.size)) }
+  next
+}

@@ -1,0 +1,28 @@
+import random
+import ./notation { layers_of }
+
+test "the goal is above what the choir already sings" {
+  expect make_request(:rising, layers_of(["drmf...."]), 0).goal == 4
+}
+
+test "the goal is above what erasing a spoiler would uncover" {
+  layers = layers_of(["drm.....", ".d......"])
+  expect combinations(:rising, layers).is_empty()
+  expect make_request(:rising, layers, 1).goal == 3
+}
+
+// The search needn't find the very best layer, but it must never promise more than the cards can
+// do.
+test "a rehearsal finds the gaps that the cards fill, and no more" {
+  var rng = random.new(1)
+  layers = layers_of(["d.m.f.l."])
+  expect rehearse(:ladders, layers, [1, 1, 1, 1, 4], edit rng) == 2
+  expect rehearse(:ladders, layers, [0, 0, 0, 5, 5], edit rng) == 0
+}
+
+test "no request is met before a note is added" (round: Singer, layers: List<Layer>, seed: u8) {
+  var rng = random.new(seed)
+  request = choose_request(round, layers, [0, 1, 2, 2, 5], [:rising], edit rng)
+  expect not is_met(request, layers)
+  expect request.pattern != :rising and request.pattern.first_round <= round
+}
