@@ -77,13 +77,14 @@ fn make_request(pattern: Pattern, layers: [Layer], reach: Int) -> Request {
 // The most combinations that a short search can make by adding a layer of these cards. It swaps two
 // cards or two beats at a time, and keeps each swap that does no harm.
 fn rehearse(pattern: Pattern, layers: [Layer], cards: [Pitch], edit rng: Rng) -> Int {
-  places = patterns.places(pattern)
+  var choir: List<Layer> = copy layers
   var kept = Seating { cards, beats: List.filled_by(beat_count, beat => beat) }
   var best = 0
   for _ in 0..rehearsal_steps {
     tried = kept.shaken(edit rng)
-    hearing = judge.hear(layers + [tried.layer()])
-    count = places.count(place => hearing.counts(place, pattern))
+    choir.push(tried.layer())
+    count = combinations(pattern, choir).size
+    choir.truncate(layers.size)
     if count >= best { (kept, best) = (tried, count) }
   }
 

@@ -1,6 +1,6 @@
 // Scores some layers against a request.
 import json { Json }
-import ./music { Layer, Note, Voice, beat_count, pitch_count, voices_on }
+import ./music { Layer, Note, beat_count, pitch_count }
 import ./patterns { Combination, Pattern }
 
 pub const request_bonus = 50
@@ -9,37 +9,30 @@ pub const clash_cost = 10
 // A request is met by `goal` or more combinations of its pattern.
 pub data Request is Json { pattern: Pattern, goal: Int }
 
-// All that one turn of the loop sounds.
-pub type Hearing { beats: List<List<Voice>> }
-
-pub fn hear(layers: [Layer]) -> Hearing {
-  Hearing { beats: List.filled_by(beat_count, beat => voices_on(layers, beat)) }
-}
-
-fn Hearing.voices_at(self, note: Note) -> Int {
-  @beats[note.beat].count(voice => voice.pitch == note.pitch)
-}
+fn voices_at(layers: [Layer], note: Note) -> Int { layers.count(layer => layer.notes.has(note)) }
 
 // Whether a note here clashes, or would if it were sung.
-pub fn Hearing.is_sour(self, note: Note) -> Bool {
-  @beats[note.beat].any(voice => (voice.pitch - note.pitch).abs() == 1)
+pub fn is_sour(layers: [Layer], note: Note) -> Bool {
+  layers.any(layer => {
+    layer.notes.any(other => other.beat == note.beat and (other.pitch - note.pitch).abs() == 1)
+  })
 }
 
-fn Hearing.is_complete(self, combination: Combination, pattern: Pattern) -> Bool {
-  combination.notes.all(note => @voices_at(note) >= pattern.voices)
+fn is_complete(layers: [Layer], place: Combination, pattern: Pattern) -> Bool {
+  place.notes.all(note => voices_at(layers, note) >= pattern.voices)
 }
 
-pub fn Hearing.counts(self, combination: Combination, pattern: Pattern) -> Bool {
-  @is_complete(combination, pattern) and not combination.notes.any(note => @is_sour(note))
+fn is_spoiled(layers: [Layer], place: Combination) -> Bool {
+  place.notes.any(note => is_sour(layers, note))
 }
 
 // The lower note of each clash.
-fn Hearing.clashes(self) -> List<Note> {
+fn clashes(layers: [Layer]) -> List<Note> {
   var found = List<Note>()
   for beat in 0..beat_count {
     for pitch in 0..pitch_count - 1 {
       (lower, upper) = (Note { beat, pitch }, Note { beat, pitch: pitch + 1 })
-      if @voices_at(lower) > 0 and @voices_at(upper) > 0 { found.push(lower) }
+      if voices_at(layers, lower) > 0 and voices_at(layers, upper) > 0 { found.push(lower) }
     }
   }
 
@@ -55,27 +48,30 @@ pub data Verdict {
 }
 
 pub fn judge(request: Request, layers: [Layer]) -> Verdict {
-  hearing = hear(layers)
   pattern = request.pattern
   spoiled = patterns.places(pattern).filter(place => {
-    hearing.is_complete(place, pattern) and not hearing.counts(place, pattern)
+    is_complete(layers, place, pattern) and is_spoiled(layers, place)
   })
 
-  Verdict { request, counted: combinations(pattern, layers), spoiled, clashes: hearing.clashes() }
+  Verdict { request, counted: combinations(pattern, layers), spoiled, clashes: clashes(layers) }
 }
 
 pub fn combinations(pattern: Pattern, layers: [Layer]) -> List<Combination> {
-  // Points are never given for a note that nobody sings, or for one that clashes.
+  // Points are never given for a note that nobody sings.
   claim every combination in result {
     every note in combination.notes {
-      voices_on(layers, note.beat).any(voice => voice.pitch == note.pitch)
-        and voices_on(layers, note.beat)
-          .all(voice => voice.pitch != note.pitch + 1 and voice.pitch != note.pitch - 1)
+      any layer in layers { layer.notes.has(note) }
     }
   }
 
-  hearing = hear(layers)
-  patterns.places(pattern).filter(place => hearing.counts(place, pattern))
+  // Nor are they given for a note that clashes.
+  claim every combination in result {
+    every note in combination.notes { not is_sour(layers, note) }
+  }
+
+  patterns.places(pattern).filter(place => {
+    is_complete(layers, place, pattern) and not is_spoiled(layers, place)
+  })
 }
 
 pub fn is_met(request: Request, layers: [Layer]) -> Bool {

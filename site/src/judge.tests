@@ -37,7 +37,8 @@ test "a missed request has no bonus, and a round never scores below nothing" {
 }
 
 // This model follows the words of `patterns.explain`, and shares no code with the judge.
-fn slow_count(pattern: Pattern, notes: [Note]) -> Int {
+fn slow_count(pattern: Pattern, layers: [Layer]) -> Int {
+  notes = layers.flat_map(layer => layer.notes)
   var clean = List<Note>()
   for note in notes {
     clashes = notes.any(other => other.beat == note.beat and other.pitch - note.pitch is -1 | 1)
@@ -45,7 +46,7 @@ fn slow_count(pattern: Pattern, notes: [Note]) -> Int {
   }
 
   if pattern == :unison {
-    return clean.count(note => notes.count(other => other == note) >= 3)
+    return clean.count(note => layers.count(layer => layer.notes.has(note)) >= 3)
   }
 
   clean.sum(a => {
@@ -92,7 +93,6 @@ test "every pattern is counted as its words say" (seed: u32) {
   })
 
   for pattern in Pattern.all {
-    expect combinations(pattern, layers).size
-      == slow_count(pattern, layers.flat_map(layer => layer.notes))
+    expect combinations(pattern, layers).size == slow_count(pattern, layers)
   }
 }

@@ -56,8 +56,12 @@ pub fn shapes(pattern: Pattern) -> List<Shape> {
 // The notes of a pattern, at one place on the loop.
 pub data Combination { notes: List<Note> }
 
+const places_by_pattern = Pattern.all.map(find_places)
+
 // Every place where the pattern could be sung. The last beat leads back to the first.
-pub fn places(pattern: Pattern) -> List<Combination> {
+pub fn places(pattern: Pattern) -> [Combination] { places_by_pattern[Int(pattern)] }
+
+fn find_places(pattern: Pattern) -> List<Combination> {
   var found = List<Combination>()
   for shape in shapes(pattern) {
     for beat in 0..beat_count {

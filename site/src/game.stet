@@ -1,0 +1,153 @@
+// A whole game. Other files can only change one through `Game.play`, so its claims cover every
+// handler on the page.
+import json { Json }
+import random
+import ./dealer { needs_new_notes }
+import ./hand { Hand, hand_size, shuffled_deck }
+import ./judge { Request, Tally, Verdict, is_met }
+import ./music { Beat, Layer, Singer, round_count, without }
+
+// A deal's number fixes the cards of all six rounds.
+pub type Deal = Int where 0 <= it <= 99_999_999
+
+pub type Move = place(card: Int, beat: Beat) | lift(card: Int) | redraw | erase(Singer) | record
+
+// A round allows a redraw or an erasure, but not both.
+pub type Favor = unused | redrew | erased
+
+pub Favor is Json
+
+pub data Round is Json { singer: Singer, request: Request, hand: Hand, favor: Favor }
+
+// The layer that the player is working on.
+pub fn Round.draft(self) -> Layer { Layer { singer: @singer, notes: @hand.notes() } }
+
+// `round` is none once the game is over.
+pub type Game {
+  pub readonly deal: Deal,
+  pub readonly layers: List<Layer>,
+  pub readonly tallies: List<Tally>,
+  pub readonly erased: Singer?,
+  pub readonly round: Round?,
+}
+  // The recorded layers never meet the open request on their own, and erasing one can't change
+  // that.
+  claim if @round is some(round) { not is_met(round.request, @layers) }
+  claim if @round is some(round) and @erased is none { needs_new_notes(round.request, @layers) }
+  // Rounds come in order, and the game ends after the sixth.
+  claim @tallies.size == if @round is some(round) { round.singer } else { round_count }
+  claim every layer in @layers { layer.singer < @tallies.size }
+  // An erased layer never comes back.
+  claim if @erased is some(singer) {
+    singer < @tallies.size and every layer in @layers { layer.singer != singer }
+  }
+
+pub Game is Json
+
+pub fn Game.new(deal: Deal) -> Game {
+  Game { deal, layers: [], tallies: [], erased: none, round: deal_round(deal, [], []) }
+}
+
+// Returns none if every round has been played.
+fn deal_round(deal: Deal, layers: [Layer], tallies: [Tally]) -> Round? {
+  claim if result is some(round) { needs_new_notes(round.request, layers) }
+
+  singer = try Singer.of(tallies.size)
+  var rng = random.stream(deal, singer)
+  deck = shuffled_deck(edit rng)
+  asked = tallies.map(tally => tally.request.pattern)
+  request = dealer.choose_request(singer, layers, deck[..hand_size], asked, edit rng)
+  Round { singer, request, hand: Hand(deck), favor: :unused }
+}
+
+// The layers that are sung, drawn and scored: the recorded ones, and the one being placed.
+pub fn Game.heard(self) -> List<Layer> {
+  claim every layer in @layers { result.has(layer) }
+  claim every layer in result { layer.singer != @erased }
+
+  if @round is some(round) { @layers + [round.draft()] } else { @layers }
+}
+
+pub fn Game.verdict(self) -> Verdict? {
+  round = try @round
+  judge.judge(round.request, @heard())
+}
+
+pub fn Game.score(self) -> Int { @tallies.sum(tally => tally.points()) }
+pub fn Game.requests_met(self) -> Int { @tallies.count(tally => tally.is_met()) }
+
+pub fn Game.can_redraw(self) -> Bool {
+  @round is some(round) and round.favor == :unused and not round.hand.is_ready()
+}
+
+pub fn Game.can_erase(self) -> Bool {
+  @round is some(round) and round.favor == :unused and @erased is none and not @layers.is_empty()
+}
+
+// Returns false if the rules don't allow the move.
+pub fn Game.play(edit self, move: Move) -> Bool {
+  claim result or identical(self, old self)
+
+  // The recorded layers stay just as they are, unless one is added or erased.
+  claim if result {
+    match move {
+      :record => @layers == old @heard()
+      :erase(singer) => @layers == without(old @layers, singer) and @erased == singer
+      else => @layers == old @layers
+    }
+  }
+
+  // Only one layer is ever erased.
+  claim if old @erased is not none { @erased == old @erased }
+
+  // A round is scored on exactly the layers that were heard, and past scores never change.
+  claim if result and move is :record and old @round is some(round) {
+    @tallies == old @tallies + [judge.judge(round.request, old @heard()).tally()]
+  } else {
+    @tallies == old @tallies
+  }
+
+  match move {
+    :place(card, beat) => @place(card, beat)
+    :lift(card) => @lift(card)
+    :redraw => @redraw()
+    :erase(singer) => @erase(singer)
+    :record => @record()
+  }
+}
+
+fn Game.place(edit self, card: Int, beat: Beat) -> Bool {
+  if edit @round is some(round) { round.hand.place(card, beat) } else { false }
+}
+
+fn Game.lift(edit self, card: Int) -> Bool {
+  if edit @round is some(round) { round.hand.lift(card) } else { false }
+}
+
+fn Game.redraw(edit self) -> Bool {
+  if not @can_redraw() { return false }
+  if edit @round is some(round) {
+    round.hand.redraw()
+    round.favor = :redrew
+  }
+
+  true
+}
+
+fn Game.erase(edit self, singer: Singer) -> Bool {
+  if not @can_erase() or not @layers.any(layer => layer.singer == singer) { return false }
+  @layers = without(@layers, singer)
+  @erased = singer
+  if edit @round is some(round) { round.favor = :erased }
+  true
+}
+
+fn Game.record(edit self) -> Bool {
+  round = @round else return false
+  if not round.hand.is_ready() { return false }
+  heard = @heard()
+  @tallies.push(judge.judge(round.request, heard).tally())
+  @layers = heard
+  @round = deal_round(@deal, @layers, @tallies)
+  true
+}

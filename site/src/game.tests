@@ -1,0 +1,59 @@
+fn place_four(edit game: Game) {
+  for card in 0..4 {
+    expect game.play(:place(card, (card + 3 * game.tallies.size) % 8))
+  }
+}
+
+fn after_rounds(deal: Deal, rounds: Int) -> Game {
+  var game = Game(deal)
+  for _ in 0..rounds {
+    place_four(edit game)
+    expect game.play(:record)
+  }
+
+  game
+}
+
+test "a game is six different requests, and then takes no more moves" {
+  var game = after_rounds(each(1..6), 6)
+  expect game.round is none and game.layers.size == 6
+  expect Set.of(game.tallies.map(tally => tally.request.pattern)).size == 6
+  expect not game.play(:record) and not game.play(:erase(0)) and not game.play(:redraw)
+}
+
+test "a layer can't be recorded until it has four notes" {
+  var game = Game(1)
+  for card in 0..3 { expect game.play(:place(card, card)) }
+  expect not game.play(:record)
+}
+
+test "a round allows one redraw or the erasure, but not both" {
+  var game = after_rounds(1, 2)
+  expect game.play(each(Move.redraw, Move.erase(0)))
+  expect not game.play(:redraw) and not game.play(:erase(1))
+}
+
+test "the redraw comes back each round, but the erasure doesn't" {
+  var game = after_rounds(1, 2)
+  expect not game.play(:erase(2))
+  expect game.play(:erase(0))
+  place_four(edit game)
+  expect game.play(:record)
+  expect game.layers.map(layer => layer.singer) == [1, 2]
+  expect not game.play(:erase(1)) and game.play(:redraw)
+}
+
+test "a deal has the same cards however it's played" {
+  var gambler = Game(7)
+  expect gambler.play(:redraw)
+  place_four(edit gambler)
+  expect gambler.play(:record)
+  expect gambler.round?.hand == after_rounds(7, 1).round?.hand
+}
+
+test "a saved game reads back, unless its request is already met" {
+  game = after_rounds(1, 2)
+  saved = json.encode(game)
+  expect json.try_decode<Game>(saved) == game
+  expect json.try_decode<Game>(saved.replace(`"goal":`, `"goal":-`)) is none
+}
