@@ -1,5 +1,4 @@
-// Notes, layers, and what they sound on each beat. The speaker and the judge both learn what is
-// sung from `voices_on`, which is how the score and the sound stay the same thing.
+// Notes, layers, and what they sound on each beat.
 import json { Json }
 
 pub const beat_count = 8

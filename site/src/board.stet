@@ -1,0 +1,91 @@
+// The loop: a column for each beat, with every note that's heard and what the judge makes of it.
+import ./judge { Verdict, is_sour }
+import ./music { Beat, Layer, Note, Pitch, Singer, beat_count, pitch_count, syllable, voices_on }
+import ./singers { color_of, name_of }
+import ./threads { thread }
+
+// `drafter` is the singer whose notes can still be moved, and `picked` is the pitch being placed.
+pub view Board(
+  layers: [Layer],
+  verdict: Verdict? = none,
+  drafter: Singer? = none,
+  picked: Pitch? = none,
+  on.choose: Beat,
+) {
+  <div class="board">
+    <div class="scale" aria-hidden="true">
+      for pitch in reverse 0..pitch_count {
+        <span class.picked={picked == pitch}>{syllable(pitch)}</span>
+      }
+    </div>
+    <div class="beats" role="group" aria-label="The loop">
+      if verdict is some(judged) { <Threads verdict={judged}/> }
+      for beat in 0..beat_count {
+        <button
+          class="plain beat beat-{beat + 1}"
+          aria-label={describe(layers, beat)}
+          disabled={drafter is none}
+          on.click={on.choose(beat)}
+        >
+          for pitch in reverse 0..pitch_count {
+            <Cell
+              note={Note { beat, pitch }}
+              layers={layers}
+              verdict={verdict}
+              drafter={drafter}
+              is_offered={picked == pitch}
+            />
+          }
+          <span class="count">"{beat + 1}"</span>
+        </button>
+      }
+    </div>
+  </div>
+}
+
+view Threads(verdict: Verdict) {
+  <svg class="threads" viewBox="0 0 80 60" preserveAspectRatio="none" aria-hidden="true">
+    for path in verdict.spoiled.map(thread) { <path class="spoiled" d={path}/> }
+    for path in verdict.counted.map(thread) { <path class="counted" d={path}/> }
+  </svg>
+}
+
+view Cell(note: Note, layers: [Layer], verdict: Verdict?, drafter: Singer?, is_offered: Bool) {
+  live voices = voices_on(layers, note.beat).filter(voice => voice.pitch == note.pitch)
+
+  <span class="cell">
+    if is_offered {
+      // A card replaces the drafter's own note on its beat, so it can't clash with that one.
+      recorded = layers.filter(layer => layer.singer != drafter)
+      <span class="offer" class.sour={is_sour(recorded, note)}></span>
+    }
+    if not @voices.is_empty() {
+      <span
+        class="voices"
+        class.crowd={@voices.size > 1}
+        class.counted={verdict?.counted.any(it => it.notes.has(note)) else false}
+        class.sour={is_sour(layers, note)}
+      >
+        for voice in @voices key voice.singer {
+          <span
+            class="bead"
+            class.draft={voice.singer == drafter}
+            style.color={color_of(voice.singer)}
+          >
+            <b>{name_of(voice.singer).first_bytes(1)}</b>
+          </span>
+        }
+      </span>
+    }
+    if verdict?.clashes.has(note) else false { <span class="clash">"×"</span> }
+  </span>
+}
+
+fn describe(layers: [Layer], beat: Beat) -> Text {
+  sung = voices_on(layers, beat).map(voice => {
+    warning = if is_sour(layers, Note { beat, pitch: voice.pitch }) { " clashing" } else { "" }
+    "{name_of(voice.singer)} {syllable(voice.pitch)}{warning}"
+  })
+
+  "Beat {beat + 1}: {if sung.is_empty() { "silent" } else { sung.join(", ") }}"
+}

@@ -1,0 +1,53 @@
+// The player's hand.
+import ./game { Round }
+import ./hand { Card, notes_per_layer }
+import ./music { pitch_count, syllable }
+import ./session
+import ./singers { name_of }
+
+pub view Cards(round: Round) {
+  <section class="hand" aria-label="Your hand">
+    <p id="prompt" role="status">{prompt(round, session.picked)}</p>
+    // A new key deals the cards in afresh.
+    <div class="cards" key={(round.singer, round.hand.cards.size)}>
+      for position, card in round.hand.cards key position {
+        <NoteCard card={card} position={position}/>
+      }
+    </div>
+  </section>
+}
+
+view NoteCard(card: Card, position: Int) {
+  live place = card.beat.map(beat => "on beat {beat + 1}")
+
+  <button
+    id="card-{position + 1}"
+    class="plain note-card"
+    class.placed={card.beat is not none}
+    style.animation-delay="{position * 70}ms"
+    aria-label="Card {position + 1}: {syllable(card.pitch)}, {@place else "in hand"}"
+    aria-pressed={session.picked == position}
+    on.click={session.pick(position)}
+  >
+    <svg viewBox="0 0 60 66" aria-hidden="true">
+      for line in 0..pitch_count { <path d="M4 {line * 10 + 8} H56"/> }
+      <circle cx="30" cy={58 - card.pitch * 10} r="7"/>
+    </svg>
+    <strong>{syllable(card.pitch)}</strong>
+    <small>{@place else ""}</small>
+  </button>
+}
+
+fn prompt(round: Round, picked: Int?) -> Text {
+  name = name_of(round.singer)
+  missing = notes_per_layer - round.hand.placed()
+  if picked is some(position) and round.hand.cards.get(position) is some(card) {
+    "Choose a beat for {syllable(card.pitch)}. A note one step above or below it would clash."
+  } else if missing == notes_per_layer {
+    "Give {name} four notes to sing. Pick a card, and then a beat."
+  } else if missing > 0 {
+    "{name} needs {missing.with_noun("more note", "more notes")}."
+  } else {
+    "Move the notes if you like. Once recorded, {name} sings them in every round."
+  }
+}

@@ -1,0 +1,43 @@
+// The screen for a round.
+import ./board { Board }
+import ./cards { Cards }
+import ./game { Game, Round }
+import ./request_card { Reckoning, RequestCard }
+import ./session
+import ./singers { color_of, name_of }
+
+pub view Playing(game: Game, round: Round) {
+  live verdict = game.verdict()
+  live picked_pitch = if session.picked is some(card) {
+    round.hand.cards.get(card)?.pitch
+  } else {
+    none
+  }
+
+  judged = @verdict else return
+
+  <main class="table" style.--singer={color_of(round.singer)}>
+    <div class="stage">
+      <Board
+        layers={game.heard()}
+        verdict={judged}
+        drafter={round.singer}
+        picked={@picked_pitch}
+        on.choose={session.choose_beat(value)}
+      />
+      <Cards round={round}/>
+    </div>
+    <div class="lectern">
+      <RequestCard key={round.singer} tally={judged.tally()}/>
+      <Reckoning tally={judged.tally()}/>
+      <button
+        id="record"
+        class="primary"
+        disabled={not round.hand.is_ready()}
+        on.click={session.record()}
+      >
+        "Record {name_of(round.singer)}'s layer"
+      </button>
+    </div>
+  </main>
+}

@@ -1,0 +1,60 @@
+.request {
+  display: grid;
+  justify-items: center;
+  gap: 0.75rem;
+  padding: 1.75rem 1.4rem 1.4rem;
+  border-radius: 9rem 9rem 0.8rem 0.8rem;
+  background: var(--paper);
+  box-shadow: inset 0 0 0 7px #f7ecd4, inset 0 0 0 8px #b9975588, var(--glow, 0 10px 30px #0008);
+  color: var(--ink);
+  text-align: center;
+  animation: deal 0.5s ease-out;
+  transition: box-shadow 0.5s;
+}
+
+.request.met { --glow: 0 0 0 3px var(--gold), 0 0 44px #f3c96988; }
+.eyebrow { color: #7a5a1c; }
+h2 { margin: 0; font-size: 1.9rem; line-height: 1.15; }
+.rule { margin: 0; color: #4a4058; font: 1.05rem / 1.3 var(--font-heading); text-wrap: balance; }
+
+.diagram { width: 6.5rem; border-radius: 50%; background: var(--panel); }
+.line { stroke: #ffffff26; stroke-width: 0.4; }
+.thread { fill: none; stroke: var(--gold); stroke-width: 1.3; }
+circle { fill: #f7ecd4; stroke: var(--panel); stroke-width: 0.8; }
+
+.progress { display: grid; justify-items: center; gap: 0.6rem; }
+.progress strong { display: flex; align-items: center; gap: 0.3rem; }
+.pips { display: flex; flex-wrap: wrap; justify-content: center; gap: 0.55rem; }
+.pips i { width: 0.75rem; height: 0.75rem; border: 1.5px solid #8a6414; rotate: 45deg; transition: background 0.3s; }
+.pips .lit { background: #dfa21f; }
+
+.reckoning { display: grid; gap: 0.25rem; margin: 0; padding: 0 0.4rem; color: var(--dim); }
+.reckoning div { display: flex; grid-column: 1 / -1; align-items: baseline; justify-content: space-between; }
+dt, dd { margin: 0; color: inherit; font: inherit; font-variant-numeric: tabular-nums; }
+.won { color: var(--gold); }
+.lost { color: var(--sour); }
+
+.sum {
+  margin-top: 0.2rem;
+  padding-top: 0.35rem;
+  border-top: 1px solid var(--line);
+  color: var(--foreground);
+  font: 1.4rem var(--font-heading);
+}
+
+@media (width < 60rem) {
+  .request {
+    grid-template-columns: auto 1fr;
+    place-items: center start;
+    gap: 0.25rem 0.8rem;
+    padding: 0.9rem 1rem;
+    border-radius: 0.8rem;
+    text-align: start;
+  }
+
+  .diagram { grid-row: span 2; width: 4rem; }
+  .eyebrow { display: none; }
+  h2 { font-size: 1.3rem; }
+  .rule { font-size: 0.95rem; line-height: 1.15; }
+  .pips { display: none; }
+}

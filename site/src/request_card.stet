@@ -1,0 +1,78 @@
+// What the round asks for, and what the choir would score against it as it sounds now.
+import icons { Icon }
+import ./judge { Tally, clash_cost, request_bonus }
+import ./patterns { Pattern, explain }
+import ./threads { thread, x_of, y_of }
+
+pub view RequestCard(tally: Tally) {
+  live pattern = tally.request.pattern
+
+  <section class="request" class.met={tally.is_met()} aria-label="The request">
+    <Diagram pattern={@pattern}/>
+    <hgroup>
+      <p class="eyebrow">"The request"</p>
+      <h2>{@pattern.title}</h2>
+      <p class="rule">{explain(@pattern)}</p>
+    </hgroup>
+    <div class="progress">
+      <span class="pips" aria-hidden="true">
+        for pip in 0..max(tally.request.goal, tally.combinations) {
+          <i class.lit={pip < tally.combinations}></i>
+        }
+      </span>
+      <strong id="progress" role="status">
+        if tally.is_met() { <Icon name={icons.check}/> }
+        "{tally.combinations} sung, {tally.request.goal} asked for"
+      </strong>
+    </div>
+  </section>
+}
+
+view Diagram(pattern: Pattern) {
+  example = patterns.places(pattern)[0]
+  right = example.notes.map(note => x_of(note.beat)).max() else return
+  top = example.notes.map(note => y_of(note.pitch)).min() else return
+
+  // The first place of every pattern starts on the first beat and touches the lowest line.
+  <svg
+    class="diagram"
+    viewBox="{(x_of(0) + right) / 2 - 22} {(y_of(0) + top) / 2 - 22} 44 44"
+    aria-hidden="true"
+  >
+    for pitch in -2..5 { <path class="line" d="M-20 {y_of(pitch)} H50"/> }
+    <path class="thread" d={thread(example)}/>
+    for at, note in example.notes key at {
+      for voice in 0..pattern.voices {
+        <circle
+          cx={x_of(note.beat) + 3 * (2 * voice + 1 - pattern.voices)}
+          cy={y_of(note.pitch)}
+          r="3.4"
+        />
+      }
+    }
+  </svg>
+}
+
+pub view Reckoning(tally: Tally) {
+  <dl class="reckoning">
+    <div>
+      <dt>
+        "{tally.combinations.with_noun("combination", "combinations")} × {tally.request.pattern.points}"
+      </dt>
+      <dd>"{tally.earned()}"</dd>
+    </div>
+    <div class.won={tally.is_met()}>
+      <dt>
+        if tally.is_met() { "Request met" } else { "Meet the request for {request_bonus}" }
+      </dt>
+      <dd>"{tally.bonus()}"</dd>
+    </div>
+    <div class.lost={tally.clashes > 0}>
+      <dt>"{tally.clashes.with_noun("clash", "clashes")} × −{clash_cost}"</dt>
+      <dd>
+        if tally.clashes > 0 { "−{tally.penalty()}" } else { "0" }
+      </dd>
+    </div>
+    <div class="sum"><dt>"This round"</dt><dd>"{tally.points()}"</dd></div>
+  </dl>
+}

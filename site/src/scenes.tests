@@ -1,0 +1,53 @@
+// Opens the page on a game that's laid out by hand, so that a test can work out its answers.
+import json
+import test_tabs { BrowserTab, css, open_blank_tab }
+import ./hand { Hand }
+import ./judge { Request, Tally }
+import ./notation { layers_of, notes_of }
+
+// Every earlier round of a scene scored 20 + 50 points.
+const past_round = Tally {
+  request: Request { pattern: :leaps, goal: 2 },
+  combinations: 2,
+  clashes: 0,
+}
+
+pub fn open_saved(game_json: Str) -> BrowserTab {
+  tab = open_blank_tab()
+  tab.store(:local, "choir", `{"game":` + game_json + "}")
+  tab.visit("/")
+  tab
+}
+
+// The hand is do, re, mi, so and la, and a redraw gives only fa.
+pub fn open_round(lines: [Str], request: Request) -> BrowserTab {
+  hand = Hand((notes_of("drmsl") + notes_of("ffff")).map(note => note.pitch))
+  open_saved(
+    json.fill(
+      `{"deal":1,"layers":?,"tallies":?,"round":{"singer":?,"request":?,"hand":?,"favor":"unused"}}`,
+      layers_of(lines),
+      List.filled(lines.size, past_round),
+      lines.size,
+      request,
+      hand,
+    )
+  )
+}
+
+// In round 3, Alba's do and re make a rising pair, and Bruno's la spoils her fa and so.
+pub fn open_third_round() -> BrowserTab {
+  open_round(["dr..fs..", "s..d.l.l"], Request { pattern: :rising, goal: 3 })
+}
+
+// Cards and beats are numbered from 1, as they are on the page.
+pub fn card(number: Int) -> Text { css("#card-{number}") }
+pub fn beat(number: Int) -> Text { css(".beat-{number}") }
+
+pub fn place(tab: BrowserTab, moves: [(Int, Int)]) {
+  for (from, to) in moves {
+    tab.click(card(from))
+    tab.click(beat(to))
+  }
+}
+
+pub fn text_of(tab: BrowserTab, selector: Str) -> Text { tab.texts(css(selector)).join(" | ") }

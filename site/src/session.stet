@@ -1,0 +1,73 @@
+// The game that's being played. It's kept in the browser, so it survives a reload.
+import json { Json }
+import storage
+import widgets/toasts
+import ./game { Deal, Game, Move }
+import ./music { Beat }
+import ./singers { name_of }
+
+data Saved is Json { game: Game? = none }
+
+live saved = storage.slot("choir", Saved {}, on.outside_change: @picked = none)
+
+pub live current = @saved.value.game
+pub live round = @current?.round
+
+// The card that the player has picked up, by its position in the hand.
+pub var picked: Int? = none
+
+pub fn start(deal: Deal) {
+  @picked = none
+  @saved.change(it => it.game = Game(deal))
+}
+
+pub fn start_at_random() { start(Random.below(1_000_000)) }
+
+fn play(move: Move) {
+  @picked = none
+  @saved.change(it => if edit it.game is some(latest) { _ = latest.play(move) })
+}
+
+// Picks a card up from the hand or the board, or puts it down if it's picked already.
+pub fn pick(card: Int) {
+  if @picked == card { return put_down() }
+  play(:lift(card))
+  @picked = card
+}
+
+pub fn put_down() { @picked = none }
+
+// Places the picked card on a beat. If there's none, this picks up the card that's there.
+pub fn choose_beat(beat: Beat) {
+  hand = @round?.hand else return
+  if @picked is some(card) {
+    place(card, beat)
+  } else if hand.card_on(beat) is some(card) {
+    pick(card)
+  } else {
+    toasts.show("Pick a card first, and then a beat.")
+  }
+}
+
+pub fn place(card: Int, beat: Beat) {
+  play(:place(card, beat))
+  if @round?.hand.card_on(beat) != card {
+    toasts.show("A layer has four notes. To use this card, put it on a beat that has one of them.")
+  }
+}
+
+pub fn record() {
+  singer = @round?.singer else return
+  play(:record)
+  tally = @current?.tallies.get(singer) else return
+  (outcome, kind) = if tally.is_met() {
+    ("met", toasts.Kind.success)
+  } else {
+    ("missed", toasts.Kind.info)
+  }
+
+  toasts.show(
+    "Request {outcome}. {name_of(singer)} joins the choir with {tally.points()} points.",
+    kind: kind,
+  )
+}
