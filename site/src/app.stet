@@ -3,17 +3,18 @@ import ./game { Game }
 import ./music { round_count }
 import ./playing { Playing }
 import ./session
+import ./welcome { Welcome }
 
 view Page() {
   <div class="dark chapel">
-    <header class="top">
-      <h1>"A Choir of Past Hands"</h1>
-      if session.current is some(game) { <Standing game={game}/> }
-    </header>
-    if session.current is some(game) and game.round is some(round) {
-      <Playing game={game} round={round}/>
+    if session.current is some(game) {
+      <header class="top">
+        <h1>"A Choir of Past Hands"</h1>
+        <Standing game={game}/>
+      </header>
+      if game.round is some(round) { <Playing game={game} round={round}/> }
     } else {
-      <button class="primary" on.click={session.start_at_random()}>"Begin"</button>
+      <Welcome/>
     }
     <toasts.ToastList/>
   </div>

@@ -1,6 +1,7 @@
 // The screen for a round.
 import ./board { Board }
 import ./cards { Cards }
+import ./choir { Choir }
 import ./game { Game, Round }
 import ./request_card { Reckoning, RequestCard }
 import ./session
@@ -18,6 +19,7 @@ pub view Playing(game: Game, round: Round) {
 
   <main class="table" style.--singer={color_of(round.singer)}>
     <div class="stage">
+      <Choir game={game} voices={[]}/>
       <Board
         layers={game.heard()}
         verdict={judged}

@@ -1,0 +1,23 @@
+import test_tabs { css, open_tab }
+import ./scenes { open_saved, open_third_round, text_of }
+
+with test_tabs
+
+test "a game begins with five cards and a silent loop" {
+  tab = open_tab("/")
+  tab.click("Begin")
+  expect text_of(tab, "#round, #score") == "Round 1 of 6 | Score 0"
+  expect (tab.count(css(".note-card")), tab.count(css(".bead"))) == (5, 0)
+}
+
+test "the choir shows who has joined, and with how many points" {
+  tab = open_third_round()
+  expect text_of(tab, ".choir p")
+    == "Alba +70 | Bruno +70 | Clio learning | Dario round 4 | Edda round 5 | Finn round 6"
+}
+
+test "a damaged save leads to the first screen" {
+  tab = open_saved(`{"deal":"what"}`)
+  tab.click("Begin")
+  expect text_of(tab, "#round") == "Round 1 of 6"
+}
