@@ -32,6 +32,9 @@ h2 { font-family: var(--font-heading); }
 
 .eyebrow { margin: 0; font-size: 0.7rem; font-weight: 600; letter-spacing: 0.18em; text-transform: uppercase; }
 
+dialog, .toast { border-color: var(--line); background: #241f46; }
+button:not([class]), .favors button { border-color: #4b4280; }
+
 button.primary {
   min-height: 2.9rem;
   padding-inline: 1.5rem;

@@ -2,6 +2,7 @@
 import ./board { Board }
 import ./cards { Cards }
 import ./choir { Choir }
+import ./favors { Favors }
 import ./game { Game, Round }
 import ./request_card { Reckoning, RequestCard }
 import ./session
@@ -40,6 +41,7 @@ pub view Playing(game: Game, round: Round) {
       >
         "Record {name_of(round.singer)}'s layer"
       </button>
+      <Favors key={round.singer} game={game} round={round}/>
     </div>
   </main>
 }

@@ -3,7 +3,7 @@ import json { Json }
 import storage
 import widgets/toasts
 import ./game { Deal, Game, Move }
-import ./music { Beat }
+import ./music { Beat, Singer }
 import ./singers { name_of }
 
 data Saved is Json { game: Game? = none }
@@ -55,6 +55,9 @@ pub fn place(card: Int, beat: Beat) {
     toasts.show("A layer has four notes. To use this card, put it on a beat that has one of them.")
   }
 }
+
+pub fn redraw() { play(:redraw) }
+pub fn erase(singer: Singer) { play(:erase(singer)) }
 
 pub fn record() {
   singer = @round?.singer else return

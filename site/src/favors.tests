@@ -1,0 +1,40 @@
+import test_tabs { css }
+import ./scenes { beat, card, open_third_round, place, text_of }
+
+with test_tabs
+
+test "a redraw swaps the unplaced cards for one fewer, and a reload doesn't undo it" {
+  tab = open_third_round()
+  place(tab, [(3, 3), (4, 7)])
+  tab.click(card(5))
+  expect tab.has_text(css("#redraw-terms"), "your 3 unplaced cards for 2 that")
+  tab.click("Gamble on a redraw")
+  expect text_of(tab, "#prompt") == "Clio needs 2 more notes."
+  tab.reload()
+  expect text_of(tab, ".note-card strong") == "mi | so | fa | fa"
+  expect tab.name_of(beat(7)) == "Beat 7: Clio so"
+  expect tab.is_disabled("Gamble on a redraw") and tab.is_disabled("Erase a layer")
+}
+
+test "erasing a layer does what its preview showed" {
+  tab = open_third_round()
+  tab.click("Erase a layer")
+  expect tab.has_text(css("#erase-effect"), "You have 1 combination and 1 clash.")
+  expect text_of(tab, "#erase-effect b") == "0 combinations and 0 clashes"
+  tab.click("Bruno")
+  expect text_of(tab, "#erase-effect b") == "2 combinations and 0 clashes"
+  expect text_of(tab, "dialog .bead") == "A | A | A | A"
+  tab.click("Erase Bruno for good")
+  expect text_of(tab, ".bead") == "A | A | A | A"
+  expect text_of(tab, ".reckoning dd") == "20 | 0 | 0 | 20"
+  expect text_of(tab, "#score, .choir .erased p") == "Score 140 | Bruno erased"
+  expect tab.is_disabled("Gamble on a redraw") and tab.is_disabled("Erase a layer")
+}
+
+test "thinking better of an erasure costs nothing" {
+  tab = open_third_round()
+  tab.click("Erase a layer")
+  if each(true, false) { tab.press("escape") } else { tab.click("Keep everyone") }
+  expect tab.count(css(".bead")) == 8
+  expect tab.is_enabled("Gamble on a redraw") and tab.is_enabled("Erase a layer")
+}
