@@ -26,6 +26,8 @@ h2 { font-family: var(--font-heading); }
 .top h1 { margin: 0; font-size: 1.45rem; font-style: italic; font-weight: 400; }
 .standing { display: flex; gap: 1.5rem; margin: 0 0 0 auto; color: var(--dim); white-space: nowrap; }
 .standing b { display: inline-block; color: var(--gold); font: 700 1.45rem var(--font-heading); animation: pop 0.5s; }
+.tools { display: flex; gap: 0.25rem; }
+#play { min-width: 6rem; }
 
 .table { display: grid; grid-template-columns: minmax(0, 1fr) 18.5rem; align-items: start; gap: 2rem; }
 .stage, .lectern { display: grid; grid-template-columns: minmax(0, 1fr); gap: 0.85rem; }

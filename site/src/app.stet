@@ -1,9 +1,14 @@
+import icons { Icon }
 import widgets/toasts
+import ./conductor
 import ./game { Game }
 import ./music { round_count }
 import ./playing { Playing }
 import ./session
+import ./speaker { BrowserSpeaker, Speaker }
 import ./welcome { Welcome }
+
+with Speaker = BrowserSpeaker {}
 
 view Page() {
   <div class="dark chapel">
@@ -11,6 +16,15 @@ view Page() {
       <header class="top">
         <h1>"A Choir of Past Hands"</h1>
         <Standing game={game}/>
+        <div class="tools">
+          <button id="play" on.click={conductor.toggle()}>
+            if conductor.is_playing {
+              <Icon name={icons.pause}/>"Pause"
+            } else {
+              <Icon name={icons.play}/>"Listen"
+            }
+          </button>
+        </div>
       </header>
       if game.round is some(round) { <Playing game={game} round={round}/> }
     } else {

@@ -36,6 +36,9 @@
 }
 
 .beat:nth-of-type(even) { background-color: #ffffff06; }
+.beat.now { background-color: #f3c9691f; transition-duration: 0.05s; }
+.beat.now .count { color: var(--gold); font-weight: 700; }
+.beat.now .voices { scale: 1.15; transition-duration: 0.08s; }
 .beat:disabled { cursor: default; }
 .count { place-self: center; color: var(--dim); font-size: 0.8rem; }
 

@@ -8,6 +8,7 @@ import ./threads { thread }
 pub view Board(
   layers: [Layer],
   verdict: Verdict? = none,
+  now: Beat? = none,
   drafter: Singer? = none,
   picked: Pitch? = none,
   on.choose: Beat,
@@ -23,6 +24,7 @@ pub view Board(
       for beat in 0..beat_count {
         <button
           class="plain beat beat-{beat + 1}"
+          class.now={now == beat}
           aria-label={describe(layers, beat)}
           disabled={drafter is none}
           on.click={on.choose(beat)}

@@ -1,7 +1,8 @@
 import test_tabs { css }
-import ./scenes { beat, card, open_third_round, place, text_of }
+import ./scenes { Listener, beat, card, open_third_round, place, text_of }
+import ./speaker { Speaker }
 
-with test_tabs
+with test_tabs, Speaker = Listener {}
 
 test "a redraw swaps the unplaced cards for one fewer, and a reload doesn't undo it" {
   tab = open_third_round()

@@ -2,6 +2,7 @@
 import ./board { Board }
 import ./cards { Cards }
 import ./choir { Choir }
+import ./conductor
 import ./favors { Favors }
 import ./game { Game, Round }
 import ./request_card { Reckoning, RequestCard }
@@ -20,10 +21,11 @@ pub view Playing(game: Game, round: Round) {
 
   <main class="table" style.--singer={color_of(round.singer)}>
     <div class="stage">
-      <Choir game={game} voices={[]}/>
+      <Choir game={game} voices={conductor.voices}/>
       <Board
         layers={game.heard()}
         verdict={judged}
+        now={conductor.beat}
         drafter={round.singer}
         picked={@picked_pitch}
         on.choose={session.choose_beat(value)}

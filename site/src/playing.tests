@@ -1,8 +1,9 @@
 import test_tabs { css, open_tab }
 import ./judge { Request }
-import ./scenes { beat, card, open_round, open_third_round, place, text_of }
+import ./scenes { Listener, beat, card, open_round, open_third_round, place, text_of }
+import ./speaker { Speaker }
 
-with test_tabs
+with test_tabs, Speaker = Listener {}
 
 test "earlier layers are drawn and judged under the new request" {
   tab = open_third_round()

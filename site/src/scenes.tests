@@ -3,7 +3,17 @@ import json
 import test_tabs { BrowserTab, css, open_blank_tab }
 import ./hand { Hand }
 import ./judge { Request, Tally }
+import ./music { Voice }
 import ./notation { layers_of, notes_of }
+import ./speaker { Speaker }
+
+// This takes the place of the loudspeaker, so that a test needs no real browser.
+pub data Listener {}
+
+pub Listener is Speaker {
+  fn wake(self) {}
+  fn sing(self, _voices: [Voice], _delay: Duration) {}
+}
 
 // Every earlier round of a scene scored 20 + 50 points.
 const past_round = Tally {

@@ -2,8 +2,9 @@
 import json { Json }
 import storage
 import widgets/toasts
+import ./conductor
 import ./game { Deal, Game, Move }
-import ./music { Beat, Singer }
+import ./music { Beat, Singer, Voice }
 import ./singers { name_of }
 
 data Saved is Json { game: Game? = none }
@@ -19,6 +20,7 @@ pub var picked: Int? = none
 pub fn start(deal: Deal) {
   @picked = none
   @saved.change(it => it.game = Game(deal))
+  conductor.wake()
 }
 
 pub fn start_at_random() { start(Random.below(1_000_000)) }
@@ -31,6 +33,9 @@ fn play(move: Move) {
 // Picks a card up from the hand or the board, or puts it down if it's picked already.
 pub fn pick(card: Int) {
   if @picked == card { return put_down() }
+  open = @round else return
+  pitch = open.hand.cards.get(card)?.pitch else return
+  conductor.audition(Voice { singer: open.singer, pitch })
   play(:lift(card))
   @picked = card
 }

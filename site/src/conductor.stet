@@ -1,0 +1,63 @@
+// Keeps time, and gives the speaker each beat's notes just before they're due.
+import ./music { Beat, Voice, beat_count, voices_on }
+import ./session
+import ./speaker { Speaker }
+
+pub const beat_time = 500ms
+
+// Notes are sent this early, so that a late timer doesn't make them late.
+const lead_time = 80ms
+
+// The choir is `waiting` until the player first does something, since a browser is silent till
+// then.
+type Playback = waiting | playing | paused
+
+var playback = Playback.waiting
+
+pub live is_playing = @playback == :playing
+
+// How many beats have gone by before this one, and what's sung on it.
+pub data Pulse { step: Size, voices: List<Voice> }
+
+pub var pulse: Pulse? = none
+pub live beat: Beat? = @pulse.map(it => it.step % beat_count)
+pub live voices: List<Voice> = @pulse?.voices else []
+
+pub fn play() {
+  Speaker.wake()
+  @playback = :playing
+}
+
+pub fn toggle() {
+  if not @is_playing { return play() }
+  @playback = :paused
+  @pulse = none
+}
+
+// Starts the loop, unless the player has paused it.
+pub fn wake() {
+  if @playback != :paused { play() }
+}
+
+// Lets the player hear the card that they've picked up.
+pub fn audition(voice: Voice) {
+  wake()
+  if @is_playing { Speaker.sing([voice], 0s) }
+}
+
+task keep_time {
+  run while @is_playing
+
+  var due = Clock.monotonic() + lead_time, step = 0
+  loop {
+    // After a long stall, as when a laptop sleeps, the loop goes on without catching up.
+    now = Clock.monotonic()
+    if due < now { due = now }
+    sung = voices_on(session.current?.heard() else [], step % beat_count)
+    Speaker.sing(sung, due - now)
+    await sleep(due - Clock.monotonic())
+    @pulse = Pulse { step, voices: sung }
+    (due, step) = (due + beat_time, step + 1)
+    await sleep(due - Clock.monotonic() - lead_time)
+  }
+}

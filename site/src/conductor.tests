@@ -1,0 +1,48 @@
+import test_tabs { css, wait }
+import ./music { syllable }
+import ./scenes { Listener, card, open_third_round, place, text_of }
+import ./singers { name_of }
+
+with test_tabs, Speaker = Listener {}
+
+// The last notes that reached the speaker, with a bar between one beat's and the next's.
+fn last_sung(count: Int) -> Text {
+  calls = Speaker.sing.calls
+  calls[calls.size - count..]
+    .map(call => call.args.voices.map(it => "{name_of(it.singer)} {syllable(it.pitch)}").join(", "))
+    .join("|")
+}
+
+test "every layer sings the same notes on the same beats, each time round" {
+  tab = open_third_round()
+  wait(5s)
+  expect Speaker.sing.calls.is_empty()
+  tab.click("Listen")
+  wait(3.75s)
+  for turn in 1..=3 {
+    expect Speaker.sing.calls.size == turn * 8
+    expect last_sung(8) == "Alba do, Bruno so|Alba re||Bruno do|Alba fa|Alba so, Bruno la||Bruno la"
+    expect text_of(tab, ".sounding b, .now .count") == "Bruno | 8"
+    wait(4s)
+  }
+}
+
+test "a placed note is heard before it's recorded, and an erased layer isn't heard" {
+  tab = open_third_round()
+  place(tab, [(3, 3)])
+  tab.click("Erase a layer")
+  tab.click("Erase Alba for good")
+  wait(7.75s)
+  expect last_sung(8) == "Bruno so||Clio mi|Bruno do||Bruno la||Bruno la"
+}
+
+test "a picked card is sung, unless the player has paused" {
+  tab = open_third_round()
+  tab.click("Listen")
+  tab.click(card(5))
+  expect last_sung(1) == "Clio la"
+  tab.click("Pause")
+  tab.click(card(1))
+  wait(5s)
+  expect last_sung(1) == "Clio la" and tab.count(css(".now, .sounding")) == 0
+}
