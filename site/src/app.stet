@@ -1,6 +1,7 @@
 import icons { Icon }
 import widgets/toasts
 import ./conductor
+import ./finale { Finale }
 import ./game { Game }
 import ./music { round_count }
 import ./playing { Playing }
@@ -26,7 +27,11 @@ view Page() {
           </button>
         </div>
       </header>
-      if game.round is some(round) { <Playing game={game} round={round}/> }
+      if game.round is some(round) {
+        <Playing game={game} round={round}/>
+      } else {
+        <Finale game={game}/>
+      }
     } else {
       <Welcome/>
     }

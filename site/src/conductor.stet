@@ -1,6 +1,7 @@
 // Keeps time, and gives the speaker each beat's notes just before they're due.
 import ./music { Beat, Voice, beat_count, voices_on }
 import ./session
+import ./song
 import ./speaker { Speaker }
 
 pub const beat_time = 500ms
@@ -47,17 +48,29 @@ pub fn audition(voice: Voice) {
 
 task keep_time {
   run while @is_playing
+  restart on session.is_over
 
+  @pulse = none
   var due = Clock.monotonic() + lead_time, step = 0
-  loop {
+  while voices_at(step) is some(sung) {
     // After a long stall, as when a laptop sleeps, the loop goes on without catching up.
     now = Clock.monotonic()
     if due < now { due = now }
-    sung = voices_on(session.current?.heard() else [], step % beat_count)
     Speaker.sing(sung, due - now)
     await sleep(due - Clock.monotonic())
     @pulse = Pulse { step, voices: sung }
     (due, step) = (due + beat_time, step + 1)
     await sleep(due - Clock.monotonic() - lead_time)
   }
+
+  @pulse = none
+  @playback = :waiting
+}
+
+// Returns none once there's no more to sing. The loop never ends, but the song does.
+fn voices_at(step: Size) -> List<Voice>? {
+  game = try session.current
+  if not session.is_over { return voices_on(game.heard(), step % beat_count) }
+  if step >= song.length_in_beats(game.layers) { return none }
+  song.voices_at(game.layers, step)
 }

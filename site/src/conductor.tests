@@ -1,6 +1,6 @@
 import test_tabs { css, wait }
 import ./music { syllable }
-import ./scenes { Listener, card, open_third_round, place, text_of }
+import ./scenes { Listener, card, open_finale, open_third_round, place, text_of }
 import ./singers { name_of }
 
 with test_tabs, Speaker = Listener {}
@@ -45,4 +45,19 @@ test "a picked card is sung, unless the player has paused" {
   tab.click(card(1))
   wait(5s)
   expect last_sung(1) == "Clio la" and tab.count(css(".now, .sounding")) == 0
+}
+
+test "the song brings in the surviving layers one by one, and ends" {
+  tab = open_finale()
+  wait(3.75s)
+  expect last_sung(8) == "Alba do||Alba mi||Alba so||Alba mi|"
+  expect tab.count(css(".bead")) == 4
+  wait(4s)
+  expect last_sung(8) == "Alba do, Clio do||Alba mi|Clio re|Alba so|Clio fa|Alba mi|Clio so"
+  wait(16s)
+  expect last_sung(4).starts_with("Alba so, Dario so, Finn so|") and tab.is_visible("Pause")
+  wait(1s)
+  expect tab.count(css(".bead")) == 20
+  tab.click("Listen")
+  expect last_sung(1) == "Alba do"
 }

@@ -49,6 +49,18 @@ pub fn open_third_round() -> BrowserTab {
   open_round(["dr..fs..", "s..d.l.l"], Request { pattern: :rising, goal: 3 })
 }
 
+// Plays the last round, in which Bruno is erased and Finn makes one unison of the two asked for.
+pub fn open_finale() -> BrowserTab {
+  lines = ["d.m.s.m.", "l.l.l.l.", "d..r.f.s", ".r..s.sm", "s.d..l.d"]
+  tab = open_round(lines, Request { pattern: :unison, goal: 2 })
+  tab.click("Erase a layer")
+  tab.click("Bruno")
+  tab.click("Erase Bruno for good")
+  place(tab, [(5, 2), (3, 3), (2, 4), (4, 5)])
+  tab.click("Record Finn's layer")
+  tab
+}
+
 // Cards and beats are numbered from 1, as they are on the page.
 pub fn card(number: Int) -> Text { css("#card-{number}") }
 pub fn beat(number: Int) -> Text { css(".beat-{number}") }

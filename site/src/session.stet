@@ -7,12 +7,20 @@ import ./game { Deal, Game, Move }
 import ./music { Beat, Singer, Voice }
 import ./singers { name_of }
 
-data Saved is Json { game: Game? = none }
+data Saved is Json { game: Game? = none, best_score: Int = 0 }
+
+fn Saved.play(edit self, move: Move) {
+  if edit @game is some(latest) and latest.play(move) and latest.round is none {
+    @best_score = max(@best_score, latest.score())
+  }
+}
 
 live saved = storage.slot("choir", Saved {}, on.outside_change: @picked = none)
 
 pub live current = @saved.value.game
 pub live round = @current?.round
+pub live is_over = @current is not none and @round is none
+pub live best_score = @saved.value.best_score
 
 // The card that the player has picked up, by its position in the hand.
 pub var picked: Int? = none
@@ -27,7 +35,7 @@ pub fn start_at_random() { start(Random.below(1_000_000)) }
 
 fn play(move: Move) {
   @picked = none
-  @saved.change(it => if edit it.game is some(latest) { _ = latest.play(move) })
+  @saved.change(it => it.play(move))
 }
 
 // Picks a card up from the hand or the board, or puts it down if it's picked already.

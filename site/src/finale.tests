@@ -1,0 +1,27 @@
+import test_tabs { css }
+import ./scenes { Listener, open_finale, place, text_of }
+import ./speaker { Speaker }
+
+with test_tabs, Speaker = Listener {}
+
+test "the finale adds up the six rounds, and names the song" {
+  tab = open_finale()
+  expect text_of(tab, "#final-score, #best") == "375 | Your best is 375."
+  expect tab.has_text(css("#praise"), "You met 5 of 6 requests.")
+  expect tab.texts(css("tbody tr"))[4..]
+    == ["Leaps of faith 2 of 2 ✓ 70", "Three in unison 1 of 2 25"]
+  expect tab.has_text(css("#song-title"), "for 5 Shining Hands")
+}
+
+test "another game starts afresh, and a worse score leaves the best one alone" {
+  tab = open_finale()
+  tab.click("Play again")
+  expect text_of(tab, "#round, #score, .bead") == "Round 1 of 6 | Score 0"
+  for _ in 0..6 {
+    place(tab, [(1, 1), (2, 2), (3, 3), (4, 4)])
+    tab.click(css("#record"))
+  }
+
+  expect text_of(tab, "#final-score").to_int() is some(score) and score < 375
+  expect text_of(tab, "#best") == "Your best is 375."
+}
