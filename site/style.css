@@ -19,7 +19,22 @@ body {
   background: radial-gradient(70rem 34rem at 45% -6rem, #3d2c6e, transparent) no-repeat, var(--night);
 }
 
-.chapel { max-width: 80rem; margin: 0 auto; padding: 0 1.5rem 1rem; background: none; }
+.chapel {
+  /* The look's grays give way to the colors of the night. */
+  --background: #1c1838;
+  --card: #241f46;
+  --popover: #241f46;
+  --secondary: #332c60;
+  --muted: #332c60;
+  --accent: #3d356f;
+  --border: #37305e;
+  --muted-foreground: #b8b1d8;
+  max-width: 80rem;
+  margin: 0 auto;
+  padding: 0 1.5rem 1rem;
+  background: none;
+}
+
 h2 { font-family: var(--font-heading); }
 
 .top { display: flex; align-items: center; gap: 1.5rem; min-height: 3.75rem; }
@@ -34,8 +49,7 @@ h2 { font-family: var(--font-heading); }
 
 .eyebrow { margin: 0; font-size: 0.7rem; font-weight: 600; letter-spacing: 0.18em; text-transform: uppercase; }
 
-dialog, .toast { border-color: var(--line); background: #241f46; }
-button:not([class]), .favors button { border-color: #4b4280; }
+dialog h2 { font-size: 1.5rem; }
 
 button.primary {
   min-height: 2.9rem;

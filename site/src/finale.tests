@@ -10,7 +10,7 @@ test "the finale adds up the six rounds, and names the song" {
   expect tab.has_text(css("#praise"), "You met 5 of 6 requests.")
   expect tab.texts(css("tbody tr"))[4..]
     == ["Leaps of faith 2 of 2 ✓ 70", "Three in unison 1 of 2 25"]
-  expect tab.has_text(css("#song-title"), "for 5 Shining Hands")
+  expect tab.has_text(css("#song-title"), "for Five Shining Hands")
 }
 
 test "another game starts afresh, and a worse score leaves the best one alone" {

@@ -35,7 +35,8 @@ pub fn title(layers: [Layer]) -> Text {
   commonest =
     notes.max_by(note => notes.count(other => other.pitch == note.pitch)) else return "Silence"
   form = forms[notes.sum(note => note.beat * note.pitch) % forms.size]
-  "{form} for {layers.size} {mood(commonest.pitch)} Hands"
+  hands = ["No", "One", "Two", "Three", "Four", "Five", "Six"][layers.size]
+  "{form} for {hands} {mood(commonest.pitch)} Hands"
 }
 
 pub table praise(requests_met: Int) -> Str {
