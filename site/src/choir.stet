@@ -6,7 +6,7 @@ import ./singers { color_of, name_of }
 type Presence = waiting | learning | singing | erased
 
 // `voices` are the notes being sung at this moment. With no game, the whole choir is there.
-pub view Choir(game: Game?, voices: [Voice]) {
+pub view Choir(game: read Game?, voices: [Voice]) {
   <ol class="choir" aria-label="The choir">
     for singer in 0..round_count {
       presence = if game is some(played) { presence_of(singer, played) } else { Presence.singing }

@@ -1,11 +1,13 @@
 // The last screen, with the score and the song.
 import fields
+import icons { Icon }
 import extra/data_table
 import ./board { Board }
 import ./choir { Choir }
 import ./conductor
 import ./game { Game }
 import ./judge { Tally }
+import ./keepsake
 import ./music { round_count }
 import ./session
 import ./song
@@ -30,6 +32,9 @@ pub view Finale(game: Game) {
       />
       <div class="row keepsakes">
         <button class="primary" on.click={session.start_at_random()}>"Play again"</button>
+        <button on.click={await keepsake.save_song(game.layers)}>
+          <Icon name={icons.download}/>"Save the song"
+        </button>
       </div>
     </div>
     <section class="outcome" aria-label="Your score">
