@@ -32,6 +32,7 @@
   padding: 0;
   border-radius: 0.6rem;
   opacity: 1;
+  touch-action: pan-y pinch-zoom;
   transition: background-color 0.35s;
 }
 

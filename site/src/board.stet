@@ -1,4 +1,5 @@
 // The loop: a column for each beat, with every note that's heard and what the judge makes of it.
+import ./dragging
 import ./judge { Verdict, is_sour }
 import ./music { Beat, Layer, Note, Pitch, Singer, beat_count, pitch_count, syllable, voices_on }
 import ./singers { color_of, name_of }
@@ -12,6 +13,7 @@ pub view Board(
   drafter: Singer? = none,
   picked: Pitch? = none,
   on.choose: Beat,
+  on.grab: (Beat, PointerEvent),
 ) {
   <div class="board">
     <div class="scale" aria-hidden="true">
@@ -27,7 +29,11 @@ pub view Board(
           class.now={now == beat}
           aria-label={describe(layers, beat)}
           disabled={drafter is none}
-          on.click={on.choose(beat)}
+          on.click={if dragging.is_plain_click(event) { on.choose(beat) }}
+          on.pointerdown={on.grab((beat, event))}
+          on.pointermove={dragging.move(event)}
+          on.pointerup={dragging.drop(event)}
+          on.pointercancel={dragging.cancel(event)}
         >
           for pitch in reverse 0..pitch_count {
             <Cell

@@ -15,6 +15,7 @@
   box-shadow: inset 0 0 0 4px #f7ecd4, inset 0 0 0 5px #b9975566, 0 6px 16px #0008;
   color: var(--ink);
   cursor: grab;
+  touch-action: none;
   user-select: none;
   animation: deal 0.45s ease-out backwards;
   transition: translate 0.15s, box-shadow 0.15s;

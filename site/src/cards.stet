@@ -1,13 +1,14 @@
 // The player's hand.
+import ./dragging
 import ./game { Round }
 import ./hand { Card, notes_per_layer }
-import ./music { pitch_count, syllable }
+import ./music { Pitch, pitch_count, syllable }
 import ./session
 import ./singers { name_of }
 
 pub view Cards(round: Round) {
   <section class="hand" aria-label="Your hand">
-    <p id="prompt" role="status">{prompt(round, session.picked)}</p>
+    <p id="prompt" role="status">{prompt(round, session.picked_pitch)}</p>
     // A new key deals the cards in afresh.
     <div class="cards" key={(round.singer, round.hand.cards.size)}>
       for position, card in round.hand.cards key position {
@@ -27,7 +28,11 @@ view NoteCard(card: Card, position: Int) {
     style.animation-delay="{position * 70}ms"
     aria-label="Card {position + 1}: {syllable(card.pitch)}, {@place else "in hand"}"
     aria-pressed={session.picked == position}
-    on.click={session.pick(position)}
+    on.click={if dragging.is_plain_click(event) { session.pick(position) }}
+    on.pointerdown={dragging.press(event, position)}
+    on.pointermove={dragging.move(event)}
+    on.pointerup={dragging.drop(event)}
+    on.pointercancel={dragging.cancel(event)}
   >
     <svg viewBox="0 0 60 66" aria-hidden="true">
       for line in 0..pitch_count { <path d="M4 {line * 10 + 8} H56"/> }
@@ -38,11 +43,11 @@ view NoteCard(card: Card, position: Int) {
   </button>
 }
 
-fn prompt(round: Round, picked: Int?) -> Text {
+fn prompt(round: Round, picked: Pitch?) -> Text {
   name = name_of(round.singer)
   missing = notes_per_layer - round.hand.placed()
-  if picked is some(position) and round.hand.cards.get(position) is some(card) {
-    "Choose a beat for {syllable(card.pitch)}. A note one step above or below it would clash."
+  if picked is some(pitch) {
+    "Choose a beat for {syllable(pitch)}. Notes a step apart on one beat clash."
   } else if missing == notes_per_layer {
     "Give {name} four notes to sing. Pick a card, and then a beat."
   } else if missing > 0 {

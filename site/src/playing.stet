@@ -3,6 +3,7 @@ import ./board { Board }
 import ./cards { Cards }
 import ./choir { Choir }
 import ./conductor
+import ./dragging
 import ./favors { Favors }
 import ./game { Game, Round }
 import ./request_card { Reckoning, RequestCard }
@@ -11,11 +12,6 @@ import ./singers { color_of, name_of }
 
 pub view Playing(game: Game, round: Round) {
   live verdict = game.verdict()
-  live picked_pitch = if session.picked is some(card) {
-    round.hand.cards.get(card)?.pitch
-  } else {
-    none
-  }
 
   judged = @verdict else return
 
@@ -27,10 +23,12 @@ pub view Playing(game: Game, round: Round) {
         verdict={judged}
         now={conductor.beat}
         drafter={round.singer}
-        picked={@picked_pitch}
+        picked={session.picked_pitch}
         on.choose={session.choose_beat(value)}
+        on.grab={dragging.press(value.1, round.hand.card_on(value.0))}
       />
       <Cards round={round}/>
+      <dragging.CarriedCard/>
     </div>
     <div class="lectern">
       <RequestCard key={round.singer} tally={judged.tally()}/>

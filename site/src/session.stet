@@ -25,6 +25,12 @@ pub live best_score = @saved.value.best_score
 // The card that the player has picked up, by its position in the hand.
 pub var picked: Int? = none
 
+pub live picked_pitch = if @picked is some(card) {
+  @round?.hand.cards.get(card)?.pitch
+} else {
+  none
+}
+
 pub fn start(deal: Deal) {
   @picked = none
   @saved.change(it => it.game = Game(deal))
