@@ -3,6 +3,8 @@ import widgets/toasts
 import ./conductor
 import ./finale { Finale }
 import ./game { Game }
+import ./help { Help }
+import ./keys
 import ./music { round_count }
 import ./playing { Playing }
 import ./session
@@ -12,7 +14,7 @@ import ./welcome { Welcome }
 with Speaker = BrowserSpeaker {}
 
 view Page() {
-  <div class="dark chapel">
+  <div class="dark chapel" on.keydown={keys.press(event)}>
     if session.current is some(game) {
       <header class="top">
         <h1>"A Choir of Past Hands"</h1>
@@ -25,6 +27,7 @@ view Page() {
               <Icon name={icons.play}/>"Listen"
             }
           </button>
+          <Help/>
         </div>
       </header>
       if game.round is some(round) {

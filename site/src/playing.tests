@@ -75,3 +75,19 @@ test "a game survives a reload, and two tabs play the same one" {
   expect text_of(tab, "#prompt") == "Clio needs 2 more notes."
   expect other.name_of(beat(3)) == "Beat 3: Clio mi"
 }
+
+test "a round can be played with the keys that the help lists" {
+  tab = open_third_round()
+  for key in ["shift+r", "d", "3", "f", "7", "s", "escape", "4", "a", "1", "g", "2"] {
+    tab.press(key)
+  }
+
+  expect text_of(tab, ".note-card.placed small") == "on beat 1 | on beat 3 | on beat 7 | on beat 2"
+  tab.click("How to play")
+  tab.press("shift+r")
+  tab.click("Close")
+  expect text_of(tab, "#score") == "Score 140"
+  tab.press("shift+r")
+  tab.press("p")
+  expect text_of(tab, "#score, #play") == "Score 220 | Listen"
+}

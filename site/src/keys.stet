@@ -1,0 +1,40 @@
+// The keyboard's shortcuts.
+import widgets/shortcuts { Command }
+import ./conductor
+import ./hand { hand_size }
+import ./music { Beat, beat_count }
+import ./session
+
+type Shortcut = card(Int) | beat(Beat) | put_down | record | listen
+
+const card_keys: List<shortcuts.Keys> = ["a", "s", "d", "f", "g"]
+
+var listener = shortcuts.Listener()
+
+fn commands() -> List<Command<Shortcut>> {
+  var all: List<Command<Shortcut>> = [
+    Command { id: :put_down, label: "Put the card down", keys: "escape" },
+    Command { id: :record, label: "Record the layer", keys: "shift+r" },
+    Command { id: :listen, label: "Listen or pause", keys: "p" },
+  ]
+  for card in 0..hand_size {
+    all.push(Command { id: :card(card), label: "Pick card {card + 1}", keys: card_keys[card] })
+  }
+
+  for beat in 0..beat_count {
+    all.push(Command { id: :beat(beat), label: "Choose beat {beat + 1}", keys: "{beat + 1}" })
+  }
+
+  all
+}
+
+pub fn press(event: KeyEvent) {
+  shortcut = @listener.press(event, commands()) else return
+  match shortcut {
+    :card(card) => session.pick(card)
+    :beat(beat) => session.choose_beat(beat)
+    :put_down => session.put_down()
+    :record => session.record()
+    :listen => conductor.toggle()
+  }
+}
