@@ -1,6 +1,8 @@
 import icons { Icon }
+import widgets/dialog
 import widgets/toasts
 import ./conductor
+import ./deals
 import ./finale { Finale }
 import ./game { Game }
 import ./help { Help }
@@ -14,21 +16,14 @@ import ./welcome { Welcome }
 with Speaker = BrowserSpeaker {}
 
 view Page() {
+  task follow_link { await deals.accept_challenge() }
+
   <div class="dark chapel" on.keydown={keys.press(event)}>
     if session.current is some(game) {
       <header class="top">
         <h1>"A Choir of Past Hands"</h1>
         <Standing game={game}/>
-        <div class="tools">
-          <button id="play" on.click={conductor.toggle()}>
-            if conductor.is_playing {
-              <Icon name={icons.pause}/>"Pause"
-            } else {
-              <Icon name={icons.play}/>"Listen"
-            }
-          </button>
-          <Help/>
-        </div>
+        <Tools/>
       </header>
       if game.round is some(round) {
         <Playing game={game} round={round}/>
@@ -38,6 +33,7 @@ view Page() {
     } else {
       <Welcome/>
     }
+    <dialog.ConfirmDialog/>
     <toasts.ToastList/>
   </div>
 }
@@ -49,4 +45,20 @@ view Standing(game: Game) {
     }
     <span id="score">"Score " <b key={game.score()}>"{game.score()}"</b></span>
   </p>
+}
+
+view Tools() {
+  <div class="tools">
+    <button id="play" on.click={conductor.toggle()}>
+      if conductor.is_playing {
+        <Icon name={icons.pause}/>"Pause"
+      } else {
+        <Icon name={icons.play}/>"Listen"
+      }
+    </button>
+    <Help/>
+    <button class="ghost" aria-label="New game" on.click={await deals.start_over()}>
+      <Icon name={icons.rotate_ccw}/><span class="wide-only">"New game"</span>
+    </button>
+  </div>
 }

@@ -5,6 +5,7 @@ import extra/data_table
 import ./board { Board }
 import ./choir { Choir }
 import ./conductor
+import ./deals
 import ./game { Game }
 import ./judge { Tally }
 import ./keepsake
@@ -31,9 +32,12 @@ pub view Finale(game: Game) {
         now={conductor.beat}
       />
       <div class="row keepsakes">
-        <button class="primary" on.click={session.start_at_random()}>"Play again"</button>
+        <button class="primary" on.click={deals.start_at_random()}>"Play again"</button>
         <button on.click={await keepsake.save_song(game.layers)}>
           <Icon name={icons.download}/>"Save the song"
+        </button>
+        <button on.click={await deals.copy_challenge(game)}>
+          <Icon name={icons.link}/>"Challenge a friend"
         </button>
       </div>
     </div>

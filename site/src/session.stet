@@ -34,10 +34,9 @@ pub live picked_pitch = if @picked is some(card) {
 pub fn start(deal: Deal) {
   @picked = none
   @saved.change(it => it.game = Game(deal))
-  conductor.wake()
 }
 
-pub fn start_at_random() { start(Random.below(1_000_000)) }
+pub fn leave() { @saved.change(it => it.game = none) }
 
 fn play(move: Move) {
   @picked = none

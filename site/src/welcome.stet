@@ -1,6 +1,6 @@
 // The first screen.
 import ./choir { Choir }
-import ./session
+import ./deals
 
 pub view Welcome() {
   <main class="welcome">
@@ -13,7 +13,8 @@ pub view Welcome() {
     </hgroup>
     <Choir game={none} voices={[]}/>
     <div class="row">
-      <button class="primary" on.click={session.start_at_random()}>"Begin"</button>
+      <button class="primary" on.click={deals.start_at_random()}>"Begin"</button>
+      <button on.click={deals.start_daily()}>"Today's deal"</button>
     </div>
     <ol class="steps">
       <li>

@@ -1,0 +1,52 @@
+import test_tabs { css, open_tab }
+import ./scenes { Listener, open_finale, open_third_round, place, text_of }
+import ./speaker { Speaker }
+
+with test_tabs, Speaker = Listener {}
+
+const dealt = ".note-card strong, .request h2"
+
+test "today's deal is the same for everyone" {
+  tab = open_tab("/")
+  tab.click("Today's deal")
+  expect text_of(tab, dealt) == text_of(open_tab("/?deal=20270301", browser: "friend"), dealt)
+  expect text_of(tab, dealt) != text_of(open_tab("/?deal=20270302", browser: "other"), dealt)
+}
+
+test "a challenge has the score and the deal" {
+  tab = open_finale()
+  tab.click("Challenge a friend")
+  expect tab.copied() is some(text)
+    and text.starts_with("I scored 375 ")
+    and text.ends_with("/?deal=1")
+}
+
+test "opening a link again doesn't restart its game" {
+  tab = open_tab("/?deal=5")
+  place(tab, [(1, 1)])
+  tab.reload()
+  tab.visit("/?deal=5")
+  expect tab.count(css(".bead")) == 1 and tab.count(css("dialog")) == 0
+}
+
+test "a link asks before it replaces a game, and a broken one changes nothing" {
+  tab = open_third_round()
+  tab.visit("/?deal=soon")
+  expect tab.is_visible("That link doesn't name a deal.")
+  tab.visit("/?deal=5")
+  tab.click("Keep my choir")
+  expect text_of(tab, "#round") == "Round 3 of 6"
+  tab.visit("/?deal=5")
+  tab.click("Play them")
+  expect text_of(tab, "#round") == "Round 1 of 6"
+}
+
+test "starting over asks first" {
+  tab = open_third_round()
+  tab.click("New game")
+  tab.click("Keep my choir")
+  expect text_of(tab, "#round") == "Round 3 of 6"
+  tab.click("New game")
+  tab.click("Start over")
+  expect tab.is_visible("Begin")
+}
