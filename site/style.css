@@ -37,12 +37,17 @@ body {
 
 h2 { font-family: var(--font-heading); }
 
-.top { display: flex; align-items: center; gap: 1.5rem; min-height: 3.75rem; }
+.top { display: flex; flex-wrap: wrap; align-items: center; gap: 0 1rem; min-height: 3.75rem; }
 .top h1 { margin: 0; font-size: 1.45rem; font-style: italic; font-weight: 400; }
 .standing { display: flex; gap: 1.5rem; margin: 0 0 0 auto; color: var(--dim); white-space: nowrap; }
 .standing b { display: inline-block; color: var(--gold); font: 700 1.45rem var(--font-heading); animation: pop 0.5s; }
 .tools { display: flex; gap: 0.25rem; }
 #play { min-width: 6rem; }
+
+/* Notices keep clear of the buttons, which are in the bottom corner. */
+@media (width >= 60rem) {
+  .toasts { --toasts-inset: 0 auto auto 1rem; }
+}
 
 .table { display: grid; grid-template-columns: minmax(0, 1fr) 18.5rem; align-items: start; gap: 2rem; }
 .stage, .lectern { display: grid; grid-template-columns: minmax(0, 1fr); gap: 0.85rem; }
@@ -73,6 +78,16 @@ button.primary:disabled { background: var(--line); color: var(--dim); opacity: 0
   .stage, .lectern { display: contents; }
   .request { order: -1; }
   .reckoning { order: 1; }
+}
+
+@media (width < 50rem) {
+  .top { gap: 0.25rem; min-height: 3rem; }
+  .top h1 { position: absolute; clip-path: inset(50%); }
+  .standing { gap: 0.7rem; margin: 0 auto 0 0; font-size: 0.8rem; }
+  .standing b { font-size: 1.15rem; }
+  .tools { gap: 0; }
+  .tools button { padding-inline: 0.5rem; }
+  #play { min-width: 5.25rem; }
 }
 
 @media (prefers-reduced-motion: reduce) {

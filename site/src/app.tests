@@ -1,5 +1,5 @@
 import test_tabs { css, open_tab }
-import ./scenes { open_saved, open_third_round, text_of }
+import ./scenes { open_finale, open_saved, open_third_round, text_of }
 
 with test_tabs
 
@@ -20,4 +20,22 @@ test "a damaged save leads to the first screen" {
   tab = open_saved(`{"deal":"what"}`)
   tab.click("Begin")
   expect text_of(tab, "#round") == "Round 1 of 6"
+}
+
+test "every screen fits a small phone" {
+  set_time_limit(120s)
+  tab = match each(0..3) {
+    0 => open_tab("/")
+    1 => open_third_round()
+    else => open_finale()
+  }
+
+  tab.resize(340, 700)
+  expect not tab.overflows_horizontally(css("html"))
+}
+
+test "clicking about at random breaks nothing" {
+  set_time_limit(120s)
+  tab = open_third_round()
+  expect tab.run_random_steps(60) succeeds
 }

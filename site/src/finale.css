@@ -19,4 +19,5 @@ h2 { margin: 0; outline: none; font-size: clamp(1.7rem, 4vw, 3rem); font-style: 
 #final-score { color: var(--gold); font: 700 5rem / 0.9 var(--font-heading); }
 #praise { font: italic 1.15rem / 1.3 var(--font-heading); text-wrap: balance; }
 #best { color: var(--dim); }
+.outcome :global(:is(div, table, thead, tr, th, td)) { background: none; box-shadow: none; }
 .outcome :global(:is(th, td)) { padding-inline: 0.5rem; white-space: nowrap; }

@@ -42,6 +42,12 @@ dt, dd { margin: 0; color: inherit; font: inherit; font-variant-numeric: tabular
   font: 1.4rem var(--font-heading);
 }
 
+@media (height < 46rem) {
+  .request { gap: 0.4rem; padding-block: 1.1rem; }
+  .diagram { width: 4.5rem; }
+  .eyebrow { display: none; }
+}
+
 @media (width < 60rem) {
   .request {
     grid-template-columns: auto 1fr;

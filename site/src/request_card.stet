@@ -73,6 +73,12 @@ pub view Reckoning(tally: Tally) {
         if tally.clashes > 0 { "−{tally.penalty()}" } else { "0" }
       </dd>
     </div>
-    <div class="sum"><dt>"This round"</dt><dd>"{tally.points()}"</dd></div>
+    <div class="sum">
+      <dt>
+        "This round"
+        if tally.penalty() > tally.earned() + tally.bonus() { <small>" (never below 0)"</small> }
+      </dt>
+      <dd>"{tally.points()}"</dd>
+    </div>
   </dl>
 }
