@@ -63,6 +63,8 @@ fn deal_round(deal: Deal, layers: [Layer], tallies: [Tally]) -> Round? {
 // The layers that are sung, drawn and scored: the recorded ones, and the one being placed.
 pub fn Game.heard(self) -> List<Layer> {
   claim every layer in @layers { result.has(layer) }
+  claim every layer in result { @layers.has(layer) or layer == @round?.draft() }
+  claim if @round is some(round) { result.has(round.draft()) }
   claim every layer in result { layer.singer != @erased }
 
   if @round is some(round) { @layers + [round.draft()] } else { @layers }
@@ -95,6 +97,11 @@ pub fn Game.play(edit self, move: Move) -> Bool {
       :erase(singer) => @layers == without(old @layers, singer) and @erased == singer
       else => @layers == old @layers
     }
+  }
+
+  // A layer can be recorded exactly when it has its four notes.
+  claim if move is :record {
+    result == (old @round is some(round) and round.hand.is_ready())
   }
 
   // Only one layer is ever erased.

@@ -69,6 +69,11 @@ pub fn combinations(pattern: Pattern, layers: [Layer]) -> List<Combination> {
     every note in combination.notes { not is_sour(layers, note) }
   }
 
+  // Every other combination that's sung is counted.
+  claim every place in patterns.places(pattern) {
+    if is_complete(layers, place, pattern) { result.has(place) or is_spoiled(layers, place) }
+  }
+
   patterns.places(pattern).filter(place => {
     is_complete(layers, place, pattern) and not is_spoiled(layers, place)
   })
