@@ -39,3 +39,10 @@ test "thinking better of an erasure costs nothing" {
   expect tab.count(css(".bead")) == 8
   expect tab.is_enabled("Gamble on a redraw") and tab.is_enabled("Erase a layer")
 }
+
+test "an erasure's preview counts the notes being placed" {
+  tab = open_third_round()
+  place(tab, [(4, 7)])
+  tab.click("Erase a layer")
+  expect text_of(tab, "#erase-effect b") == "1 combination and 0 clashes"
+}

@@ -91,3 +91,19 @@ test "a round can be played with the keys that the help lists" {
   tab.press("p")
   expect text_of(tab, "#score, #play") == "Score 220 | Listen"
 }
+
+test "the request's picture, its diamonds and the cards are drawn from the round" {
+  tab = open_round([".m.m...."], Request { pattern: :echoes, goal: 3 })
+  expect tab.attribute(css(".diagram .thread"), "d") == "M5 55 Q15 46 25 55"
+  expect tab.attribute(css("path.counted"), "d") == "M15 35 Q25 26 35 35"
+  expect (tab.count(css(".pips .lit")), tab.count(css(".pips i"))) == (1, 3)
+  expect tab.attribute(css("#card-1 circle"), "cy") == "58"
+  expect tab.attribute(css("#card-5 circle"), "cy") == "8"
+}
+
+test "there's no warning of a clash with the note that a card would replace" {
+  tab = open_third_round()
+  place(tab, [(2, 7)])
+  tab.click(card(3))
+  expect text_of(tab, ".beat:has(.offer.sour) .count") == "2 | 5"
+}
