@@ -27,8 +27,8 @@ The proofs are about calls that return, so they don't rule out a panic.
 - Only tested: that those notes reach the speaker on every turn of the loop.
 
 **Scoring uses exactly the layers you hear.**
-- Proved: a round is judged on the recorded layers and the one being placed, and never on an erased one. A pattern counts at one of its places exactly when its notes there are sung and none of them clashes. Past rounds' results never change.
-- Only tested: that the board and the speaker are given those same layers, what a clash is, that each pattern's places match its words (against a separate model), and the sums that turn counts into points.
+- Proved: a round is judged on the recorded layers and the one being placed, and never on an erased one. Every note of a counted combination is sung and doesn't clash, and every complete combination without a clash is counted. Past rounds' results never change.
+- Only tested: that the board and the speaker are given those same layers, that clashes and complete patterns are what the page's words say (against a separate model), and the sums that turn counts into points.
 
 **The dealer never offers a request that the existing layers already satisfy on their own.**
 - Proved: at every point in a game, the recorded layers fall short of the open request, even after you erase one that was spoiling the others.
