@@ -9,20 +9,44 @@ pub const clash_cost = 10
 // A request is met by `goal` or more combinations of its pattern.
 pub data Request is Json { pattern: Pattern, goal: Int }
 
+// These two are the claims' own words, and share no code with the judge.
+pub spec fn is_sung(layers: [Layer], beat: Int, pitch: Int) -> Bool {
+  any layer in layers {
+    any note in layer.notes { note.beat == beat and note.pitch == pitch }
+  }
+}
+
+spec fn has_neighbor(layers: [Layer], note: Note) -> Bool {
+  is_sung(layers, note.beat, note.pitch - 1) or is_sung(layers, note.beat, note.pitch + 1)
+}
+
 fn voices_at(layers: [Layer], note: Note) -> Int { layers.count(layer => layer.notes.has(note)) }
 
 // Whether a note here clashes, or would if it were sung.
 pub fn is_sour(layers: [Layer], note: Note) -> Bool {
+  claim result == has_neighbor(layers, note)
+
   layers.any(layer => {
     layer.notes.any(other => other.beat == note.beat and (other.pitch - note.pitch).abs() == 1)
   })
 }
 
 fn is_complete(layers: [Layer], place: Combination, pattern: Pattern) -> Bool {
+  // A unison takes three singers, and for any other pattern one singer a note is enough.
+  claim result == every note in place.notes {
+    if pattern == :unison {
+      layers.count(layer => layer.notes.has(note)) >= 3
+    } else {
+      is_sung(layers, note.beat, note.pitch)
+    }
+  }
+
   place.notes.all(note => voices_at(layers, note) >= pattern.voices)
 }
 
 fn is_spoiled(layers: [Layer], place: Combination) -> Bool {
+  claim result == any note in place.notes { has_neighbor(layers, note) }
+
   place.notes.any(note => is_sour(layers, note))
 }
 
@@ -66,13 +90,22 @@ pub fn combinations(pattern: Pattern, layers: [Layer]) -> List<Combination> {
 
   // Nor are they given for a note that clashes.
   claim every combination in result {
-    every note in combination.notes { not is_sour(layers, note) }
+    every note in combination.notes { not has_neighbor(layers, note) }
   }
 
   // Every other combination that's sung is counted.
   claim every place in patterns.places(pattern) {
     if is_complete(layers, place, pattern) { result.has(place) or is_spoiled(layers, place) }
   }
+
+  // Nothing else is, and nothing is counted twice.
+  claim every combination in result {
+    patterns.places(pattern).has(combination) and is_complete(layers, combination, pattern)
+  }
+
+  claim result.size == patterns.places(pattern).count(place => {
+    is_complete(layers, place, pattern) and not is_spoiled(layers, place)
+  })
 
   patterns.places(pattern).filter(place => {
     is_complete(layers, place, pattern) and not is_spoiled(layers, place)

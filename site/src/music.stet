@@ -43,6 +43,9 @@ pub fn voices_on(layers: [Layer], beat: Beat) -> List<Voice> {
     }
   }
 
+  // No note is sung twice.
+  claim result.size == layers.sum(layer => layer.notes.count(note => note.beat == beat))
+
   layers.flat_map(layer => layer.voices_on(beat))
 }
 
@@ -51,5 +54,12 @@ fn Layer.voices_on(self, beat: Beat) -> List<Voice> {
 }
 
 pub fn without(layers: [Layer], singer: Singer) -> List<Layer> {
+  // That singer's layer goes, and nothing is added.
+  claim every layer in result { layer.singer != singer and layers.has(layer) }
+
+  // Every other layer stays, and isn't doubled.
+  claim every layer in layers { layer.singer == singer or result.has(layer) }
+  claim result.size == layers.size - layers.count(layer => layer.singer == singer)
+
   layers.filter(layer => layer.singer != singer)
 }
