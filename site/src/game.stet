@@ -71,6 +71,13 @@ pub fn Game.heard(self) -> List<Layer> {
 }
 
 pub fn Game.verdict(self) -> Verdict? {
+  // What's shown during a round is what recording would score.
+  claim if @round is some(round) {
+    result == judge.judge(round.request, @heard())
+  } else {
+    result is none
+  }
+
   round = try @round
   judge.judge(round.request, @heard())
 }
@@ -113,6 +120,11 @@ pub fn Game.play(edit self, move: Move) -> Bool {
   } else {
     @tallies == old @tallies
   }
+
+  // The score rises by just that round's points, and an erasure takes none away.
+  claim @score()
+    == old @score()
+      + if result and move is :record { @tallies[@tallies.size - 1].points() } else { 0 }
 
   match move {
     :place(card, beat) => @place(card, beat)

@@ -9,8 +9,8 @@ pub const clash_cost = 10
 // A request is met by `goal` or more combinations of its pattern.
 pub data Request is Json { pattern: Pattern, goal: Int }
 
-// These two are the claims' own words, and share no code with the judge.
-pub spec fn is_sung(layers: [Layer], beat: Int, pitch: Int) -> Bool {
+// These three are the claims' own words, and share no code with the judge.
+spec fn is_sung(layers: [Layer], beat: Int, pitch: Int) -> Bool {
   any layer in layers {
     any note in layer.notes { note.beat == beat and note.pitch == pitch }
   }
@@ -18,6 +18,10 @@ pub spec fn is_sung(layers: [Layer], beat: Int, pitch: Int) -> Bool {
 
 spec fn has_neighbor(layers: [Layer], note: Note) -> Bool {
   is_sung(layers, note.beat, note.pitch - 1) or is_sung(layers, note.beat, note.pitch + 1)
+}
+
+spec fn is_clash(layers: [Layer], lower: Note) -> Bool {
+  is_sung(layers, lower.beat, lower.pitch) and is_sung(layers, lower.beat, lower.pitch + 1)
 }
 
 fn voices_at(layers: [Layer], note: Note) -> Int { layers.count(layer => layer.notes.has(note)) }
@@ -52,9 +56,22 @@ fn is_spoiled(layers: [Layer], place: Combination) -> Bool {
 
 // The lower note of each clash.
 fn clashes(layers: [Layer]) -> List<Note> {
+  // Each pair of notes a step apart is listed once, however many singers have them.
+  claim every note: Note { result.has(note) == is_clash(layers, note) }
+  claim every later in 0..result.size { not result[..later].has(result[later]) }
+
   var found = List<Note>()
   for beat in 0..beat_count {
+    invariant every note: Note {
+      found.has(note) == (note.beat < beat and is_clash(layers, note))
+    }
+
     for pitch in 0..pitch_count - 1 {
+      invariant every note: Note {
+        is_done = note.beat < beat or (note.beat == beat and note.pitch < pitch)
+        found.has(note) == (is_done and is_clash(layers, note))
+      }
+
       (lower, upper) = (Note { beat, pitch }, Note { beat, pitch: pitch + 1 })
       if voices_at(layers, lower) > 0 and voices_at(layers, upper) > 0 { found.push(lower) }
     }
@@ -72,6 +89,10 @@ pub data Verdict {
 }
 
 pub fn judge(request: Request, layers: [Layer]) -> Verdict {
+  claim result.request == request
+  claim result.counted == combinations(request.pattern, layers)
+  claim result.clashes == clashes(layers)
+
   pattern = request.pattern
   spoiled = patterns.places(pattern).filter(place => {
     is_complete(layers, place, pattern) and is_spoiled(layers, place)
@@ -122,6 +143,9 @@ pub fn is_met(request: Request, layers: [Layer]) -> Bool {
 pub data Tally is Json { request: Request, combinations: Size, clashes: Size }
 
 pub fn Verdict.tally(self) -> Tally {
+  claim result.request == @request
+  claim result.combinations == @counted.size and result.clashes == @clashes.size
+
   Tally { request: @request, combinations: @counted.size, clashes: @clashes.size }
 }
 
@@ -138,5 +162,17 @@ pub fn Tally.points(self) -> Int {
   // A bad round never takes back what earlier rounds won.
   claim result >= 0
 
+  // The figures are the README's, written out so that a slip in a constant is noticed too.
+  spec bonus = if @combinations >= @request.goal { 50 } else { 0 }
+  claim result == max(0, @combinations * @request.pattern.points + bonus - 10 * @clashes)
+
   max(0, @earned() + @bonus() - @penalty())
+}
+
+// A player is never worse off for singing another combination, or for mending a clash.
+pub proof fn better_singing_never_scores_less(worse: Tally, better: Tally) {
+  require better.request == worse.request
+  require better.combinations >= worse.combinations and better.clashes <= worse.clashes
+
+  claim better.points() >= worse.points()
 }

@@ -36,6 +36,14 @@ test "a missed request has no bonus, and a round never scores below nothing" {
   expect judge(request, layers_of(["d.......", "r......."])).tally().points() == 0
 }
 
+test "each pattern has its price" {
+  prices = [10, 10, 10, 10, 10, 10, 20, 20, 15, 25, 25]
+  for at, pattern in Pattern.all {
+    tally = Tally { request: Request { pattern, goal: 2 }, combinations: 1, clashes: 0 }
+    expect tally.points() == prices[at]
+  }
+}
+
 // This model follows the words of `patterns.explain`, and shares no code with the judge.
 fn slow_count(pattern: Pattern, layers: [Layer]) -> Int {
   notes = layers.flat_map(layer => layer.notes)

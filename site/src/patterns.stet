@@ -61,6 +61,11 @@ const places_by_pattern = Pattern.all.map(find_places)
 // Every place where the pattern could be sung. The last beat leads back to the first.
 pub fn places(pattern: Pattern) -> [Combination] { places_by_pattern[Int(pattern)] }
 
+// No place is listed twice, which would have it scored twice.
+const are_places_distinct = Pattern.all.all(it => Set.of(places(it)).size == places(it).size)
+
+claim are_places_distinct
+
 fn find_places(pattern: Pattern) -> List<Combination> {
   var found = List<Combination>()
   for shape in shapes(pattern) {
