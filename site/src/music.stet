@@ -17,6 +17,12 @@ pub data Note is Json { beat: Beat, pitch: Pitch }
 pub data Layer is Json { key singer: Singer, notes: List<Note> }
 pub data Voice { singer: Singer, pitch: Pitch }
 
+pub spec fn are_on_different_beats(notes: [Note]) -> Bool {
+  every i, note in notes {
+    every j, other in notes { i == j or note.beat != other.beat }
+  }
+}
+
 pub table syllable(pitch: Pitch) -> Str {
   0    => "do"
   1    => "re"

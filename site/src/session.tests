@@ -1,0 +1,53 @@
+import test_tabs
+import ./hand { Card }
+import ./scenes { Listener, open_saved, text_of }
+import ./speaker { Speaker }
+
+with test_tabs, Speaker = Listener {}
+
+// These are the parts of a game that the first version of the page saved, in round 3 of deal 1.
+const alba = `{"singer":0,"notes":[{"beat":0,"pitch":5},{"beat":1,"pitch":3},{"beat":2,"pitch":4},{"beat":3,"pitch":0}]}`
+const bruno = `{"singer":1,"notes":[{"beat":3,"pitch":2},{"beat":4,"pitch":1},{"beat":5,"pitch":0},{"beat":6,"pitch":1}]}`
+const cards = `[{"pitch":1},{"pitch":5},{"pitch":3},{"pitch":1},{"pitch":1}]`
+const stock = "[3,2,4,0,5,0,4,2,0,4,3,5,2]"
+
+const third_round = `{"deal":1,"layers":[`
+  + "{alba},{bruno}"
+  + `],"tallies":[`
+  + `{"request":{"pattern":"leaps","goal":2},"combinations":0,"clashes":0},`
+  + `{"request":{"pattern":"thirds","goal":2},"combinations":1,"clashes":0}],`
+  + `"round":{"singer":2,"request":{"pattern":"held","goal":3},`
+  + `"hand":{"cards":`
+  + cards
+  + `,"stock":`
+  + stock
+  + `},"favor":"unused"}}`
+
+// Whether the page sets that game aside, once one part of it has been replaced.
+fn is_refused(part: Str, replacement: Str) -> Bool {
+  expect third_round.contains(part)
+  open_saved(third_round.replace(part, replacement)).is_visible("Begin")
+}
+
+fn cards_on(beats: [Beat?]) -> Text { json.encode(beats.map(beat => Card { pitch: 1, beat })) }
+
+test "a game that an earlier version saved can be played on" {
+  tab = open_saved(third_round)
+  expect text_of(tab, "#round, #score") == "Round 3 of 6 | Score 10"
+  tab.click("Gamble on a redraw")
+  expect text_of(tab, ".note-card strong") == "fa | mi | so | do"
+}
+
+test "a saved hand has enough cards to finish a layer, and to redraw" {
+  expect is_refused(cards, cards_on([none, none]))
+  expect is_refused(cards, cards_on([none, none, none, none, none, none]))
+  expect is_refused(stock, "[]")
+  expect is_refused(stock, "[3,2,4]")
+}
+
+test "a saved hand has at most four cards placed, on different beats" {
+  expect is_refused(cards, cards_on([2, 2, 2, 2, 2]))
+  expect is_refused(cards, cards_on([2, none, none, none, 2]))
+  expect is_refused(cards, cards_on([0, 1, 2, 3, 4]))
+  expect not is_refused(cards, cards_on([0, 1, none, 3, 4]))
+}
