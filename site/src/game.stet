@@ -3,9 +3,9 @@
 import json { Json }
 import random
 import ./dealer { needs_new_notes }
-import ./hand { Hand, hand_size, shuffled_deck }
+import ./hand { Card, Hand, hand_size, shuffled_deck }
 import ./judge { Request, Tally, Verdict, is_met }
-import ./music { Beat, Layer, Singer, round_count, without }
+import ./music { Beat, Layer, Note, Singer, are_on_different_beats, round_count, without }
 
 // A deal's number fixes the cards of all six rounds.
 pub type Deal = Int where 0 <= it <= 99_999_999
@@ -20,7 +20,18 @@ pub Favor is Json
 pub data Round is Json { singer: Singer, request: Request, hand: Hand, favor: Favor }
 
 // The layer that the player is working on.
-pub fn Round.draft(self) -> Layer { Layer { singer: @singer, notes: @hand.notes() } }
+pub fn Round.draft(self) -> Layer {
+  claim result.singer == @singer
+
+  // Its notes are just the placed cards.
+  claim every note: Note {
+    result.notes.has(note) == @hand.cards.has(Card { pitch: note.pitch, beat: note.beat })
+  }
+
+  claim are_on_different_beats(result.notes)
+
+  Layer { singer: @singer, notes: @hand.notes() }
+}
 
 // `round` is none once the game is over.
 pub type Game {
@@ -41,6 +52,22 @@ pub type Game {
   claim if @erased is some(singer) {
     singer < @tallies.size and every layer in @layers { layer.singer != singer }
   }
+  // Each past singer who isn't erased has exactly one layer, in the order that they joined.
+  // allow(slow-guard): a game of more than six rounds has been refused by now.
+  claim every singer in 0..@tallies.size {
+    singer == @erased or @layers.count(layer => layer.singer == singer) == 1
+  }
+  claim @layers.size == @tallies.size - if @erased is none { 0 } else { 1 }
+  claim every at in 1..@layers.size { @layers[at - 1].singer < @layers[at].singer }
+  // A recorded layer has four notes, on four different beats.
+  claim every layer in @layers {
+    layer.notes.size == 4 and are_on_different_beats(layer.notes)
+  }
+  // A hand loses its spare card only by a redraw, and a round's erasure is the game's.
+  claim if @round is some(round) {
+    round.hand.cards.size == if round.favor == :redrew { 4 } else { 5 }
+  }
+  claim if @round?.favor == :erased { @erased is not none }
 
 pub Game is Json
 

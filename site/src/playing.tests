@@ -61,7 +61,7 @@ test "a fifth note is refused, with a reason" {
 }
 
 test "a combination over the end of the loop leaves on the right and comes back on the left" {
-  tab = open_round(["r......d"], Request { pattern: :rising, goal: 2 })
+  tab = open_round(["r..l.l.d"], Request { pattern: :rising, goal: 2 })
   expect tab.attribute(css("path.counted"), "d") == "M75 55 L85 45 M-5 55 L5 45"
 }
 
@@ -93,7 +93,7 @@ test "a round can be played with the keys that the help lists" {
 }
 
 test "the request's picture, its diamonds and the cards are drawn from the round" {
-  tab = open_round([".m.m...."], Request { pattern: :echoes, goal: 3 })
+  tab = open_round([".m.m..ld"], Request { pattern: :echoes, goal: 3 })
   expect tab.attribute(css(".diagram .thread"), "d") == "M5 55 Q15 46 25 55"
   expect tab.attribute(css("path.counted"), "d") == "M15 35 Q25 26 35 35"
   expect (tab.count(css(".pips .lit")), tab.count(css(".pips i"))) == (1, 3)

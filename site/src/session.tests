@@ -51,3 +51,24 @@ test "a saved hand has at most four cards placed, on different beats" {
   expect is_refused(cards, cards_on([0, 1, 2, 3, 4]))
   expect not is_refused(cards, cards_on([0, 1, none, 3, 4]))
 }
+
+test "a saved game has one layer for each past singer, in order" {
+  expect is_refused(bruno, alba)
+  expect is_refused(bruno, "{bruno},{bruno}")
+  expect is_refused("{alba},{bruno}", alba)
+  expect is_refused("{alba},{bruno}", "{bruno},{alba}")
+  expect not is_refused("{alba},{bruno}]", alba + `],"erased":1`)
+}
+
+test "a saved layer has four notes, on four beats" {
+  last_note = `,{"beat":6,"pitch":1}`
+  expect is_refused(last_note, "")
+  expect is_refused(last_note, last_note + `,{"beat":7,"pitch":3}`)
+  expect is_refused(last_note, `,{"beat":3,"pitch":5}`)
+}
+
+test "a saved round agrees with the redraw or erasure that it has used" {
+  expect is_refused("unused", "redrew")
+  expect is_refused("unused", "erased")
+  expect is_refused(cards, cards_on([none, none, none, none]))
+}
