@@ -68,16 +68,35 @@ pub type Game {
     round.hand.cards.size == if round.favor == :redrew { 4 } else { 5 }
   }
   claim if @round?.favor == :erased { @erased is not none }
+  // No method, even one that's added later, loses a layer that the player didn't erase, or changes
+  // the request in the middle of a round.
+  claim every pub method {
+    every layer in old @layers { @layers.has(layer) or layer.singer == @erased }
+  }
+  claim every pub method {
+    @round?.singer != old @round?.singer or @round?.request == old @round?.request
+  }
 
 pub Game is Json
 
 pub fn Game.new(deal: Deal) -> Game {
+  claim result.deal == deal and result.layers.is_empty() and result.erased is none
+  claim result.round is some(round) and round.is_freshly_dealt(deal)
+
   Game { deal, layers: [], tallies: [], erased: none, round: deal_round(deal, [], []) }
+}
+
+// The round's cards depend only on the deal and the singer, and nothing has been done with them.
+spec fn Round.is_freshly_dealt(self, deal: Deal) -> Bool {
+  var rng = random.stream(deal, @singer)
+  deck = shuffled_deck(edit rng)
+  @hand == Hand(deck) and @favor == :unused
 }
 
 // Returns none if every round has been played.
 fn deal_round(deal: Deal, layers: [Layer], tallies: [Tally]) -> Round? {
   claim if result is some(round) { needs_new_notes(round.request, layers) }
+  claim if result is some(round) { round.is_freshly_dealt(deal) }
 
   singer = try Singer.of(tallies.size)
   var rng = random.stream(deal, singer)
@@ -93,6 +112,7 @@ pub fn Game.heard(self) -> List<Layer> {
   claim every layer in result { @layers.has(layer) or layer == @round?.draft() }
   claim if @round is some(round) { result.has(round.draft()) }
   claim every layer in result { layer.singer != @erased }
+  claim every at in 1..result.size { result[at - 1].singer < result[at].singer }
 
   if @round is some(round) { @layers + [round.draft()] } else { @layers }
 }
@@ -112,12 +132,36 @@ pub fn Game.verdict(self) -> Verdict? {
 pub fn Game.score(self) -> Int { @tallies.sum(tally => tally.points()) }
 pub fn Game.requests_met(self) -> Int { @tallies.count(tally => tally.is_met()) }
 
+spec fn Game.has_spent_favor(self) -> Bool { @round is some(round) and round.favor != :unused }
+
+spec fn Game.allows_redraw(self) -> Bool {
+  @round is some(round) and round.favor == :unused and round.draft().notes.size < 4
+}
+
+spec fn Game.allows_erasing(self, singer: Singer) -> Bool {
+  @round is some(round) and round.favor == :unused and @erased is none and singer < round.singer
+}
+
 pub fn Game.can_redraw(self) -> Bool {
+  claim result == @allows_redraw()
+
   @round is some(round) and round.favor == :unused and not round.hand.is_ready()
 }
 
 pub fn Game.can_erase(self) -> Bool {
+  claim result == any singer: Singer { @allows_erasing(singer) }
+
   @round is some(round) and round.favor == :unused and @erased is none and not @layers.is_empty()
+}
+
+spec fn Round.follows(self, was: Round, move: Move) -> Bool {
+  match move {
+    :place(card, beat) => @hand.has_moved(was.hand, card, beat) and @favor == was.favor
+    :lift(card) => @hand.has_moved(was.hand, card, none) and @favor == was.favor
+    :redraw => @hand.is_redraw_of(was.hand) and @favor == :redrew
+    :erase(_) => @hand == was.hand and @favor == :erased
+    :record => false
+  }
 }
 
 // Returns false if the rules don't allow the move.
@@ -135,11 +179,45 @@ pub fn Game.play(edit self, move: Move) -> Bool {
 
   // A layer can be recorded exactly when it has its four notes.
   claim if move is :record {
-    result == (old @round is some(round) and round.hand.is_ready())
+    result == (old @round is some(round) and round.draft().notes.size == 4)
   }
 
-  // Only one layer is ever erased.
-  claim if old @erased is not none { @erased == old @erased }
+  // Every other move is accepted exactly when it's allowed, too.
+  claim if move is :redraw { result == old @allows_redraw() }
+  claim if move is :erase(singer) { result == old @allows_erasing(singer) }
+  claim if move is :place(card, beat) {
+    result == (old @round is some(round) and round.hand.has_room_for(card, beat))
+  }
+
+  claim if move is :lift(card) {
+    result == (old @round is some(round) and 0 <= card < round.hand.cards.size)
+  }
+
+  // Until it's recorded, a round keeps its singer and its request, and its cards change only as the
+  // move says.
+  claim if result and move is not :record and old @round is some(was) {
+    @round is some(now)
+      and now.singer == was.singer
+      and now.request == was.request
+      and now.follows(was, move)
+  }
+
+  // A round has one favor, which a redraw or an erasure spends, and no move gets it back.
+  claim if result and move is :redraw | :erase(_) {
+    not old @has_spent_favor() and @has_spent_favor()
+  }
+
+  claim if old @has_spent_favor() { @has_spent_favor() or (result and move is :record) }
+
+  // The next round has the deal's own cards, however this one was played.
+  claim @deal == old @deal
+  claim if result and move is :record and @round is some(next) { next.is_freshly_dealt(@deal) }
+
+  // A redraw changes nothing that's heard.
+  claim if move is :redraw { @heard() == old @heard() }
+
+  // Only one layer is ever erased, and only when the player asks.
+  claim if old @erased is not none or move is not :erase(_) { @erased == old @erased }
 
   // A round is scored on exactly the layers that were heard, and past scores never change.
   claim if result and move is :record and old @round is some(round) {

@@ -38,7 +38,7 @@ pub fn Hand.new(deck: [Pitch]) -> Hand {
   Hand { cards: deck[..hand_size].map(pitch => Card { pitch }), stock: deck[hand_size..] }
 }
 
-pub spec fn Hand.pitches(self) -> [Pitch] { @cards.map(card => card.pitch) }
+spec fn Hand.pitches(self) -> [Pitch] { @cards.map(card => card.pitch) }
 
 pub fn Hand.notes(self) -> List<Note> {
   // The notes are the placed cards, each once, at its own pitch and on its own beat.
@@ -64,26 +64,27 @@ pub fn Hand.is_ready(self) -> Bool {
 
 pub fn Hand.card_on(self, beat: Beat) -> Int? { @cards.find_where(card => card.beat == beat) }
 
+// Only a fifth note is refused.
+pub spec fn Hand.has_room_for(self, card: Int, beat: Beat) -> Bool {
+  0 <= card < @cards.size
+    and (@notes().size < 4 or @cards[card].beat is not none or @cards.any(it => it.beat == beat))
+}
+
+// The card is now on `to`. No card has changed its pitch, and no other has moved unless it was on
+// that beat.
+pub spec fn Hand.has_moved(self, before: Hand, card: Int, to: Beat?) -> Bool {
+  @pitches() == before.pitches() and @stock == before.stock and every at, was in before.cards {
+    @cards[at].beat == if at == card { to } else if was.beat == to { none } else { was.beat }
+  }
+}
+
 // A singer has one note to a beat, so a card that was there comes back to the hand. Returns false
 // if there's no such card, or if the layer has no room for it.
 pub fn Hand.place(edit self, card: Int, beat: Beat) -> Bool {
   claim result or identical(self, old self)
   claim if result { @cards[card].beat == beat }
-
-  // Only a fifth note is refused.
-  claim result
-    == (0 <= card < @cards.size
-      and (not old @is_ready()
-        or old @cards[card].beat is not none
-        or old @cards.any(other => other.beat == beat)))
-
-  // No card changes its pitch, and no other card moves unless it was on that beat.
-  claim @pitches() == old @pitches() and @stock == old @stock
-  claim every at, other in old @cards {
-    if result and at != card {
-      @cards[at].beat == if other.beat == beat { none } else { other.beat }
-    }
-  }
+  claim result == old @has_room_for(card, beat)
+  claim if result { @has_moved(old self, card, beat) }
 
   if not (0 <= card < @cards.size) { return false }
   if @card_on(beat) is some(other) {
@@ -98,10 +99,7 @@ pub fn Hand.place(edit self, card: Int, beat: Beat) -> Bool {
 
 pub fn Hand.lift(edit self, card: Int) -> Bool {
   claim result == (0 <= card < @cards.size)
-  claim @pitches() == old @pitches() and @stock == old @stock
-  claim every at, other in old @cards {
-    @cards[at].beat == if at == card { none } else { other.beat }
-  }
+  claim @has_moved(old self, card, none)
 
   if not (0 <= card < @cards.size) { return false }
   @cards[card].beat = none
@@ -117,6 +115,7 @@ pub spec fn Hand.is_redraw_of(self, before: Hand) -> Bool {
 // Swaps the cards that aren't placed for just enough to finish the layer, which leaves no spare.
 pub fn Hand.redraw(edit self) {
   claim @is_redraw_of(old self)
+  claim @notes() == old @notes()
 
   @cards.retain(card => card.beat is not none)
   for pitch in @stock[..notes_per_layer - @cards.size] { @cards.push(Card { pitch }) }
