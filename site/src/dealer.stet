@@ -25,6 +25,7 @@ pub fn choose_request(
   edit rng: Rng,
 ) -> Request {
   claim needs_new_notes(result, layers)
+  claim not asked.has(result.pattern) and result.pattern.first_round <= round
 
   // Later goals are fitted to two other hands, so the player's own may fall short of one. That's
   // what makes a redraw worth its risk.
@@ -36,7 +37,7 @@ pub fn choose_request(
 
   choices = patterns_for(round, asked, edit rng)
   for pattern in choices {
-    var reach = Int.max_value()
+    var reach = patterns.places(pattern).size
     for trial in trial_hands {
       reach = min(reach, rehearse(pattern, layers, trial, edit rng))
     }
@@ -50,6 +51,9 @@ pub fn choose_request(
 
 // The patterns that this round may ask for, with the three-note ones first once they're allowed.
 fn patterns_for(round: Singer, asked: [Pattern], edit rng: Rng) -> List<Pattern> {
+  claim every pattern in result { not asked.has(pattern) and pattern.first_round <= round }
+  claim if asked.size <= round { not result.is_empty() }
+
   var choices = Pattern.all.filter(it => it.first_round <= round and not asked.has(it))
   rng.shuffle(edit choices)
   choices.sort_by(pattern => pattern.first_round < gentle_rounds)
@@ -57,8 +61,8 @@ fn patterns_for(round: Singer, asked: [Pattern], edit rng: Rng) -> List<Pattern>
 }
 
 // The goal is about three quarters of the way from what's sung already to `reach`.
-fn make_request(pattern: Pattern, layers: [Layer], reach: Int) -> Request {
-  claim needs_new_notes(result, layers)
+fn make_request(pattern: Pattern, layers: [Layer], reach: Size) -> Request {
+  claim needs_new_notes(result, layers) and result.pattern == pattern
 
   sung = combinations(pattern, layers).size
   var goal = max(sung + 1, reach - (reach - sung) / 4)
@@ -76,10 +80,10 @@ fn make_request(pattern: Pattern, layers: [Layer], reach: Int) -> Request {
 
 // The most combinations that a short search can make by adding a layer of these cards. It swaps two
 // cards or two beats at a time, and keeps each swap that does no harm.
-fn rehearse(pattern: Pattern, layers: [Layer], cards: [Pitch], edit rng: Rng) -> Int {
+fn rehearse(pattern: Pattern, layers: [Layer], cards: [Pitch], edit rng: Rng) -> Size {
   var choir: List<Layer> = copy layers
   var kept = Seating { cards, beats: List.filled_by(beat_count, beat => beat) }
-  var best = 0
+  var best: Size = 0
   for _ in 0..rehearsal_steps {
     tried = kept.shaken(edit rng)
     choir.push(tried.layer())
@@ -93,6 +97,7 @@ fn rehearse(pattern: Pattern, layers: [Layer], cards: [Pitch], edit rng: Rng) ->
 
 // The first four cards are sung on the first four beats.
 type Seating { cards: List<Pitch>, beats: List<Beat> }
+  where cards.size == hand_size and beats.size == beat_count
 
 // Who sings a layer makes no difference to the judge.
 fn Seating.layer(self) -> Layer {

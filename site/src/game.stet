@@ -80,6 +80,7 @@ pub type Game {
 pub Game is Json
 
 pub fn Game.new(deal: Deal) -> Game {
+  claim never panics
   claim result.deal == deal and result.layers.is_empty() and result.erased is none
   claim result.round is some(round) and round.is_freshly_dealt(deal)
 
@@ -166,6 +167,7 @@ spec fn Round.follows(self, was: Round, move: Move) -> Bool {
 
 // Returns false if the rules don't allow the move.
 pub fn Game.play(edit self, move: Move) -> Bool {
+  claim never panics
   claim result or identical(self, old self)
 
   // The recorded layers stay just as they are, unless one is added or erased.
@@ -212,6 +214,11 @@ pub fn Game.play(edit self, move: Move) -> Bool {
   // The next round has the deal's own cards, however this one was played.
   claim @deal == old @deal
   claim if result and move is :record and @round is some(next) { next.is_freshly_dealt(@deal) }
+
+  // No pattern is asked for twice.
+  claim if result and move is :record and @round is some(next) {
+    every tally in @tallies { tally.request.pattern != next.request.pattern }
+  }
 
   // A redraw changes nothing that's heard.
   claim if move is :redraw { @heard() == old @heard() }
