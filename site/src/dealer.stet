@@ -26,6 +26,7 @@ pub fn choose_request(
 ) -> Request {
   claim needs_new_notes(result, layers)
   claim not asked.has(result.pattern) and result.pattern.first_round <= round
+  claim result.goal <= patterns.places(result.pattern).size + 1
 
   // Later goals are fitted to two other hands, so the player's own may fall short of one. That's
   // what makes a redraw worth its risk.
@@ -63,6 +64,7 @@ fn patterns_for(round: Singer, asked: [Pattern], edit rng: Rng) -> List<Pattern>
 // The goal is about three quarters of the way from what's sung already to `reach`.
 fn make_request(pattern: Pattern, layers: [Layer], reach: Size) -> Request {
   claim needs_new_notes(result, layers) and result.pattern == pattern
+  claim result.goal <= max(reach, patterns.places(pattern).size + 1)
 
   sung = combinations(pattern, layers).size
   var goal = max(sung + 1, reach - (reach - sung) / 4)

@@ -4,8 +4,9 @@ import json { Json }
 import random
 import ./dealer { needs_new_notes }
 import ./hand { Card, Hand, hand_size, shuffled_deck }
-import ./judge { Request, Tally, Verdict, is_met }
+import ./judge { Request, Tally, Verdict, is_met, most_clashes }
 import ./music { Beat, Layer, Note, Singer, are_on_different_beats, round_count, without }
+import ./patterns { places }
 
 // A deal's number fixes the cards of all six rounds.
 pub type Deal = Int where 0 <= it <= 99_999_999
@@ -68,6 +69,12 @@ pub type Game {
     round.hand.cards.size == if round.favor == :redrew { 4 } else { 5 }
   }
   claim if @round?.favor == :erased { @erased is not none }
+  // Goals and counts are limited by the room on the loop, so a save can't hang the page or overflow
+  // the score.
+  claim if @round is some(round) { round.request.goal <= places(round.request.pattern).size + 1 }
+  claim every tally in @tallies {
+    tally.combinations <= places(tally.request.pattern).size and tally.clashes <= most_clashes
+  }
   // No method, even one that's added later, loses a layer that the player didn't erase, or changes
   // the request in the middle of a round.
   claim every pub method {
@@ -130,7 +137,12 @@ pub fn Game.verdict(self) -> Verdict? {
   judge.judge(round.request, @heard())
 }
 
-pub fn Game.score(self) -> Int { @tallies.sum(tally => tally.points()) }
+pub fn Game.score(self) -> Int {
+  claim never panics
+
+  @tallies.sum(tally => tally.points())
+}
+
 pub fn Game.requests_met(self) -> Int { @tallies.count(tally => tally.is_met()) }
 
 spec fn Game.has_spent_favor(self) -> Bool { @round is some(round) and round.favor != :unused }

@@ -5,6 +5,7 @@ import ./patterns { Combination, Pattern }
 
 pub const request_bonus = 50
 pub const clash_cost = 10
+pub const most_clashes = beat_count * (pitch_count - 1)
 
 // A request is met by `goal` or more combinations of its pattern.
 pub data Request is Json { pattern: Pattern, goal: Int }
@@ -59,6 +60,7 @@ fn clashes(layers: [Layer]) -> List<Note> {
   // Each pair of notes a step apart is listed once, however many singers have them.
   claim every note: Note { result.has(note) == is_clash(layers, note) }
   claim every later in 0..result.size { not result[..later].has(result[later]) }
+  claim result.size <= most_clashes
 
   var found = List<Note>()
   for beat in 0..beat_count {

@@ -72,3 +72,10 @@ test "a saved round agrees with the redraw or erasure that it has used" {
   expect is_refused("unused", "erased")
   expect is_refused(cards, cards_on([none, none, none, none]))
 }
+
+// The page draws a diamond for each combination that's asked for, so a huge goal would hang it.
+test "a saved game's goal and counts are ones that a round could have" {
+  expect is_refused(`"goal":3`, `"goal":5000`)
+  expect is_refused(`"combinations":1`, `"combinations":5000`)
+  expect is_refused(`"clashes":0`, `"clashes":5000`)
+}
