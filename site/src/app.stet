@@ -15,6 +15,9 @@ import ./welcome { Welcome }
 
 with Speaker = BrowserSpeaker {}
 
+// Nothing reaches the speaker but the choir's cues, and a card that's picked up.
+claim never uses BrowserSpeaker.sing except [conductor.conduct, conductor.audition]
+
 view Page() {
   task follow_link { await deals.accept_challenge() }
 

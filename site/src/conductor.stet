@@ -1,7 +1,7 @@
 // Keeps time, and gives the speaker each beat's notes just before they're due.
-import ./music { Beat, Voice, beat_count, voices_on }
+import ./cues { cue }
+import ./music { Beat, Voice, beat_count }
 import ./session
-import ./song
 import ./speaker { Speaker }
 
 pub const beat_time = 500ms
@@ -51,8 +51,19 @@ task keep_time {
   restart on session.is_over
 
   @pulse = none
+  await conduct()
+  @pulse = none
+  @playback = :waiting
+}
+
+// Returns once there's no more to sing.
+fn conduct() {
+  // The speaker gets each cue just as it is, and no beat is skipped or repeated.
+  claim before Speaker.sing(voices, _) { last cue returned some(sung) and voices == sung }
+  claim before cue(_, step) { step == Speaker.sing.calls.size }
+
   var due = Clock.monotonic() + lead_time, step = 0
-  while voices_at(step) is some(sung) {
+  while session.current is some(game) and cue(game, step) is some(sung) {
     // After a long stall, as when a laptop sleeps, the loop goes on without catching up.
     now = Clock.monotonic()
     if due < now { due = now }
@@ -62,15 +73,4 @@ task keep_time {
     (due, step) = (due + beat_time, step + 1)
     await sleep(due - Clock.monotonic() - lead_time)
   }
-
-  @pulse = none
-  @playback = :waiting
-}
-
-// Returns none once there's no more to sing. The loop never ends, but the song does.
-fn voices_at(step: Size) -> List<Voice>? {
-  game = try session.current
-  if not session.is_over { return voices_on(game.heard(), step % beat_count) }
-  if step >= song.length_in_beats(game.layers) { return none }
-  song.voices_at(game.layers, step)
 }
