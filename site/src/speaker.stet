@@ -11,7 +11,11 @@ pub port Speaker {
 
 var audio: AudioContext? = none
 var room: Hall? = none
-var has_notes_waiting = false
+
+type Sound = picked_card | beat
+
+// The sounds that are waiting for the audio clock to start.
+var waiting: List<Sound> = []
 
 pub data BrowserSpeaker {}
 
@@ -33,10 +37,14 @@ fn open_audio() {
 fn schedule(voices: [Voice], delay: Duration) {
   context = @audio else return
 
-  // One beat may wait for the audio clock to start. Any more would pile up and sound all at once.
-  is_stopped = context.state != :running
-  if is_stopped and @has_notes_waiting { return }
-  @has_notes_waiting = is_stopped
+  // One beat may wait, beside the card that woke the choir. Any more would all sound at once.
+  if context.state == :running {
+    @waiting.clear()
+  } else {
+    sound = if delay == 0s { Sound.picked_card } else { Sound.beat }
+    if @waiting.has(sound) { return }
+    @waiting.push(sound)
+  }
 
   time = context.current_time + delay.float_seconds()
   if edit @room is some(open) {

@@ -1,0 +1,147 @@
+#!/usr/bin/env python3
+"""Opens the built site in Chromium, and checks the notes that it hands to Web Audio.
+
+The page tests listen at the Speaker port, so this covers the stretch from there on.
+"""
+import functools, http.server, json, os, shutil, subprocess, tempfile, threading, time
+
+# Notes each sound that's started, as its singer (by where they stand) and its strongest pitch.
+# The audio's clock stands still, so `leads` has just how far ahead the page put each sound.
+# While `isHeld` is set, the audio says that it hasn't started, as on a device that's slow to wake.
+EAR = """
+window.heard = [];
+window.leads = [];
+window.isHeld = false;
+Object.defineProperty(AudioContext.prototype, "currentTime", { get: () => 1000 });
+Object.defineProperty(AudioContext.prototype, "state", {
+  get: () => isHeld ? "suspended" : "running",
+});
+const source = AudioBufferSourceNode.prototype, { connect, start } = source;
+source.connect = function (panner) {
+  this.singer = "ABCDEF"[Math.round((panner.pan.value + 0.5) * 5)];
+  return connect.call(this, panner);
+};
+source.start = function (time) {
+  const levels = [246.9, 277.2, 311.1, 329.6, 370.0, 415.3].map(hertz => {
+    let across = 0, up = 0;
+    this.buffer.getChannelData(0).forEach((sample, at) => {
+      const angle = 2 * Math.PI * hertz * at / this.buffer.sampleRate;
+      across += sample * Math.cos(angle);
+      up += sample * Math.sin(angle);
+    });
+    return Math.hypot(across, up);
+  });
+  heard.push(this.singer + "drmfsl"[levels.indexOf(Math.max(...levels))]);
+  leads.push(time - 1000);
+  start.call(this, time);
+};
+"""
+
+
+def layer(singer, line):
+    notes = [{"beat": at, "pitch": "drmfsl".index(it)} for at, it in enumerate(line) if it != "."]
+    return {"singer": singer, "notes": notes}
+
+
+PAST_ROUND = {"request": {"pattern": "leaps", "goal": 2}, "combinations": 2, "clashes": 0}
+GAME = {
+    "deal": 1,
+    "layers": [layer(0, "dr..fs.."), layer(1, "s..d.l.l")],
+    "tallies": [PAST_ROUND, PAST_ROUND],
+    "round": {
+        "singer": 2,
+        "request": {"pattern": "rising", "goal": 3},
+        "hand": {"cards": [{"pitch": 2}] * 5, "stock": [3] * 4},
+        "favor": "unused",
+    },
+}
+ONE_TURN = "Ad Bs Ar Bd Af As Bl Bl".split()
+
+
+class Tab:
+    """Talks to Chromium's DevTools, which reads from descriptor 3 and writes to 4."""
+
+    def __init__(self, profile):
+        flags = ["--headless", "--mute-audio", "--remote-debugging-pipe"]
+        flags += ["--disable-background-networking", f"--user-data-dir={profile}"]
+        if os.geteuid() == 0:
+            flags.append("--no-sandbox")  # Chromium has none for root.
+        chromium = os.environ.get("CHROME_PATH") or shutil.which("chromium")
+        self.process = subprocess.Popen(
+            ["sh", "-c", 'exec "$@" 3<&0 4>&1 >/dev/null 2>&1', "sh", chromium, *flags],
+            stdin=subprocess.PIPE,
+            stdout=subprocess.PIPE,
+        )
+        self.session = {}
+        target = self.call("Target.createTarget", url="about:blank")
+        self.session = self.call("Target.attachToTarget", flatten=True, **target)
+        self.call("Page.enable")
+
+    def call(self, method, **params):
+        request = {"id": 1, "method": method, "params": params, **self.session}
+        self.process.stdin.write(json.dumps(request).encode() + b"\0")
+        self.process.stdin.flush()
+        while True:
+            reply = json.loads(b"".join(iter(lambda: self.process.stdout.read(1) or b"\0", b"\0")))
+            if "id" in reply:
+                return reply.get("result", {})
+
+    def run(self, code):
+        reply = self.call("Runtime.evaluate", expression=code, userGesture=True, returnByValue=True)
+        return reply.get("result", {}).get("value")
+
+    def wait_for(self, condition):
+        deadline = time.monotonic() + 60
+        while not self.run(f"Boolean({condition})"):
+            assert time.monotonic() < deadline, f"never saw {condition}"
+            time.sleep(0.05)
+
+    def click(self, selector):
+        self.wait_for(f"document.querySelector('{selector}')")
+        self.run(f"document.querySelector('{selector}').click()")
+
+    def close(self):
+        self.process.stdin.close()
+        self.process.wait()
+
+
+def check(tab, address):
+    saved = json.dumps(json.dumps({"game": GAME}))
+    tab.call("Page.addScriptToEvaluateOnNewDocument", source=f"{EAR} localStorage.choir = {saved};")
+    tab.call("Page.navigate", url=address)
+
+    # Every voice of the loop is sounded, a little ahead of its beat.
+    tab.click("#play")
+    tab.wait_for("heard.length >= 16")
+    heard, leads = tab.run("[heard, leads]")
+    assert heard[:16] == ONE_TURN * 2, heard
+    assert min(leads) >= 0 and 0 < max(leads) < 0.1, leads
+
+    # If the audio is slow to start after a reload, the picked card and the first beat wait for it.
+    # Later beats don't pile up.
+    tab.call("Page.reload")
+    tab.wait_for("heard.length == 0")
+    tab.run("isHeld = true")
+    tab.click("#card-1")
+    tab.wait_for("document.querySelector('.now:not(.beat-1)')")
+    heard = tab.run("heard")
+    assert heard == ["Cm", "Ad", "Bs"], heard
+    tab.run("isHeld = false")
+    tab.wait_for(f"heard.join(' ').includes('{' '.join(ONE_TURN)}')")
+
+
+class Files(http.server.SimpleHTTPRequestHandler):
+    def log_message(self, *_):
+        pass
+
+
+server = http.server.ThreadingHTTPServer(
+    ("127.0.0.1", 0), functools.partial(Files, directory=os.environ["SITE"])
+)
+threading.Thread(target=server.serve_forever, daemon=True).start()
+with tempfile.TemporaryDirectory(ignore_cleanup_errors=True) as profile:
+    tab = Tab(profile)
+    try:
+        check(tab, f"http://127.0.0.1:{server.server_port}/")
+    finally:
+        tab.close()
