@@ -58,8 +58,11 @@ task keep_time {
 
 // Returns once there's no more to sing.
 fn conduct() {
-  // The speaker gets each cue just as it is, and no beat is skipped or repeated.
-  claim before Speaker.sing(voices, _) { last cue returned some(sung) and voices == sung }
+  // The speaker gets the current game's cues just as they are, and no beat is skipped or repeated.
+  claim before Speaker.sing(voices, _) {
+    last cue(game) returned some(sung) and voices == sung and game == session.current
+  }
+
   claim before cue(_, step) { step == Speaker.sing.calls.size }
 
   var due = Clock.monotonic() + lead_time, step = 0

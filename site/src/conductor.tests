@@ -1,4 +1,4 @@
-import test_tabs { css, wait }
+import test_tabs { css, open_tab, wait }
 import ./music { syllable }
 import ./scenes { Listener, card, open_finale, open_third_round, place, text_of }
 import ./singers { name_of }
@@ -60,4 +60,17 @@ test "the song brings in the surviving layers one by one, and ends" {
   expect tab.count(css(".bead")) == 20
   tab.click("Listen")
   expect last_sung(1) == "Alba do"
+}
+
+test "what's placed or erased in another tab changes what this one sings" {
+  tab = open_third_round()
+  other = open_tab("/")
+  other.click("Listen")
+  other.click("Pause")
+  tab.click("Listen")
+  place(other, [(3, 3)])
+  other.click("Erase a layer")
+  other.click("Erase Alba for good")
+  wait(7.75s)
+  expect last_sung(8) == "Bruno so||Clio mi|Bruno do||Bruno la||Bruno la"
 }

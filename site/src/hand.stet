@@ -8,8 +8,17 @@ pub const notes_per_layer = 4
 const copies_of_each_card = 3
 
 pub fn shuffled_deck(edit rng: Rng) -> List<Pitch> {
+  claim every pitch: Pitch { result.count_of(pitch) == 3 }
+
   var deck = List<Pitch>()
-  for pitch in 0..pitch_count { deck.grow_by(copies_of_each_card, pitch) }
+  for pitch in 0..pitch_count {
+    invariant every other: Pitch {
+      deck.count_of(other) == if other < pitch { 3 } else { 0 }
+    }
+
+    deck.grow_by(copies_of_each_card, pitch)
+  }
+
   rng.shuffle(edit deck)
   deck
 }

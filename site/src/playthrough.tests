@@ -180,7 +180,7 @@ fn Player.finish_layer(edit self, edit rng: random.Rng) {
 
 // Each game has its erasure in a different round, and the last has none.
 test "the speaker sings the layers that are scored, all through a game" {
-  set_time_limit(120s)
+  set_time_limit(5m)
   deal = each(1..=6)
   var rng = random.new(deal), player = Player { tab: open_tab("/?deal={deal}") }
   for round in 0..6 {

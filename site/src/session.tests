@@ -1,6 +1,7 @@
 import test_tabs
 import ./hand { Card }
-import ./scenes { Listener, open_saved, text_of }
+import ./judge { Request }
+import ./scenes { Listener, open_round, open_saved, text_of }
 import ./speaker { Speaker }
 
 with test_tabs, Speaker = Listener {}
@@ -78,4 +79,14 @@ test "a saved game's goal and counts are ones that a round could have" {
   expect is_refused(`"goal":3`, `"goal":5000`)
   expect is_refused(`"combinations":1`, `"combinations":5000`)
   expect is_refused(`"clashes":0`, `"clashes":5000`)
+}
+
+test "a saved request isn't one that the layers meet, or would after an erasure" {
+  // Bruno sings two falling pairs.
+  expect is_refused(`"held","goal":3`, `"falling","goal":2`)
+  expect not is_refused(`"held","goal":3`, `"falling","goal":3`)
+
+  // Bruno spoils one of Alba's two rising pairs.
+  tab = open_round(["dr..fs..", "s..d.l.l"], Request { pattern: :rising, goal: 2 })
+  expect tab.is_visible("Begin")
 }
