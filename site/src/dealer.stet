@@ -70,6 +70,8 @@ fn make_request(pattern: Pattern, layers: [Layer], reach: Size) -> Request {
   var goal = max(sung + 1, reach - (reach - sung) / 4)
   for at, layer in layers {
     invariant goal > sung
+
+    // The goal stays above what erasing any of the layers so far would uncover.
     invariant every earlier in layers[..at] {
       goal > combinations(pattern, without(layers, earlier.singer)).size
     }

@@ -64,10 +64,6 @@ fn clashes(layers: [Layer]) -> List<Note> {
 
   var found = List<Note>()
   for beat in 0..beat_count {
-    invariant every note: Note {
-      found.has(note) == (note.beat < beat and is_clash(layers, note))
-    }
-
     for pitch in 0..pitch_count - 1 {
       invariant every note: Note {
         is_done = note.beat < beat or (note.beat == beat and note.pitch < pitch)
