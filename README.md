@@ -6,7 +6,7 @@ It's written in Stet, whose pages are experimental, and it has only been tried i
 
     stet run --watch                  # serves it at http://127.0.0.1:8080
     stet prove --thorough
-    stet test --thorough --scripts    # needs Chromium
+    stet test --thorough --scripts    # needs Chromium and Python
     stet release                      # writes the site to site/dist
 
 ## How to play
@@ -20,21 +20,35 @@ At the end you can save the song as a WAV file, or send a friend a link to the s
 
 ## The rules that it keeps
 
-The proofs are about calls that return, so they don't rule out a panic.
+It's proved that starting a game, making a move and working out a beat's notes never panic. The other proofs are about calls that return. No proof says what the page draws, or that a control makes the move that it names.
 
 **A recorded layer repeats the same notes on the same beats until it's erased.**
-- Proved: no move changes the recorded layers, except to add the one that you placed or remove the one that you erase. Only one is ever erased, and it never comes back. The notes worked out for a beat are just those that the layers have on it.
-- Only tested: that those notes reach the speaker on every turn of the loop.
+- Proved: a recorded layer has exactly four notes on four different beats, and they're the cards that you placed. Each past singer who isn't erased has exactly one layer.
+- Proved: no move changes the recorded layers, except to add the one that you placed or remove the one that you erase. Only one is ever erased, and it's never sung again.
+- Proved: on every turn of the loop, the notes sent to the speaker for a beat are just those that the current game's layers have on it, and no beat is skipped or repeated. The song brings in one layer each turn. That these notes are sent rests on Stet's experimental model of a page.
+- Only tested: the tempo, when the loop starts and stops, and that the speaker turns those notes into sound.
+- Notes are sent 80 ms early, so a move or a pause doesn't affect a beat that's due sooner than that. After a pause or a reload, the loop starts from beat 1.
 
 **Scoring uses exactly the layers you hear.**
-- Proved: a round is judged on the recorded layers and the one being placed, and never on an erased one. Every note of a counted combination is sung and doesn't clash, and every complete combination without a clash is counted. Past rounds' results never change.
-- Only tested: that the board and the speaker are given those same layers, that clashes and complete patterns are what the page's words say (against a separate model), and the sums that turn counts into points.
+- Proved: a round is judged on the layers that the loop sings, which are the recorded ones and the one being placed. Every note of a counted combination is sung and doesn't clash. Every complete combination without a clash is counted once, and so is every clash.
+- Proved: a round scores its combinations at the pattern's price, plus 50 if the request is met, less 10 for each clash, and never below 0. Another combination never lowers that, and another clash never raises it. The score rises by just those points, and past rounds' results never change.
+- Only tested: that each pattern's shapes are what the page's words say (against a separate model), each pattern's price, and that the board and the figures show what's judged.
 
 **The dealer never offers a request that the existing layers already satisfy on their own.**
-- Proved: at every point in a game, the recorded layers fall short of the open request, even after you erase one that was spoiling the others.
-- Only tested: that a saved game which breaks this isn't loaded, and that no pattern is asked for twice. Nothing promises that a request can be met.
+- Proved: at every point in a game, the recorded layers fall short of the open request, even after you erase one that was spoiling the others. A request stays the same throughout its round, and no pattern is asked for twice.
+- Nothing promises that a request can be met. The search that fits a goal to some cards is only tested.
 
-The rest is only tested, including the redraw, dragging, the figures on the page, and the sound. Tests measure the pitch of every voice, and the notes in a saved song.
+**A move is accepted exactly when the rules allow it.**
+- Proved: each round deals five cards from a deck with three of each note, and they depend only on the deal's number and the round. Placing and lifting cards never changes their notes, and only a fifth note is refused. A layer can be recorded exactly when it has four.
+- Proved: a round allows one redraw or one erasure, and never both. Until it has had either, you can redraw if fewer than four cards are placed, and erase any past singer if nobody has been erased.
+- Proved: a redraw leaves the placed cards on their beats, and swaps the rest for one fewer from the top of the deck. An erasure leaves your cards alone.
+
+**A saved game is checked each time that it's loaded.** It's set aside for the first screen if a singer's layer is missing or doubled, a layer isn't four notes on four beats, the hand has the wrong number of cards or two on a beat, there's too little left to redraw from, the request is met already, or a goal or a count is too large for the loop. It isn't checked that its cards came from its deal or that its past points were earned, so someone who edits their own save can cheat.
+
+The rest is only tested, including dragging and the sound.
+- playthrough.tests plays six whole games on the page, with redraws, erasures, pauses and reloads. It compares every beat with a model, and each round's board and points with what was just heard.
+- site/test/loudspeaker.py opens the built site in Chromium, and checks the singer and pitch of each note that reaches Web Audio, even if that's slow to start.
+- Other tests measure the pitch of every voice, and the notes in a saved song.
 
 ## The code
 
@@ -42,7 +56,7 @@ It's all in site/src.
 
 | | |
 |-|-|
-| Rules, with no vars or views | music, patterns, judge, hand, dealer, game, song |
+| Rules, with no vars or views | music, patterns, judge, hand, dealer, game, song, cues |
 | Sound | voice, hall, speaker, conductor, wav, keepsake |
 | State and input | session, deals, dragging, keys |
 | Views | app, welcome, playing, finale, board, threads, cards, request_card, choir, singers, favors, help |
