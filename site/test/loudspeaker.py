@@ -6,16 +6,10 @@ The page tests listen at the Speaker port, so this covers the stretch from there
 import functools, http.server, json, os, shutil, subprocess, tempfile, threading, time
 
 # Notes each sound that's started, as its singer (by where they stand) and its strongest pitch.
-# The audio's clock stands still, so `leads` has just how far ahead the page put each sound.
-# While `isHeld` is set, the audio says that it hasn't started, as on a device that's slow to wake.
+# `leads` has how far ahead of the audio's clock the page put each one.
 EAR = """
 window.heard = [];
 window.leads = [];
-window.isHeld = false;
-Object.defineProperty(AudioContext.prototype, "currentTime", { get: () => 1000 });
-Object.defineProperty(AudioContext.prototype, "state", {
-  get: () => isHeld ? "suspended" : "running",
-});
 const source = AudioBufferSourceNode.prototype, { connect, start } = source;
 source.connect = function (panner) {
   this.singer = "ABCDEF"[Math.round((panner.pan.value + 0.5) * 5)];
@@ -32,9 +26,20 @@ source.start = function (time) {
     return Math.hypot(across, up);
   });
   heard.push(this.singer + "drmfsl"[levels.indexOf(Math.max(...levels))]);
-  leads.push(time - 1000);
+  leads.push(time - this.context.currentTime);
+  window.audio = this.context;
   start.call(this, time);
 };
+"""
+
+# Stops the audio's clock, so that `leads` doesn't depend on the machine's speed. While `isHeld` is
+# set, the audio says that it hasn't started, as on a device that's slow to wake.
+STILL_CLOCK = """
+window.isHeld = false;
+Object.defineProperty(AudioContext.prototype, "currentTime", { get: () => 1000 });
+Object.defineProperty(AudioContext.prototype, "state", {
+  get: () => isHeld ? "suspended" : "running",
+});
 """
 
 
@@ -64,6 +69,7 @@ class Tab:
     def __init__(self, profile):
         flags = ["--headless", "--mute-audio", "--remote-debugging-pipe"]
         flags += ["--disable-background-networking", f"--user-data-dir={profile}"]
+        flags.append("--autoplay-policy=document-user-activation-required")  # As people have it.
         if os.geteuid() == 0:
             flags.append("--no-sandbox")  # Chromium has none for root.
         chromium = os.environ.get("CHROME_PATH") or shutil.which("chromium")
@@ -72,10 +78,23 @@ class Tab:
             stdin=subprocess.PIPE,
             stdout=subprocess.PIPE,
         )
+        self.target = None
+
+    def open(self, fakes=""):
+        """Opens the saved game in a new tab, which nobody has touched, in place of the last."""
         self.session = {}
-        target = self.call("Target.createTarget", url="about:blank")
-        self.session = self.call("Target.attachToTarget", flatten=True, **target)
+        if self.target:
+            self.call("Target.closeTarget", **self.target)
+        self.target = self.call("Target.createTarget", url="about:blank")
+        self.session = self.call("Target.attachToTarget", flatten=True, **self.target)
         self.call("Page.enable")
+        size = {"width": 390, "height": 844, "deviceScaleFactor": 1, "mobile": True}
+        self.call("Emulation.setDeviceMetricsOverride", **size)
+        saved = json.dumps(json.dumps({"game": GAME}))
+        source = f"{EAR} {fakes} localStorage.choir = {saved};"
+        self.call("Page.addScriptToEvaluateOnNewDocument", source=source)
+        self.call("Page.navigate", url=f"http://127.0.0.1:{server.server_port}/")
+        self.wait_for("document.querySelector('#play')")
 
     def call(self, method, **params):
         request = {"id": 1, "method": method, "params": params, **self.session}
@@ -86,8 +105,8 @@ class Tab:
             if "id" in reply:
                 return reply.get("result", {})
 
-    def run(self, code):
-        reply = self.call("Runtime.evaluate", expression=code, userGesture=True, returnByValue=True)
+    def run(self, code, **options):
+        reply = self.call("Runtime.evaluate", expression=code, returnByValue=True, **options)
         return reply.get("result", {}).get("value")
 
     def wait_for(self, condition):
@@ -98,17 +117,28 @@ class Tab:
 
     def click(self, selector):
         self.wait_for(f"document.querySelector('{selector}')")
-        self.run(f"document.querySelector('{selector}').click()")
+        self.run(f"document.querySelector('{selector}').click()", userGesture=True)
+
+    def middle_of(self, selector):
+        box = self.run(f"document.querySelector('{selector}').getBoundingClientRect().toJSON()")
+        return {"x": box["x"] + box["width"] / 2, "y": box["y"] + box["height"] / 2}
+
+    def touch(self, first, *others):
+        """Puts a finger on one element, moves it slowly to each of the others, and lifts it."""
+        self.call("Input.dispatchTouchEvent", type="touchStart", touchPoints=[self.middle_of(first)])
+        for selector in others:
+            point = self.middle_of(selector)
+            self.call("Input.dispatchTouchEvent", type="touchMove", touchPoints=[point])
+            time.sleep(0.7)
+        self.call("Input.dispatchTouchEvent", type="touchEnd", touchPoints=[])
 
     def close(self):
         self.process.stdin.close()
         self.process.wait()
 
 
-def check(tab, address):
-    saved = json.dumps(json.dumps({"game": GAME}))
-    tab.call("Page.addScriptToEvaluateOnNewDocument", source=f"{EAR} localStorage.choir = {saved};")
-    tab.call("Page.navigate", url=address)
+def check_notes(tab):
+    tab.open(STILL_CLOCK)
 
     # Every voice of the loop is sounded, a little ahead of its beat.
     tab.click("#play")
@@ -130,6 +160,13 @@ def check(tab, address):
     tab.wait_for(f"heard.join(' ').includes('{' '.join(ONE_TURN)}')")
 
 
+def check_starting(tab):
+    """A browser is silent until it's clicked or a key is pressed, and a finger's move is neither."""
+    tab.open()
+    tab.touch("#card-1", ".beat-7")
+    tab.wait_for("heard.includes('Ar') && audio.state == 'running'")
+
+
 class Files(http.server.SimpleHTTPRequestHandler):
     def log_message(self, *_):
         pass
@@ -142,6 +179,7 @@ threading.Thread(target=server.serve_forever, daemon=True).start()
 with tempfile.TemporaryDirectory(ignore_cleanup_errors=True) as profile:
     tab = Tab(profile)
     try:
-        check(tab, f"http://127.0.0.1:{server.server_port}/")
+        check_notes(tab)
+        check_starting(tab)
     finally:
         tab.close()
