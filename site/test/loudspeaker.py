@@ -3,7 +3,7 @@
 
 The page tests listen at the Speaker port, so this covers the stretch from there on.
 """
-import functools, http.server, json, os, shutil, subprocess, tempfile, threading, time
+import copy, functools, http.server, json, os, shutil, subprocess, tempfile, threading, time
 
 # Notes each sound that's started, as its singer (by where they stand) and its strongest pitch.
 # `leads` has how far ahead of the audio's clock the page put each one.
@@ -80,7 +80,7 @@ class Tab:
         )
         self.target = None
 
-    def open(self, fakes=""):
+    def open(self, fakes="", game=GAME):
         """Opens the saved game in a new tab, which nobody has touched, in place of the last."""
         self.session = {}
         if self.target:
@@ -90,7 +90,7 @@ class Tab:
         self.call("Page.enable")
         size = {"width": 390, "height": 844, "deviceScaleFactor": 1, "mobile": True}
         self.call("Emulation.setDeviceMetricsOverride", **size)
-        saved = json.dumps(json.dumps({"game": GAME}))
+        saved = json.dumps(json.dumps({"game": game}))
         source = f"{EAR} {fakes} localStorage.choir = {saved};"
         self.call("Page.addScriptToEvaluateOnNewDocument", source=source)
         self.call("Page.navigate", url=f"http://127.0.0.1:{server.server_port}/")
@@ -132,6 +132,17 @@ class Tab:
             time.sleep(0.7)
         self.call("Input.dispatchTouchEvent", type="touchEnd", touchPoints=[])
 
+    def mouse(self, first, *others):
+        """The same with the mouse."""
+        steps = [("mousePressed", first), *(("mouseMoved", it) for it in others)]
+        for kind, selector in [*steps, ("mouseReleased", steps[-1][1])]:
+            point = self.middle_of(selector)
+            self.call("Input.dispatchMouseEvent", type=kind, button="left", clickCount=1, **point)
+
+    def press(self, key):
+        for kind in ["keyDown", "keyUp"]:
+            self.call("Input.dispatchKeyEvent", type=kind, key=key, text=key)
+
     def close(self):
         self.process.stdin.close()
         self.process.wait()
@@ -161,10 +172,22 @@ def check_notes(tab):
 
 
 def check_starting(tab):
-    """A browser is silent until it's clicked or a key is pressed, and a finger's move is neither."""
-    tab.open()
-    tab.touch("#card-1", ".beat-7")
-    tab.wait_for("heard.includes('Ar') && audio.state == 'running'")
+    """However the player begins, the loop is really sounded, from its first beat.
+
+    A browser is silent until it's clicked or a key is pressed, and a finger's move is neither.
+    """
+    game = copy.deepcopy(GAME)
+    game["round"]["hand"]["cards"][4] = {"pitch": 2, "beat": 4}
+    paths = [["#play"], ["#card-1"], [".beat-5"], ["#card-1", ".beat-7"], [".beat-5", ".beat-7"]]
+    ways = [(way, path) for way in [tab.touch, tab.mouse] for path in paths]
+    ways += [(tab.press, [key]) for key in "pa5"]
+    for way, path in ways:
+        print("starting by", way.__name__, *path, flush=True)
+        tab.open(game=game)
+        way(*path)
+        tab.wait_for("heard.includes('Ar') && audio.state == 'running'")
+        heard = [note for note in tab.run("heard") if note != "Cm"]
+        assert heard[:2] == ONE_TURN[:2], heard
 
 
 class Files(http.server.SimpleHTTPRequestHandler):
