@@ -35,14 +35,14 @@ pub fn toggle() {
   @pulse = none
 }
 
-// Starts the loop, unless the player has paused it.
+// Starts the loop, unless the player has paused it. A browser allows that only during a click, a
+// key press or the end of a drag.
 pub fn wake() {
   if @playback != :paused { play() }
 }
 
 // Lets the player hear the card that they've picked up.
 pub fn audition(voice: Voice) {
-  wake()
   if @is_playing { Speaker.sing([voice], 0s) }
 }
 

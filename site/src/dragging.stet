@@ -1,6 +1,7 @@
 // Carries a card from the hand to a beat, or from one beat to another.
 import page
 import extra/gestures
+import ./conductor
 import ./music { Beat, beat_count, syllable }
 import ./session
 
@@ -29,7 +30,7 @@ pub fn press(event: PointerEvent, card: Int?) {
 pub fn move(event: PointerEvent) {
   held = grip_of(event) else return
   if @pointers.move(event) is none { return }
-  if not @has_dragged and session.picked != held.card { session.pick(held.card) }
+  if not @has_dragged and session.picked != held.card { session.pick(held.card, is_dragged: true) }
   @has_dragged = true
   @grip = Grip { ..held, at: (event.client_x, event.client_y) }
 }
@@ -37,7 +38,11 @@ pub fn move(event: PointerEvent) {
 // A card that's dropped off the board goes back to the hand.
 pub fn drop(event: PointerEvent) {
   if grip_of(event) is none { return }
-  if @carried is some(held) { land(held.card, beat_under(event)) }
+  if @carried is some(held) {
+    land(held.card, beat_under(event))
+    conductor.wake()
+  }
+
   @grip = none
 }
 

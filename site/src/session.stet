@@ -44,10 +44,12 @@ fn play(move: Move) {
 }
 
 // Picks a card up from the hand or the board, or puts it down if it's picked already.
-pub fn pick(card: Int) {
+// A card that's being dragged leaves the choir asleep until it's dropped.
+pub fn pick(card: Int, is_dragged: Bool = false) {
   if @picked == card { return put_down() }
   open = @round else return
   pitch = open.hand.cards.get(card)?.pitch else return
+  if not is_dragged { conductor.wake() }
   conductor.audition(Voice { singer: open.singer, pitch })
   play(:lift(card))
   @picked = card

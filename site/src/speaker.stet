@@ -4,7 +4,7 @@ import ./hall { Hall }
 import ./music { Voice }
 
 pub port Speaker {
-  // A browser allows sound only if this is called during a click or a key press.
+  // A browser allows sound only if this is called during a click, a key press or the end of a drag.
   wake()
   sing(voices: [Voice], delay: Duration)
 }
