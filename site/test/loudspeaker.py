@@ -42,6 +42,26 @@ Object.defineProperty(AudioContext.prototype, "state", {
 });
 """
 
+# Makes each note take `cost` ms to synthesize, by moving the page's clock and the audio's on. No
+# other time passes while the page's code runs, so the results don't depend on the machine's speed.
+SLOW_DEVICE = """
+const realNow = performance.now.bind(performance), { copyToChannel } = AudioBuffer.prototype;
+let spent = 0, frozen = null;
+performance.now = () => {
+  if (frozen === null) {
+    frozen = realNow();
+    queueMicrotask(() => frozen = null);
+  }
+  return frozen + spent;
+};
+AudioBuffer.prototype.copyToChannel = function (...args) {
+  spent += cost;
+  copyToChannel.apply(this, args);
+};
+Object.defineProperty(AudioContext.prototype, "currentTime", { get: () => performance.now() / 1000 });
+Object.defineProperty(AudioContext.prototype, "state", { get: () => "running" });
+"""
+
 
 def layer(singer, line):
     notes = [{"beat": at, "pitch": "drmfsl".index(it)} for at, it in enumerate(line) if it != "."]
@@ -190,6 +210,14 @@ def check_starting(tab):
         assert heard[:2] == ONE_TURN[:2], heard
 
 
+def check_slow_device(tab):
+    tab.open(f"window.cost = 300; {SLOW_DEVICE}")
+    tab.click("#play")
+    tab.wait_for("heard.length >= 2")
+    leads = tab.run("leads")
+    assert min(leads) >= 0, leads
+
+
 class Files(http.server.SimpleHTTPRequestHandler):
     def log_message(self, *_):
         pass
@@ -204,5 +232,6 @@ with tempfile.TemporaryDirectory(ignore_cleanup_errors=True) as profile:
     try:
         check_notes(tab)
         check_starting(tab)
+        check_slow_device(tab)
     finally:
         tab.close()
