@@ -6,10 +6,11 @@ The page tests listen at the Speaker port, so this covers the stretch from there
 import copy, functools, http.server, json, os, shutil, subprocess, tempfile, threading, time
 
 # Notes each sound that's started, as its singer (by where they stand) and its strongest pitch.
-# `leads` has how far ahead of the audio's clock the page put each one.
+# `leads` has how far ahead of the audio's clock the page put each one, and `onsets` when it sounds.
 EAR = """
 window.heard = [];
 window.leads = [];
+window.onsets = [];
 const source = AudioBufferSourceNode.prototype, { connect, start } = source;
 source.connect = function (panner) {
   this.singer = "ABCDEF"[Math.round((panner.pan.value + 0.5) * 5)];
@@ -27,6 +28,7 @@ source.start = function (time) {
   });
   heard.push(this.singer + "drmfsl"[levels.indexOf(Math.max(...levels))]);
   leads.push(time - this.context.currentTime);
+  onsets.push(Math.max(time, this.context.currentTime));
   window.audio = this.context;
   start.call(this, time);
 };
@@ -211,11 +213,19 @@ def check_starting(tab):
 
 
 def check_slow_device(tab):
-    tab.open(f"window.cost = 300; {SLOW_DEVICE}")
-    tab.click("#play")
-    tab.wait_for("heard.length >= 2")
-    leads = tab.run("leads")
-    assert min(leads) >= 0, leads
+    """However slow the device, a beat's notes sound together, and no beat crowds the one before."""
+    beats = [0, 0, 1, 3, 4, 5, 5, 7, 8, 8]
+    for cost in [30, 300]:
+        tab.open(f"window.cost = {cost}; {SLOW_DEVICE}")
+        tab.click("#play")
+        tab.wait_for("heard.length >= 10")
+        heard, leads, onsets = tab.run("[heard, leads, onsets]")
+        assert heard[:10] == ONE_TURN + ONE_TURN[:2], heard
+        for at in range(1, 10):
+            gap, beats_apart = round(onsets[at] - onsets[at - 1], 2), beats[at] - beats[at - 1]
+            is_right = gap >= beats_apart / 2 if beats_apart else gap == 0
+            assert is_right, f"{heard[at]} came {gap} s after {heard[at - 1]}, {beats_apart} beats on"
+        assert min(leads) >= 0, leads
 
 
 class Files(http.server.SimpleHTTPRequestHandler):
