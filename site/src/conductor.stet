@@ -9,6 +9,9 @@ pub const beat_time = 500ms
 // Notes are sent this early, so that a late timer doesn't make them late.
 const lead_time = 80ms
 
+// A beat that's late still gets this much notice, so that its notes can start together.
+const least_lead_time = 10ms
+
 // The choir is `waiting` until the player first does something, since a browser is silent till
 // then.
 type Playback = waiting | playing | paused
@@ -67,9 +70,11 @@ fn conduct() {
 
   var due = Clock.monotonic() + lead_time, step = 0
   while session.current is some(game) and cue(game, step) is some(sung) {
-    // After a long stall, as when a laptop sleeps, the loop goes on without catching up.
+    Speaker.prepare(sung)
+
+    // If that was slow, or the laptop has slept, the loop goes on without catching up.
     now = Clock.monotonic()
-    if due < now { due = now }
+    due = max(due, now + least_lead_time)
     Speaker.sing(sung, due - now)
     await sleep(due - Clock.monotonic())
     @pulse = Pulse { step, voices: sung }

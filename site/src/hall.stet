@@ -21,10 +21,16 @@ pub fn Hall.new(context: BaseAudioContext) -> Hall {
   Hall { context, stage, notes: Map() }
 }
 
-// `time` is in seconds, on the context's clock. Each singer is heard from where they're drawn.
-pub fn Hall.sing(edit self, sung: Voice, time: F64) {
+// Returns the note, which is slow to make the first time.
+pub fn Hall.prepare(edit self, sung: Voice) -> ignorable AudioBuffer {
   buffer = @notes.get(sung) else recording_of(sung)
   @notes[sung] = buffer
+  buffer
+}
+
+// `time` is in seconds, on the context's clock. Each singer is heard from where they're drawn.
+pub fn Hall.sing(edit self, sung: Voice, time: F64) {
+  buffer = @prepare(sung)
   side = F64(sung.singer) / F64(round_count - 1) - 0.5
   source = AudioBufferSourceNode(@context, buffer: buffer)
   source.connect(StereoPannerNode(@context, pan: side)).connect(@stage)

@@ -12,6 +12,7 @@ pub data Listener {}
 
 pub Listener is Speaker {
   fn wake(self) {}
+  fn prepare(self, _voices: [Voice]) {}
   fn sing(self, _voices: [Voice], _delay: Duration) {}
 }
 

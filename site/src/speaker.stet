@@ -6,6 +6,9 @@ import ./music { Voice }
 pub port Speaker {
   // A browser allows sound only if this is called during a click, a key press or the end of a drag.
   wake()
+
+  // Synthesizes any of these notes that are new, so that singing them takes no time.
+  prepare(voices: [Voice])
   sing(voices: [Voice], delay: Duration)
 }
 
@@ -21,6 +24,7 @@ pub data BrowserSpeaker {}
 
 pub BrowserSpeaker is Speaker {
   fn wake(self) { open_audio() }
+  fn prepare(self, voices: [Voice]) { synthesize(voices) }
   fn sing(self, voices: [Voice], delay: Duration) { schedule(voices, delay) }
 }
 
@@ -32,6 +36,12 @@ fn open_audio() {
   }
 
   resume()
+}
+
+fn synthesize(voices: [Voice]) {
+  if edit @room is some(open) {
+    for voice in voices { open.prepare(voice) }
+  }
 }
 
 fn schedule(voices: [Voice], delay: Duration) {
