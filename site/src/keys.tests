@@ -1,5 +1,5 @@
 import test_tabs
-import ./scenes { Listener, card, open_third_round }
+import ./scenes { Listener, card, open_third_round, place }
 import ./speaker { Speaker }
 
 with test_tabs, Speaker = Listener {}
@@ -11,4 +11,20 @@ test "a card stays on its beat if the beat's key is held a moment too long" {
   tab.key_repeat("3")
   tab.key_up("3")
   expect tab.name_of(card(3)) == "Card 3: mi, on beat 3"
+}
+
+test "holding any shortcut does just what its first press did" {
+  key = each(commands().map(command => command.keys))
+  tab = open_third_round()
+  place(tab, [(1, 1), (2, 2), (3, 3)])
+  if each(true, false) { tab.click(card(4)) } else { place(tab, [(4, 4)]) }
+  (modifier, rest) = key.cut('+')
+  held = rest else key
+  if rest is not none { tab.key_down(modifier) }
+  tab.key_down(held)
+  after_press = (tab.screen(), Speaker.sing.calls.size)
+  for _ in 0..2 {
+    tab.key_repeat(held)
+    expect (tab.screen(), Speaker.sing.calls.size) == after_press
+  }
 }
