@@ -30,6 +30,9 @@ fn commands() -> List<Command<Shortcut>> {
 
 pub fn press(event: KeyEvent) {
   shortcut = @listener.press(event, commands()) else return
+
+  // Most of these undo themselves when they're pressed again.
+  if event.repeat { return }
   match shortcut {
     :card(card) => session.pick(card)
     :beat(beat) => session.choose_beat(beat)
