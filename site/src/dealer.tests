@@ -1,4 +1,5 @@
 import random
+import ./game { Game }
 import ./notation { layers_of }
 
 test "the goal is above what the choir already sings" {
@@ -26,3 +27,36 @@ test "no request is met before a note is added" (round: Singer, layers: List<Lay
   expect not is_met(request, layers)
   expect request.pattern != :rising and request.pattern.first_round <= round
 }
+
+// Tries every way to add these cards to `notes`, on beats from `first` on, until there are four.
+fn can_meet(
+  request: Request,
+  layers: [Layer],
+  cards: [Pitch],
+  notes: [Note] = [],
+  first: Int = 0,
+) -> Bool {
+  max_depth 5
+
+  if notes.size == 4 {
+    return is_met(request, layers + [Layer { singer: 5, notes }])
+  }
+
+  for beat in first..8 {
+    for at, pitch in cards {
+      others = cards[..at] + cards[at + 1..]
+      placed = notes + [Note { beat, pitch }]
+      if can_meet(request, layers, others, notes: placed, first: beat + 1) { return true }
+    }
+  }
+
+  false
+}
+
+fn has_enough_cards(game: Game) -> Bool {
+  round = game.round else panic("the game isn't over")
+  can_meet(round.request, game.layers, round.hand.cards.map(card => card.pitch))
+}
+
+// Its cards are three dos and two mis.
+expect has_enough_cards(Game(225))
