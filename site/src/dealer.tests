@@ -60,3 +60,36 @@ fn has_enough_cards(game: Game) -> Bool {
 
 // Its cards are three dos and two mis.
 expect has_enough_cards(Game(225))
+
+// Every hand of `size` cards from `lowest` up, with no more than the deck's three of each.
+fn hands_of(size: Int, lowest: Int = 0) -> List<List<Pitch>> {
+  max_depth 7
+
+  if size == 0 { return [[]] }
+  pitch = Pitch.of(lowest) else return []
+  var hands = List<List<Pitch>>()
+  for copies in 0..=min(size, 3) {
+    for rest in hands_of(size - copies, lowest: lowest + 1) {
+      hands.push(List.filled(copies, pitch) + rest)
+    }
+  }
+
+  hands
+}
+
+expect hands_of(5).size == 216
+
+test "any hand is enough for the first request" {
+  cards = each(hands_of(5))
+  var rng = random.new(cards.sum(pitch => pitch))
+  request = choose_request(0, [], cards, [], edit rng)
+  expect can_meet(request, [], cards)
+}
+
+test "the cards that are dealt are enough in both of the first two rounds" {
+  deal = each(200..240)
+  var game = Game(deal), rng = random.new(deal)
+  expect has_enough_cards(game)
+  while not game.play(:record) { _ = game.play(:place(rng.below(5), rng.below(8))) }
+  expect has_enough_cards(game)
+}
