@@ -25,7 +25,8 @@ pub fn choose_request(
   edit rng: Rng,
 ) -> Request {
   claim needs_new_notes(result, layers)
-  claim not asked.has(result.pattern) and result.pattern.first_round <= round
+  claim not asked.has(result.pattern)
+  claim result.pattern.first_round <= round or (asked.is_empty() and result.pattern == :held)
   claim result.goal <= patterns.places(result.pattern).size + 1
 
   // Later goals are fitted to two other hands, so the player's own may fall short of one. That's
@@ -47,6 +48,12 @@ pub fn choose_request(
     if request.goal <= reach { return request }
   }
 
+  // Five cards that can't rise, fall or leap have two of a kind, so they can hold a note.
+  if asked.is_empty() {
+    return make_request(:held, layers, rehearse(:held, layers, cards, edit rng))
+  }
+
+  // No pattern that's left was in reach, so there may be no cards that meet this request.
   make_request(choices[0], layers, 0)
 }
 

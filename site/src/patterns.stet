@@ -3,7 +3,7 @@ import json { Json }
 import ./music { Note, Pitch, beat_count, pitch_count }
 
 // `voices` is how many singers each note of the pattern needs. The dealer holds a pattern back
-// until `first_round`, which is counted from 0.
+// until `first_round`, which is counted from 0, unless the first hand can sing nothing else.
 pub table Pattern | title: Str        | points: Int | voices: Int | first_round: Int {
   rising          | "Rising pairs"    | 10          | 1           | 0
   falling         | "Falling pairs"   | 10          | 1           | 0
