@@ -69,10 +69,12 @@ fn conduct() {
   claim before cue(_, step) { step == Speaker.sing.calls.size }
 
   var due = Clock.monotonic() + lead_time, step = 0
-  while session.current is some(game) and cue(game, step) is some(sung) {
-    Speaker.prepare(sung)
+  loop {
+    prepare(step)
+    game = session.current else return
+    sung = cue(game, step) else return
 
-    // If that was slow, or the laptop has slept, the loop goes on without catching up.
+    // If preparing was slow, or the laptop has slept, the loop goes on without catching up.
     now = Clock.monotonic()
     due = max(due, now + least_lead_time)
     Speaker.sing(sung, due - now)
@@ -81,4 +83,8 @@ fn conduct() {
     (due, step) = (due + beat_time, step + 1)
     await sleep(due - Clock.monotonic() - lead_time)
   }
+}
+
+fn prepare(step: Size) {
+  if session.current is some(game) and cue(game, step) is some(sung) { Speaker.prepare(sung) }
 }
