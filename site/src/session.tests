@@ -90,3 +90,9 @@ test "a saved request isn't one that the layers meet, or would after an erasure"
   tab = open_round(["dr..fs..", "s..d.l.l"], Request { pattern: :rising, goal: 2 })
   expect tab.is_visible("Begin")
 }
+
+test "the best score outlasts a game that's set aside" {
+  tab = open_saved(`{"deal":"what"},"best_score":400`)
+  tab.click("Begin")
+  expect tab.stored(:local, "choir") is some(text) and text.contains(`"best_score":400`)
+}
