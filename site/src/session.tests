@@ -24,10 +24,21 @@ const third_round = `{"deal":1,"layers":[`
   + stock
   + `},"favor":"unused"}}`
 
-// Whether the page sets that game aside, once one part of it has been replaced.
+// Whether the page sets that game aside, once one part of it has been replaced. Setting it aside
+// must lose nothing: the best score stays, and a copy of the save is kept.
 fn is_refused(part: Str, replacement: Str) -> Bool {
   expect third_round.contains(part)
-  open_saved(third_round.replace(part, replacement)).is_visible("Begin")
+  game = third_round.replace(part, replacement)
+  tab = open_saved(game + `,"best_score":400`)
+  is_set_aside = tab.is_visible("Begin")
+  if is_set_aside {
+    tab.click("Begin")
+    expect tab.stored(:local, "choir") is some(text) and text.contains(`"best_score":400`)
+    expect tab.stored_keys(:local).any(key => tab.stored(:local, key)?.contains(game) else false)
+  }
+
+  tab.close()
+  is_set_aside
 }
 
 fn cards_on(beats: [Beat?]) -> Text { json.encode(beats.map(beat => Card { pitch: 1, beat })) }
