@@ -15,7 +15,16 @@ fn Saved.play(edit self, move: Move) {
   }
 }
 
-live saved = storage.slot("choir", Saved {}, on.outside_change: @picked = none)
+data BestScore is Json { best_score: Int }
+
+// A game that can't be read is set aside, and the best score is kept.
+fn read_saved(text: Str) -> Saved? {
+  if json.try_decode<Saved>(text) is some(whole) { return whole }
+  json.try_decode<BestScore>(text).map(it => Saved { best_score: it.best_score })
+}
+
+live saved =
+  storage.slot("choir", Saved {}, from_text: read_saved, on.outside_change: @picked = none)
 
 pub live current = @saved.value.game
 pub live round = @current?.round
