@@ -5,7 +5,9 @@ import ./conductor
 import ./deals
 import ./finale { Finale }
 import ./game { Game }
+import ./hall
 import ./help { Help }
+import ./keepsake
 import ./keys
 import ./music { round_count }
 import ./playing { Playing }
@@ -17,6 +19,17 @@ with Speaker = BrowserSpeaker {}
 
 // Nothing reaches the speaker but the choir's cues, and a card that's picked up.
 claim never uses BrowserSpeaker.sing except [conductor.conduct, conductor.audition]
+claim never uses conductor.audition except [session.pick]
+claim never uses hall.Hall.sing except [BrowserSpeaker.sing, keepsake.save_song]
+
+// A game is thrown away only by "New game", by starting one, or by a link.
+claim never uses session.leave except [deals.start_over]
+
+claim never uses session.start except [
+  deals.start_at_random,
+  deals.start_daily,
+  deals.accept_challenge,
+]
 
 view Page() {
   task follow_link { await deals.accept_challenge() }

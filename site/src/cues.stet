@@ -3,8 +3,10 @@ import ./game { Game }
 import ./music { Layer, Note, Voice, beat_count, voices_on }
 import ./song
 
+// The voices are just the layers' notes on that beat, and none is doubled.
 spec fn are_voices_of(voices: [Voice], layers: [Layer], step: Size) -> Bool {
-  every voice: Voice {
+  note_count = layers.sum(layer => layer.notes.count(note => note.beat == step % 8))
+  voices.size == note_count and every voice: Voice {
     note = Note { beat: step % 8, pitch: voice.pitch }
     voices.has(voice)
       == any layer in layers { layer.singer == voice.singer and layer.notes.has(note) }
