@@ -1,4 +1,4 @@
-import test_tabs { css, open_tab }
+import test_tabs { css, open_blank_tab, open_tab }
 import ./scenes { Listener, open_finale, open_third_round, place, text_of }
 import ./speaker { Speaker }
 
@@ -11,6 +11,15 @@ test "today's deal is the same for everyone" {
   tab.click("Today's deal")
   expect text_of(tab, dealt) == text_of(open_tab("/?deal=20270301", browser: "friend"), dealt)
   expect text_of(tab, dealt) != text_of(open_tab("/?deal=20270302", browser: "other"), dealt)
+}
+
+// A test begins at 09:00 UTC on 1 March, when it's still February in Hawaii.
+test "today is the date on the player's own clock" {
+  tab = open_blank_tab()
+  tab.set_time_zone("Pacific/Honolulu")
+  tab.visit("/")
+  tab.click("Today's deal")
+  expect text_of(tab, dealt) == text_of(open_tab("/?deal=20270228", browser: "friend"), dealt)
 }
 
 test "a challenge has the score and the deal" {

@@ -51,6 +51,14 @@ test "a deal has the same cards however it's played" {
   expect gambler.round?.hand == after_rounds(7, 1).round?.hand
 }
 
+// The claims would allow another shuffle, which would change the cards of every link that's been
+// sent.
+test "a deal has the cards that it had in the first version" {
+  hand = after_rounds(1, 2).round?.hand else panic("round 3 is open")
+  expect hand.cards.map(card => card.pitch) == [1, 5, 3, 1, 1]
+  expect hand.stock == [3, 2, 4, 0, 5, 0, 4, 2, 0, 4, 3, 5, 2]
+}
+
 test "a saved game reads back, unless its request is already met" {
   game = after_rounds(1, 2)
   saved = json.encode(game)
