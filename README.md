@@ -9,6 +9,15 @@ It's written in Stet, whose pages are experimental, and it has only been tried i
     stet test --thorough --scripts    # needs Chromium and Python
     stet release                      # writes the site to site/dist
 
+## Questions for the owner
+
+The spec doesn't settle these.
+
+1. **May the dealer ask for something that no cards could sing?** It does when none of the patterns that are left is in reach. In 1,000 games of random moves that happened 19 times, in rounds 5 and 6, and in 1,000 careful games it happened once. With the right cards, an erasure would have rescued all but one. The dealer could instead ask for an earlier pattern again.
+2. **Should "Play again" and "New game" ask before they discard a finished song?** They don't, so a song that hasn't been saved is lost in one click. They could ask, or the page could keep past songs.
+3. **May an erased singer finish a note that's about to sound?** Notes are sent 80 ms early, so one can still start just after an erasure, and isn't scored. The speaker could instead cut that singer off.
+4. **Does it matter that a player can cheat by editing their own save?** A challenge's score is plain text anyway. Checking a save would mean keeping every move, and replaying them on loading.
+
 ## How to play
 
 - **Place four of your five cards.** A card sets the note, and you choose its beat by clicking or dragging, or with the keys A S D F G and 1 to 8. Record them, and their singer repeats them from then on.
@@ -25,9 +34,10 @@ It's proved that starting a game, making a move and working out a beat's notes n
 **A recorded layer repeats the same notes on the same beats until it's erased.**
 - Proved: a recorded layer has exactly four notes on four different beats, and they're the cards that you placed. Each past singer who isn't erased has exactly one layer.
 - Proved: no move changes the recorded layers, except to add the one that you placed or remove the one that you erase. Only one is ever erased, and it's never sung again.
-- Proved: on every turn of the loop, the notes sent to the speaker for a beat are just those that the current game's layers have on it, and no beat is skipped or repeated. The song brings in one layer each turn. That these notes are sent rests on Stet's experimental model of a page.
-- Only tested: the tempo, when the loop starts and stops, and that the speaker turns those notes into sound.
-- Notes are sent 80 ms early, so a move or a pause doesn't affect a beat that's due sooner than that. After a pause or a reload, the loop starts from beat 1.
+- Proved: on every turn of the loop, the notes sent to the speaker for a beat are just those that the current game's layers have on it, each once, and no beat is skipped or repeated. The song brings in one layer each turn. That these notes are sent rests on Stet's experimental model of a page.
+- Only tested: the tempo, when the loop starts and stops, that the speaker turns those notes into sound, and that a beat's notes sound together.
+- Notes are sent 80 ms early, so a move or a pause doesn't affect a beat that's due sooner than that. After a pause or a reload, the loop starts from beat 1. It waits for a click, a key or the end of a drag, as browsers require. A note is synthesized when it's first needed, so on a slow device the first turn can drag.
+- Starting another game discards the layers. The compiler checks that only the functions for "New game", a new deal and a friend's link can do that. It's only tested that the page asks first if a game is unfinished.
 
 **Scoring uses exactly the layers you hear.**
 - Proved: a round is judged on the layers that the loop sings, which are the recorded ones and the one being placed. Every note of a counted combination is sung and doesn't clash. Every complete combination without a clash is counted once, and so is every clash.
@@ -36,18 +46,18 @@ It's proved that starting a game, making a move and working out a beat's notes n
 
 **The dealer never offers a request that the existing layers already satisfy on their own.**
 - Proved: at every point in a game, the recorded layers fall short of the open request, even after you erase one that was spoiling the others. A request stays the same throughout its round, and no pattern is asked for twice.
-- Nothing promises that a request can be met. The search that fits a goal to some cards is only tested.
+- Only tested: that your own cards can meet the first two requests, for every hand in round 1 and some deals in round 2. Nothing promises that a later request can be met.
 
 **A move is accepted exactly when the rules allow it.**
 - Proved: each round deals five cards from a deck with three of each note, and they depend only on the deal's number and the round. Placing and lifting cards never changes their notes, and only a fifth note is refused. A layer can be recorded exactly when it has four.
 - Proved: a round allows one redraw or one erasure, and never both. Until it has had either, you can redraw if fewer than four cards are placed, and erase any past singer if nobody has been erased.
 - Proved: a redraw leaves the placed cards on their beats, and swaps the rest for one fewer from the top of the deck. An erasure leaves your cards alone.
 
-**A saved game is checked each time that it's loaded.** It's set aside for the first screen if a singer's layer is missing or doubled, a layer isn't four notes on four beats, the hand has the wrong number of cards or two on a beat, there's too little left to redraw from, the request is met already, or a goal or a count is too large for the loop. It isn't checked that its cards came from its deal or that its past points were earned, so someone who edits their own save can cheat.
+**A saved game is checked each time that it's loaded.** It's set aside for the first screen if a singer's layer is missing or doubled, a layer isn't four notes on four beats, the hand has the wrong number of cards or two on a beat, there's too little left to redraw from, the request is met already, or a goal or a count is too large for the loop. The best score is kept if it can still be read. It isn't checked that its cards came from its deal or that its past points were earned, so someone who edits their own save can cheat.
 
 The rest is only tested, including dragging and the sound.
 - playthrough.tests plays six whole games on the page, with redraws, erasures, pauses and reloads. It compares every beat with a model, and each round's board and points with what was just heard.
-- site/test/loudspeaker.py opens the built site in Chromium, and checks the singer and pitch of each note that reaches Web Audio, even if that's slow to start.
+- site/test/loudspeaker.py opens the built site in Chromium, and checks the singer and pitch of each note that reaches Web Audio, even if that's slow to start. It also checks their timing on a slow device, and that the sound starts whether you begin with a finger, the mouse or a key.
 - Other tests measure the pitch of every voice, and the notes in a saved song.
 
 ## The code
