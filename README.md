@@ -37,7 +37,7 @@ It's proved that starting a game, making a move and working out a beat's notes n
 - Proved: on every turn of the loop, the notes sent to the speaker for a beat are just those that the current game's layers have on it, each once, and no beat is skipped or repeated. The song brings in one layer each turn. That these notes are sent rests on Stet's experimental model of a page.
 - Only tested: the tempo, when the loop starts and stops, that the speaker turns those notes into sound, and that a beat's notes sound together.
 - Notes are sent 80 ms early, so a move or a pause doesn't affect a beat that's due sooner than that. After a pause or a reload, the loop starts from beat 1. It waits for a click, a key or the end of a drag, as browsers require. A note is synthesized when it's first needed, so on a slow device the first turn can drag.
-- Starting another game discards the layers. The compiler checks that only the functions for "New game", a new deal and a friend's link can do that. It's only tested that the page asks first if a game is unfinished.
+- Starting another game discards the layers. The compiler checks that outside session.stet, which holds the save, only the functions for "New game", a new deal and a friend's link can do that. It's only tested that the page asks first if a game is unfinished.
 
 **Scoring uses exactly the layers you hear.**
 - Proved: a round is judged on the layers that the loop sings, which are the recorded ones and the one being placed. Every note of a counted combination is sung and doesn't clash. Every complete combination without a clash is counted once, and so is every clash.
