@@ -1,6 +1,6 @@
 import random
 import ./game { Game }
-import ./notation { layers_of }
+import ./notation { deal_16, layers_of, moves_of }
 
 test "the goal is above what the choir already sings" {
   expect make_request(:rising, layers_of(["drmf...."]), 0).goal == 4
@@ -44,6 +44,7 @@ fn can_meet(
 
   for beat in first..8 {
     for at, pitch in cards {
+      if cards[..at].has(pitch) { continue }
       others = cards[..at] + cards[at + 1..]
       placed = notes + [Note { beat, pitch }]
       if can_meet(request, layers, others, notes: placed, first: beat + 1) { return true }
@@ -92,4 +93,26 @@ test "the cards that are dealt are enough in both of the first two rounds" {
   expect has_enough_cards(game)
   while not game.play(:record) { _ = game.play(:place(rng.below(5), rng.below(8))) }
   expect has_enough_cards(game)
+}
+
+const three_of_each: List<Pitch> = [0, 0, 0, 1, 1, 1, 2, 2, 2, 3, 3, 3, 4, 4, 4, 5, 5, 5]
+
+fn after(deal: Int, rounds: [Text]) -> Game {
+  var game = Game(deal)
+  for keys in rounds {
+    for (card, beat) in moves_of(keys) { expect game.play(:place(card - 1, beat - 1)) }
+    expect game.play(:record)
+  }
+
+  game
+}
+
+fn request_of(game: Game) -> Request { game.round?.request else panic("the game isn't over") }
+
+test "deal 16's last request is one that some cards can meet" {
+  set_time_limit(120s)
+  game = after(16, deal_16[..5])
+  expect game.tallies.map(it => it.request.pattern) == [:rising, :leaps, :echoes, :arches, :chords]
+  expect can_meet(request_of(game), game.layers, three_of_each)
+  expect request_of(game).pattern is :falling | :held | :thirds | :unison
 }

@@ -14,3 +14,16 @@ pub fn notes_of(line: Str) -> List<Note> {
 pub fn layers_of(lines: [Str]) -> List<Layer> {
   List.filled_by(lines.size, singer => Layer { singer, notes: notes_of(lines[singer]) })
 }
+
+// A round is written as its keys: "S4 D7" puts the second card on beat 4, and the third on beat 7.
+// This returns the cards and the beats, numbered from 1.
+pub fn moves_of(keys: Str) -> List<(Int, Int)> {
+  keys.words().list().map(move => {
+    (1 + ("ASDFG".bytes.find(move[0]) else panic("that's no card's key")), Int(move[1] - '0'))
+  })
+}
+
+// A game of deal 16 whose last round has few patterns left in reach.
+pub const deal_16: List<Text> = [
+  "S4 D7 F2 G1", "A7 D3 F1 G6", "A2 S5 D1 F8", "A4 S3 D6 F7", "A5 S2 D8 F4", "A1 S2 D3 F4",
+]
