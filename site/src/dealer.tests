@@ -1,4 +1,5 @@
 import random
+import ./brute_force { can_meet, three_of_each }
 import ./game { Game }
 import ./notation { deal_16, layers_of, moves_of }
 
@@ -26,32 +27,6 @@ test "no request is met before a note is added" (round: Singer, layers: List<Lay
   request = choose_request(round, layers, [0, 1, 2, 2, 5], [:rising], edit rng)
   expect not is_met(request, layers)
   expect request.pattern != :rising and request.pattern.first_round <= round
-}
-
-// Tries every way to add these cards to `notes`, on beats from `first` on, until there are four.
-fn can_meet(
-  request: Request,
-  layers: [Layer],
-  cards: [Pitch],
-  notes: [Note] = [],
-  first: Int = 0,
-) -> Bool {
-  max_depth 5
-
-  if notes.size == 4 {
-    return is_met(request, layers + [Layer { singer: 5, notes }])
-  }
-
-  for beat in first..8 {
-    for at, pitch in cards {
-      if cards[..at].has(pitch) { continue }
-      others = cards[..at] + cards[at + 1..]
-      placed = notes + [Note { beat, pitch }]
-      if can_meet(request, layers, others, notes: placed, first: beat + 1) { return true }
-    }
-  }
-
-  false
 }
 
 fn has_enough_cards(game: Game) -> Bool {
@@ -94,8 +69,6 @@ test "the cards that are dealt are enough in both of the first two rounds" {
   while not game.play(:record) { _ = game.play(:place(rng.below(5), rng.below(8))) }
   expect has_enough_cards(game)
 }
-
-const three_of_each: List<Pitch> = [0, 0, 0, 1, 1, 1, 2, 2, 2, 3, 3, 3, 4, 4, 4, 5, 5, 5]
 
 fn after(deal: Int, rounds: [Text]) -> Game {
   var game = Game(deal)

@@ -7,7 +7,7 @@ pub const hand_size = 5
 pub const notes_per_layer = 4
 const copies_of_each_card = 3
 
-pub fn shuffled_deck(edit rng: Rng) -> List<Pitch> {
+pub fn full_deck() -> List<Pitch> {
   claim every pitch: Pitch { result.count_of(pitch) == 3 }
 
   var deck = List<Pitch>()
@@ -19,6 +19,13 @@ pub fn shuffled_deck(edit rng: Rng) -> List<Pitch> {
     deck.grow_by(copies_of_each_card, pitch)
   }
 
+  deck
+}
+
+pub fn shuffled_deck(edit rng: Rng) -> List<Pitch> {
+  claim every pitch: Pitch { result.count_of(pitch) == 3 }
+
+  var deck = full_deck()
   rng.shuffle(edit deck)
   deck
 }

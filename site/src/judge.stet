@@ -131,6 +131,27 @@ pub fn combinations(pattern: Pattern, layers: [Layer]) -> List<Combination> {
   })
 }
 
+// How many more singers a note needs, to be part of this pattern.
+pub fn lacks(pattern: Pattern, layers: [Layer], note: Note) -> Int {
+  pattern.voices - voices_at(layers, note)
+}
+
+// Whether no note of the place clashes, or lacks more than this many singers.
+pub fn is_within(singers: Int, pattern: Pattern, layers: [Layer], place: Combination) -> Bool {
+  not is_spoiled(layers, place) and place.notes.all(note => lacks(pattern, layers, note) <= singers)
+}
+
+pub proof fn combinations_lack_nothing(pattern: Pattern, layers: [Layer]) {
+  claim combinations(pattern, layers).size
+    == patterns.places(pattern).count(place => is_within(0, pattern, layers, place))
+
+  count_same(
+    patterns.places(pattern),
+    place => is_within(0, pattern, layers, place),
+    place => is_complete(layers, place, pattern) and not is_spoiled(layers, place),
+  )
+}
+
 pub fn is_met(request: Request, layers: [Layer]) -> Bool {
   claim if judge(request, layers) returns verdict { result == verdict.tally().is_met() }
 
