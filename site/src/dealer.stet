@@ -5,6 +5,7 @@ import ./hand { hand_size, notes_per_layer, shuffled_deck }
 import ./judge { Request, combinations, is_met }
 import ./music { Beat, Layer, Note, Pitch, Singer, beat_count, round_count, without }
 import ./patterns { Pattern }
+import ./reach { is_singable }
 
 // In these first rounds, the goal is fitted to the player's own cards.
 const gentle_rounds = 2
@@ -16,14 +17,35 @@ pub fn needs_new_notes(request: Request, layers: [Layer]) -> Bool {
     and layers.all(layer => not is_met(request, without(layers, layer.singer)))
 }
 
+// Whether no request that this round may make is singable.
+pub spec fn is_nothing_singable(
+  round: Singer,
+  layers: [Layer],
+  asked: [Pattern],
+  can_erase: Bool,
+) -> Bool {
+  every request: Request {
+    is_due = request.pattern.first_round <= round and not asked.has(request.pattern)
+    is_unmet = if can_erase {
+      needs_new_notes(request, layers)
+    } else {
+      not is_met(request, layers)
+    }
+
+    not (is_due and is_unmet and is_singable(request, layers))
+  }
+}
+
 // `asked` has the patterns of the earlier rounds, which aren't asked for again.
 pub fn choose_request(
   round: Singer,
   layers: [Layer],
   cards: [Pitch],
   asked: [Pattern],
+  can_erase: Bool,
   edit rng: Rng,
 ) -> Request {
+  claim is_singable(result, layers) or is_nothing_singable(round, layers, asked, can_erase)
   claim needs_new_notes(result, layers)
   claim not asked.has(result.pattern)
   claim result.pattern.first_round <= round or (asked.is_empty() and result.pattern == :held)

@@ -24,7 +24,7 @@ test "a rehearsal finds the gaps that the cards fill, and no more" {
 
 test "no request is met before a note is added" (round: Singer, layers: List<Layer>, seed: u8) {
   var rng = random.new(seed)
-  request = choose_request(round, layers, [0, 1, 2, 2, 5], [:rising], edit rng)
+  request = choose_request(round, layers, [0, 1, 2, 2, 5], [:rising], true, edit rng)
   expect not is_met(request, layers)
   expect request.pattern != :rising and request.pattern.first_round <= round
 }
@@ -58,7 +58,7 @@ expect hands_of(5).size == 216
 test "any hand is enough for the first request" {
   cards = each(hands_of(5))
   var rng = random.new(cards.sum(pitch => pitch))
-  request = choose_request(0, [], cards, [], edit rng)
+  request = choose_request(0, [], cards, [], true, edit rng)
   expect can_meet(request, [], cards)
 }
 

@@ -2,11 +2,12 @@
 // handler on the page.
 import json { Json }
 import random
-import ./dealer { needs_new_notes }
+import ./dealer { is_nothing_singable, needs_new_notes }
 import ./hand { Card, Hand, hand_size, shuffled_deck }
 import ./judge { Request, Tally, Verdict, is_met, most_clashes }
 import ./music { Beat, Layer, Note, Singer, are_on_different_beats, round_count, without }
 import ./patterns { places }
+import ./reach { is_singable }
 
 // A deal's number fixes the cards of all six rounds.
 pub type Deal = Int where 0 <= it <= 99_999_999
@@ -90,8 +91,9 @@ pub fn Game.new(deal: Deal) -> Game {
   claim never panics
   claim result.deal == deal and result.layers.is_empty() and result.erased is none
   claim result.round is some(round) and round.is_freshly_dealt(deal)
+  claim result.round is some(round) and round.is_fair([], [], true)
 
-  Game { deal, layers: [], tallies: [], erased: none, round: deal_round(deal, [], []) }
+  Game { deal, layers: [], tallies: [], erased: none, round: deal_round(deal, [], [], true) }
 }
 
 // The round's cards depend only on the deal and the singer, and nothing has been done with them.
@@ -101,8 +103,15 @@ spec fn Round.is_freshly_dealt(self, deal: Deal) -> Bool {
   @hand == Hand(deck) and @favor == :unused
 }
 
+// Some four cards of the deck could meet the request, unless they could meet none that's left.
+spec fn Round.is_fair(self, layers: [Layer], tallies: [Tally], can_erase: Bool) -> Bool {
+  asked = tallies.map(tally => tally.request.pattern)
+  is_singable(@request, layers) or is_nothing_singable(@singer, layers, asked, can_erase)
+}
+
 // Returns none if every round has been played.
-fn deal_round(deal: Deal, layers: [Layer], tallies: [Tally]) -> Round? {
+fn deal_round(deal: Deal, layers: [Layer], tallies: [Tally], can_erase: Bool) -> Round? {
+  claim if result is some(round) { round.is_fair(layers, tallies, can_erase) }
   claim if result is some(round) { needs_new_notes(round.request, layers) }
   claim if result is some(round) { round.is_freshly_dealt(deal) }
 
@@ -110,7 +119,7 @@ fn deal_round(deal: Deal, layers: [Layer], tallies: [Tally]) -> Round? {
   var rng = random.stream(deal, singer)
   deck = shuffled_deck(edit rng)
   asked = tallies.map(tally => tally.request.pattern)
-  request = dealer.choose_request(singer, layers, deck[..hand_size], asked, edit rng)
+  request = dealer.choose_request(singer, layers, deck[..hand_size], asked, can_erase, edit rng)
   Round { singer, request, hand: Hand(deck), favor: :unused }
 }
 
@@ -227,6 +236,11 @@ pub fn Game.play(edit self, move: Move) -> Bool {
   claim @deal == old @deal
   claim if result and move is :record and @round is some(next) { next.is_freshly_dealt(@deal) }
 
+  // Its request is singable if any is.
+  claim if result and move is :record and @round is some(next) {
+    next.is_fair(@layers, @tallies, @erased is none)
+  }
+
   // No pattern is asked for twice.
   claim if result and move is :record and @round is some(next) {
     every tally in @tallies { tally.request.pattern != next.request.pattern }
@@ -291,6 +305,6 @@ fn Game.record(edit self) -> Bool {
   heard = @heard()
   @tallies.push(judge.judge(round.request, heard).tally())
   @layers = heard
-  @round = deal_round(@deal, @layers, @tallies)
+  @round = deal_round(@deal, @layers, @tallies, @erased is none)
   true
 }
