@@ -1,11 +1,12 @@
-// Chooses each round's request. A search proposes a goal that's worth playing for, and
-// `make_request` lifts it clear of what the choir already sings, which is the part that's proved.
+// Chooses each round's request. A rehearsal proposes a goal that's worth playing for. The rest is
+// proved: `make_request` lifts it clear of what the choir sings, and `can_be_sung` has the last
+// word.
 import random { Rng }
 import ./hand { hand_size, notes_per_layer, shuffled_deck }
 import ./judge { Request, combinations, is_met }
 import ./music { Beat, Layer, Note, Pitch, Singer, beat_count, round_count, without }
 import ./patterns { Pattern }
-import ./reach { is_singable }
+import ./reach { can_be_sung, is_singable, lower_goals_are_singable }
 
 // In these first rounds, the goal is fitted to the player's own cards.
 const gentle_rounds = 2
@@ -17,6 +18,11 @@ pub fn needs_new_notes(request: Request, layers: [Layer]) -> Bool {
     and layers.all(layer => not is_met(request, without(layers, layer.singer)))
 }
 
+// Whether the layers fall short of the request, and will do all round.
+pub spec fn stays_unmet(request: Request, layers: [Layer], can_erase: Bool) -> Bool {
+  if can_erase { needs_new_notes(request, layers) } else { not is_met(request, layers) }
+}
+
 // Whether no request that this round may make is singable.
 pub spec fn is_nothing_singable(
   round: Singer,
@@ -26,13 +32,7 @@ pub spec fn is_nothing_singable(
 ) -> Bool {
   every request: Request {
     is_due = request.pattern.first_round <= round and not asked.has(request.pattern)
-    is_unmet = if can_erase {
-      needs_new_notes(request, layers)
-    } else {
-      not is_met(request, layers)
-    }
-
-    not (is_due and is_unmet and is_singable(request, layers))
+    not (is_due and stays_unmet(request, layers, can_erase) and is_singable(request, layers))
   }
 }
 
@@ -46,7 +46,7 @@ pub fn choose_request(
   edit rng: Rng,
 ) -> Request {
   claim is_singable(result, layers) or is_nothing_singable(round, layers, asked, can_erase)
-  claim needs_new_notes(result, layers)
+  claim stays_unmet(result, layers, can_erase)
   claim not asked.has(result.pattern)
   claim result.pattern.first_round <= round or (asked.is_empty() and result.pattern == :held)
   claim result.goal <= patterns.places(result.pattern).size + 1
@@ -67,21 +67,72 @@ pub fn choose_request(
     }
 
     request = make_request(pattern, layers, reach)
-    if request.goal <= reach { return request }
+    if request.goal <= reach and can_be_sung(request, layers) { return request }
   }
 
   // Five cards that can't rise, fall or leap have two of a kind, so they can hold a note.
   if asked.is_empty() {
-    return make_request(:held, layers, rehearse(:held, layers, cards, edit rng))
+    request = make_request(:held, layers, rehearse(:held, layers, cards, edit rng))
+    if can_be_sung(request, layers) { return request }
   }
 
-  // No pattern that's left was in reach, so there may be no cards that meet this request.
+  // Those hands could reach nothing, but other cards may. Once the erasure is spent, a goal that
+  // allows for one can give way to a lower one.
+  if easiest_singable(choices, layers, true) is some(request) { return request }
+  if not can_erase and easiest_singable(choices, layers, false) is some(request) { return request }
   make_request(choices[0], layers, 0)
+}
+
+// The first of these patterns that's singable at all, with its lowest goal.
+fn easiest_singable(choices: [Pattern], layers: [Layer], can_erase: Bool) -> Request? {
+  claim if result is some(request) {
+    choices.has(request.pattern)
+      and stays_unmet(request, layers, can_erase)
+      and is_singable(request, layers)
+      and request.goal <= patterns.places(request.pattern).size + 1
+  }
+
+  claim if result is none {
+    every other: Request {
+      not (choices.has(other.pattern)
+        and stays_unmet(other, layers, can_erase)
+        and is_singable(other, layers))
+    }
+  }
+
+  for at, pattern in choices {
+    invariant every other: Request {
+      not (choices[..at].has(other.pattern)
+        and stays_unmet(other, layers, can_erase)
+        and is_singable(other, layers))
+    }
+
+    request = if can_erase {
+      make_request(pattern, layers, 0)
+    } else {
+      Request { pattern, goal: combinations(pattern, layers).size + 1 }
+    }
+
+    if can_be_sung(request, layers) { return request }
+    prove every other: Request {
+      if other.pattern == pattern and stays_unmet(other, layers, can_erase) {
+        not is_singable(other, layers)
+      }
+    } by {
+      lower_goals_are_singable(request, other, layers)
+    }
+  }
+
+  none
 }
 
 // The patterns that this round may ask for, with the three-note ones first once they're allowed.
 fn patterns_for(round: Singer, asked: [Pattern], edit rng: Rng) -> List<Pattern> {
   claim every pattern in result { not asked.has(pattern) and pattern.first_round <= round }
+  claim every pattern: Pattern {
+    result.has(pattern) or asked.has(pattern) or pattern.first_round > round
+  }
+
   claim if asked.size <= round { not result.is_empty() }
 
   var choices = Pattern.all.filter(it => it.first_round <= round and not asked.has(it))
@@ -95,10 +146,18 @@ fn make_request(pattern: Pattern, layers: [Layer], reach: Size) -> Request {
   claim needs_new_notes(result, layers) and result.pattern == pattern
   claim result.goal <= max(reach, patterns.places(pattern).size + 1)
 
+  // With no reach, no lower goal would do.
+  claim if reach == 0 {
+    not needs_new_notes(Request { pattern, goal: result.goal - 1 }, layers)
+  }
+
   sung = combinations(pattern, layers).size
   var goal = max(sung + 1, reach - (reach - sung) / 4)
   for at, layer in layers {
     invariant goal > sung
+    invariant if reach == 0 {
+      not needs_new_notes(Request { pattern, goal: goal - 1 }, layers)
+    }
 
     // The goal stays above what erasing any of the layers so far would uncover.
     invariant every earlier in layers[..at] {

@@ -1,7 +1,7 @@
 import random
 import ./brute_force { can_meet, three_of_each }
 import ./game { Game }
-import ./notation { deal_16, layers_of, moves_of }
+import ./notation { deal_16, layers_of, mis_and_fas, moves_of }
 
 test "the goal is above what the choir already sings" {
   expect make_request(:rising, layers_of(["drmf...."]), 0).goal == 4
@@ -88,4 +88,25 @@ test "deal 16's last request is one that some cards can meet" {
   expect game.tallies.map(it => it.request.pattern) == [:rising, :leaps, :echoes, :arches, :chords]
   expect can_meet(request_of(game), game.layers, three_of_each)
   expect request_of(game).pattern is :falling | :held | :thirds | :unison
+}
+
+test "deal 16's third round asks for 3 Echoes" {
+  expect request_of(after(16, deal_16[..2])) == Request { pattern: :echoes, goal: 3 }
+}
+
+test "when nothing is singable, the dealer asks for the least that it may" (seed: u8) {
+  var rng = random.new(seed)
+  (layers, asked) = (layers_of(mis_and_fas), [Pattern.leaps, :held, :echoes, :rising])
+  request = choose_request(4, layers, [0, 1, 2, 3, 4], asked, each(true, false), edit rng)
+  expect not asked.has(request.pattern) and not can_be_sung(request, layers)
+  expect request == make_request(request.pattern, layers, 0)
+}
+
+// Any erasure would uncover three held notes here, and dos and las can make only two.
+test "a goal allows for an erasure that's spent only if that leaves something singable" (seed: u8) {
+  var rng = random.new(seed)
+  (layers, asked) = (layers_of(mis_and_fas), [Pattern.leaps, :echoes, :rising, :falling, :arches])
+  expect needs_new_notes(choose_request(5, layers, [0, 1, 2, 3, 4], asked, true, edit rng), layers)
+  expect choose_request(5, layers, [0, 1, 2, 3, 4], asked, false, edit rng)
+    == Request { pattern: :held, goal: 1 }
 }

@@ -2,7 +2,7 @@
 // handler on the page.
 import json { Json }
 import random
-import ./dealer { is_nothing_singable, needs_new_notes }
+import ./dealer { is_nothing_singable, needs_new_notes, stays_unmet }
 import ./hand { Card, Hand, hand_size, shuffled_deck }
 import ./judge { Request, Tally, Verdict, is_met, most_clashes }
 import ./music { Beat, Layer, Note, Singer, are_on_different_beats, round_count, without }
@@ -112,7 +112,7 @@ spec fn Round.is_fair(self, layers: [Layer], tallies: [Tally], can_erase: Bool) 
 // Returns none if every round has been played.
 fn deal_round(deal: Deal, layers: [Layer], tallies: [Tally], can_erase: Bool) -> Round? {
   claim if result is some(round) { round.is_fair(layers, tallies, can_erase) }
-  claim if result is some(round) { needs_new_notes(round.request, layers) }
+  claim if result is some(round) { stays_unmet(round.request, layers, can_erase) }
   claim if result is some(round) { round.is_freshly_dealt(deal) }
 
   singer = try Singer.of(tallies.size)

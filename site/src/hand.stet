@@ -8,10 +8,12 @@ pub const notes_per_layer = 4
 const copies_of_each_card = 3
 
 pub fn full_deck() -> List<Pitch> {
+  claim result.size == 18
   claim every pitch: Pitch { result.count_of(pitch) == 3 }
 
   var deck = List<Pitch>()
   for pitch in 0..pitch_count {
+    invariant deck.size == 3 * pitch
     invariant every other: Pitch {
       deck.count_of(other) == if other < pitch { 3 } else { 0 }
     }

@@ -27,3 +27,6 @@ pub fn moves_of(keys: Str) -> List<(Int, Int)> {
 pub const deal_16: List<Text> = [
   "S4 D7 F2 G1", "A7 D3 F1 G6", "A2 S5 D1 F8", "A4 S3 D6 F7", "A5 S2 D8 F4", "A1 S2 D3 F4",
 ]
+
+// Four layers that clash on every beat, so that only a do or a la can be in a combination.
+pub const mis_and_fas: List<Text> = ["mmmm....", "....mmmm", "ffff....", "....ffff"]
