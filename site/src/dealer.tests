@@ -102,7 +102,7 @@ test "when nothing is singable, the dealer asks for the least that it may" (seed
   expect request == make_request(request.pattern, layers, 0)
 }
 
-// Any erasure would uncover three held notes here, and dos and las can make only two.
+// Any erasure would uncover two held notes here, and dos and las can't make three.
 test "a goal allows for an erasure that's spent only if that leaves something singable" (seed: u8) {
   var rng = random.new(seed)
   (layers, asked) = (layers_of(mis_and_fas), [Pattern.leaps, :echoes, :rising, :falling, :arches])

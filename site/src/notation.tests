@@ -29,4 +29,4 @@ pub const deal_16: List<Text> = [
 ]
 
 // Four layers that clash on every beat, so that only a do or a la can be in a combination.
-pub const mis_and_fas: List<Text> = ["mmmm....", "....mmmm", "ffff....", "....ffff"]
+pub const mis_and_fas: List<Text> = ["mmff....", "ffmm....", "....mmff", "....ffmm"]

@@ -24,6 +24,7 @@ circle { fill: #f7ecd4; stroke: var(--panel); stroke-width: 0.8; }
 
 .progress { display: grid; justify-items: center; gap: 0.6rem; }
 .progress strong { display: flex; align-items: center; gap: 0.3rem; }
+.unsingable { margin: 0; color: #9a1f2e; font: italic 1rem / 1.15 var(--font-heading); text-wrap: balance; }
 .pips { display: flex; flex-wrap: wrap; justify-content: center; gap: 0.55rem; }
 .pips i { width: 0.75rem; height: 0.75rem; border: 1.5px solid #8a6414; rotate: 45deg; transition: background 0.3s; }
 .pips .lit { background: #dfa21f; }
@@ -62,5 +63,6 @@ dt, dd { margin: 0; color: inherit; font: inherit; font-variant-numeric: tabular
   .eyebrow { display: none; }
   h2 { font-size: 1.3rem; }
   .rule { font-size: 0.95rem; line-height: 1.15; }
+  .progress { justify-items: start; gap: 0.2rem; }
   .pips { display: none; }
 }

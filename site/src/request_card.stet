@@ -1,11 +1,15 @@
 // What the round asks for, and what the choir would score against it as it sounds now.
 import icons { Icon }
 import ./judge { Tally, clash_cost, request_bonus }
+import ./music { Layer }
 import ./patterns { Pattern, explain }
+import ./reach { can_be_sung }
 import ./threads { thread, x_of, y_of }
 
-pub view RequestCard(tally: Tally) {
-  live pattern = tally.request.pattern
+pub view RequestCard(tally: Tally, recorded: [Layer]) {
+  live request = tally.request
+  live pattern = @request.pattern
+  live is_singable = can_be_sung(@request, recorded)
 
   <section class="request" class.met={tally.is_met()} aria-label="The request">
     <Diagram pattern={@pattern}/>
@@ -24,6 +28,9 @@ pub view RequestCard(tally: Tally) {
         if tally.is_met() { <Icon name={icons.check}/> }
         "{tally.combinations} sung, {tally.request.goal} asked for"
       </strong>
+      if not @is_singable {
+        <p class="unsingable">"No cards can meet this as the choir stands."</p>
+      }
     </div>
   </section>
 }

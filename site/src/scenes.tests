@@ -4,7 +4,8 @@ import test_tabs { BrowserTab, css, open_blank_tab }
 import ./hand { Hand }
 import ./judge { Request, Tally }
 import ./music { Voice }
-import ./notation { layers_of, notes_of }
+import ./notation { layers_of, moves_of, notes_of }
+import ./patterns { Pattern }
 import ./speaker { Speaker }
 
 // This takes the place of the loudspeaker, so that a test needs no real browser.
@@ -16,11 +17,9 @@ pub Listener is Speaker {
   fn sing(self, _voices: [Voice], _delay: Duration) {}
 }
 
-// Every earlier round of a scene scored 20 + 50 points.
-const past_round = Tally {
-  request: Request { pattern: :leaps, goal: 2 },
-  combinations: 2,
-  clashes: 0,
+// Every earlier round of a scene met its request, and scored 20 + 50 points if that was for pairs.
+fn past_round(pattern: Pattern) -> Tally {
+  Tally { request: Request { pattern, goal: 2 }, combinations: 2, clashes: 0 }
 }
 
 pub fn open_saved(game_json: Str) -> BrowserTab {
@@ -30,14 +29,14 @@ pub fn open_saved(game_json: Str) -> BrowserTab {
   tab
 }
 
-// The hand is do, re, mi, so and la, and a redraw gives only fa.
-pub fn open_round(lines: [Str], request: Request) -> BrowserTab {
-  hand = Hand((notes_of("drmsl") + notes_of("ffff")).map(note => note.pitch))
+// A redraw gives only fa. `asked` has the patterns of the first rounds, if they matter.
+pub fn open_round(lines: [Str], request: Request, cards: Str = "drmsl", asked: [Pattern] = []) -> BrowserTab {
+  hand = Hand((notes_of(cards) + notes_of("ffff")).map(note => note.pitch))
   open_saved(
     json.fill(
       `{"deal":1,"layers":?,"tallies":?,"round":{"singer":?,"request":?,"hand":?,"favor":"unused"}}`,
       layers_of(lines),
-      List.filled(lines.size, past_round),
+      List.filled_by(lines.size, round => past_round(asked.get(round) else :leaps)),
       lines.size,
       request,
       hand,
@@ -70,6 +69,18 @@ pub fn place(tab: BrowserTab, moves: [(Int, Int)]) {
   for (from, to) in moves {
     tab.click(card(from))
     tab.click(beat(to))
+  }
+}
+
+// Plays each round by its keys, and records it.
+pub fn play_rounds(tab: BrowserTab, rounds: [Text]) {
+  for keys in rounds {
+    for (from, to) in moves_of(keys) {
+      tab.press("asdfg"[from - 1..from])
+      tab.press("{to}")
+    }
+
+    tab.press("shift+r")
   }
 }
 
