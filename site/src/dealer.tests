@@ -110,3 +110,8 @@ test "a goal allows for an erasure that's spent only if that leaves something si
   expect choose_request(5, layers, [0, 1, 2, 3, 4], asked, false, edit rng)
     == Request { pattern: :held, goal: 1 }
 }
+
+// Deal 51 is mi la fa la la. Deal 670807 is fa fa re fa la, whose one leap the rehearsal misses.
+expect request_of(Game(51)) == Request { pattern: :rising, goal: 1 }
+expect request_of(Game(225)) == Request { pattern: :held, goal: 2 }
+expect request_of(Game(670_807)) == Request { pattern: :leaps, goal: 1 }
