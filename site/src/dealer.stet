@@ -6,7 +6,7 @@ import ./hand { hand_size, notes_per_layer, shuffled_deck }
 import ./judge { Request, combinations, is_met }
 import ./music { Beat, Layer, Note, Pitch, Singer, beat_count, round_count, without }
 import ./patterns { Pattern }
-import ./reach { can_be_sung, is_singable, lower_goals_are_singable }
+import ./reach { can_be_sung, could_meet, is_singable, lower_goals_are_singable }
 
 // In these first rounds, the goal is fitted to the player's own cards.
 const gentle_rounds = 2
@@ -36,6 +36,14 @@ pub spec fn is_nothing_singable(
   }
 }
 
+// Whether these cards can meet none of the first round's patterns.
+spec fn cannot_open(cards: [Pitch], layers: [Layer]) -> Bool {
+  every request: Request {
+    is_due = request.pattern is :rising | :falling | :leaps
+    not (is_due and needs_new_notes(request, layers) and could_meet(cards, request, layers))
+  }
+}
+
 // `asked` has the patterns of the earlier rounds, which aren't asked for again.
 pub fn choose_request(
   round: Singer,
@@ -48,7 +56,8 @@ pub fn choose_request(
   claim is_singable(result, layers) or is_nothing_singable(round, layers, asked, can_erase)
   claim stays_unmet(result, layers, can_erase)
   claim not asked.has(result.pattern)
-  claim result.pattern.first_round <= round or (asked.is_empty() and result.pattern == :held)
+  claim result.pattern.first_round <= round
+    or (asked.is_empty() and result.pattern == :held and cannot_open(cards, layers))
   claim result.goal <= patterns.places(result.pattern).size + 1
 
   // Later goals are fitted to two other hands, so the player's own may fall short of one. That's

@@ -62,6 +62,14 @@ test "any hand is enough for the first request" {
   expect can_meet(request, [], cards)
 }
 
+test "a game opens with held notes just when no two cards are a step or a leap apart" {
+  cards = each(hands_of(5))
+  var rng = random.new(cards.sum(pitch => pitch))
+  can_move = cards.any(low => cards.any(high => high - low == 1 or high - low >= 3))
+  pattern = choose_request(0, [], cards, [], true, edit rng).pattern
+  expect if can_move { pattern is :rising | :falling | :leaps } else { pattern == :held }
+}
+
 test "the cards that are dealt are enough in both of the first two rounds" {
   deal = each(200..240)
   var game = Game(deal), rng = random.new(deal)

@@ -30,7 +30,12 @@ pub fn open_saved(game_json: Str) -> BrowserTab {
 }
 
 // A redraw gives only fa. `asked` has the patterns of the first rounds, if they matter.
-pub fn open_round(lines: [Str], request: Request, cards: Str = "drmsl", asked: [Pattern] = []) -> BrowserTab {
+pub fn open_round(
+  lines: [Str],
+  request: Request,
+  cards: Str = "drmsl",
+  asked: [Pattern] = [],
+) -> BrowserTab {
   hand = Hand((notes_of(cards) + notes_of("ffff")).map(note => note.pitch))
   open_saved(
     json.fill(
