@@ -2,11 +2,11 @@
 // proved: `make_request` lifts it clear of what the choir sings, and `can_be_sung` has the last
 // word.
 import random { Rng }
-import ./hand { hand_size, notes_per_layer, shuffled_deck }
+import ./hand { full_deck, hand_size, notes_per_layer, shuffled_deck }
 import ./judge { Request, combinations, is_met }
 import ./music { Beat, Layer, Note, Pitch, Singer, beat_count, round_count, without }
 import ./patterns { Pattern }
-import ./reach { can_be_sung, could_meet, is_singable, lower_goals_are_singable }
+import ./reach { can_be_sung, can_meet, could_meet, is_singable, lower_goals_are_easier }
 
 // In these first rounds, the goal is fitted to the player's own cards.
 const gentle_rounds = 2
@@ -79,41 +79,38 @@ pub fn choose_request(
     if request.goal <= reach and can_be_sung(request, layers) { return request }
   }
 
-  // Five cards that can't rise, fall or leap have two of a kind, so they can hold a note.
   if asked.is_empty() {
-    request = make_request(:held, layers, rehearse(:held, layers, cards, edit rng))
+    // Five cards that really can't rise, fall or leap have two of a kind, so they can hold a note.
+    request = easiest(cards, choices, layers, true)
+      else make_request(:held, layers, rehearse(:held, layers, cards, edit rng))
     if can_be_sung(request, layers) { return request }
   }
 
   // Those hands could reach nothing, but other cards may. Once the erasure is spent, a goal that
   // allows for one can give way to a lower one.
-  if easiest_singable(choices, layers, true) is some(request) { return request }
-  if not can_erase and easiest_singable(choices, layers, false) is some(request) { return request }
+  deck = full_deck()
+  if easiest(deck, choices, layers, true) is some(request) { return request }
+  if not can_erase and easiest(deck, choices, layers, false) is some(request) { return request }
   make_request(choices[0], layers, 0)
 }
 
-// The first of these patterns that's singable at all, with its lowest goal.
-fn easiest_singable(choices: [Pattern], layers: [Layer], can_erase: Bool) -> Request? {
+// The first of these patterns that four of the cards can meet at all, with its lowest goal.
+fn easiest(cards: [Pitch], choices: [Pattern], layers: [Layer], can_erase: Bool) -> Request? {
   claim if result is some(request) {
     choices.has(request.pattern)
-      and stays_unmet(request, layers, can_erase)
-      and is_singable(request, layers)
+      and suits(request, cards, layers, can_erase)
       and request.goal <= patterns.places(request.pattern).size + 1
   }
 
   claim if result is none {
     every other: Request {
-      not (choices.has(other.pattern)
-        and stays_unmet(other, layers, can_erase)
-        and is_singable(other, layers))
+      not (choices.has(other.pattern) and suits(other, cards, layers, can_erase))
     }
   }
 
   for at, pattern in choices {
     invariant every other: Request {
-      not (choices[..at].has(other.pattern)
-        and stays_unmet(other, layers, can_erase)
-        and is_singable(other, layers))
+      not (choices[..at].has(other.pattern) and suits(other, cards, layers, can_erase))
     }
 
     request = if can_erase {
@@ -122,17 +119,21 @@ fn easiest_singable(choices: [Pattern], layers: [Layer], can_erase: Bool) -> Req
       Request { pattern, goal: combinations(pattern, layers).size + 1 }
     }
 
-    if can_be_sung(request, layers) { return request }
+    if can_meet(cards, request, layers) { return request }
     prove every other: Request {
       if other.pattern == pattern and stays_unmet(other, layers, can_erase) {
-        not is_singable(other, layers)
+        not could_meet(cards, other, layers)
       }
     } by {
-      lower_goals_are_singable(request, other, layers)
+      lower_goals_are_easier(cards, request, other, layers)
     }
   }
 
   none
+}
+
+spec fn suits(request: Request, cards: [Pitch], layers: [Layer], can_erase: Bool) -> Bool {
+  stays_unmet(request, layers, can_erase) and could_meet(cards, request, layers)
 }
 
 // The patterns that this round may ask for, with the three-note ones first once they're allowed.

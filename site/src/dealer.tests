@@ -1,5 +1,5 @@
 import random
-import ./brute_force { can_meet, three_of_each }
+import ./brute_force { three_of_each }
 import ./game { Game }
 import ./notation { deal_16, layers_of, mis_and_fas, moves_of }
 
@@ -31,7 +31,7 @@ test "no request is met before a note is added" (round: Singer, layers: List<Lay
 
 fn has_enough_cards(game: Game) -> Bool {
   round = game.round else panic("the game isn't over")
-  can_meet(round.request, game.layers, round.hand.cards.map(card => card.pitch))
+  brute_force.can_meet(round.request, game.layers, round.hand.cards.map(card => card.pitch))
 }
 
 // Its cards are three dos and two mis.
@@ -59,7 +59,7 @@ test "any hand is enough for the first request" {
   cards = each(hands_of(5))
   var rng = random.new(cards.sum(pitch => pitch))
   request = choose_request(0, [], cards, [], true, edit rng)
-  expect can_meet(request, [], cards)
+  expect brute_force.can_meet(request, [], cards)
 }
 
 test "a game opens with held notes just when no two cards are a step or a leap apart" {
@@ -94,7 +94,7 @@ test "deal 16's last request is one that some cards can meet" {
   set_time_limit(120s)
   game = after(16, deal_16[..5])
   expect game.tallies.map(it => it.request.pattern) == [:rising, :leaps, :echoes, :arches, :chords]
-  expect can_meet(request_of(game), game.layers, three_of_each)
+  expect brute_force.can_meet(request_of(game), game.layers, three_of_each)
   expect request_of(game).pattern is :falling | :held | :thirds | :unison
 }
 
@@ -102,8 +102,8 @@ test "deal 16's third round asks for 3 Echoes" {
   expect request_of(after(16, deal_16[..2])) == Request { pattern: :echoes, goal: 3 }
 }
 
-test "when nothing is singable, the dealer asks for the least that it may" (seed: u8) {
-  var rng = random.new(seed)
+test "when nothing is singable, the dealer asks for the least that it may" {
+  var rng = random.new(each(0..16))
   (layers, asked) = (layers_of(mis_and_fas), [Pattern.leaps, :held, :echoes, :rising])
   request = choose_request(4, layers, [0, 1, 2, 3, 4], asked, each(true, false), edit rng)
   expect not asked.has(request.pattern) and not can_be_sung(request, layers)
@@ -111,8 +111,8 @@ test "when nothing is singable, the dealer asks for the least that it may" (seed
 }
 
 // Any erasure would uncover two held notes here, and dos and las can't make three.
-test "a goal allows for an erasure that's spent only if that leaves something singable" (seed: u8) {
-  var rng = random.new(seed)
+test "a goal allows for an erasure that's spent only if that leaves something singable" {
+  var rng = random.new(each(0..16))
   (layers, asked) = (layers_of(mis_and_fas), [Pattern.leaps, :echoes, :rising, :falling, :arches])
   expect needs_new_notes(choose_request(5, layers, [0, 1, 2, 3, 4], asked, true, edit rng), layers)
   expect choose_request(5, layers, [0, 1, 2, 3, 4], asked, false, edit rng)

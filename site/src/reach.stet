@@ -37,9 +37,9 @@ fn joined(layers: [Layer], notes: [Note]) -> List<Layer> {
   layers + [Layer { singer: round_count - 1, notes }]
 }
 
-pub proof fn lower_goals_are_singable(lower: Request, higher: Request, layers: [Layer]) {
+pub proof fn lower_goals_are_easier(cards: [Pitch], lower: Request, higher: Request, layers: [Layer]) {
   require lower.pattern == higher.pattern and lower.goal <= higher.goal
-  claim if is_singable(higher, layers) { is_singable(lower, layers) }
+  claim if could_meet(cards, higher, layers) { could_meet(cards, lower, layers) }
 }
 
 pub fn can_be_sung(request: Request, layers: [Layer]) -> Bool {
