@@ -123,3 +123,17 @@ test "a goal allows for an erasure that's spent only if that leaves something si
 expect request_of(Game(51)) == Request { pattern: :rising, goal: 1 }
 expect request_of(Game(225)) == Request { pattern: :held, goal: 2 }
 expect request_of(Game(670_807)) == Request { pattern: :leaps, goal: 1 }
+
+// The claims would let the dealer skip its rehearsal for some hands, and ask them for just one.
+test "the first goals of all the hands add up as they always have, pattern by pattern" {
+  requests = hands_of(5).map(cards => {
+    var rng = random.new(cards.sum(pitch => pitch))
+    choose_request(0, [], cards, [], true, edit rng)
+  })
+
+  totals = [Pattern.rising, :falling, :leaps, :held].map(pattern => {
+    requests.filter(it => it.pattern == pattern).sum(it => it.goal)
+  })
+
+  expect totals == [84, 156, 103, 16]
+}
