@@ -1,5 +1,6 @@
 import test_tabs { css, open_blank_tab, open_tab }
-import ./scenes { Listener, open_finale, open_third_round, place, text_of }
+import ./notation { deal_16 }
+import ./scenes { Listener, open_finale, open_third_round, place, play_rounds, text_of }
 import ./speaker { Speaker }
 
 with test_tabs, Speaker = Listener {}
@@ -58,4 +59,16 @@ test "starting over asks first" {
   tab.click("New game")
   tab.click("Start over")
   expect tab.is_visible("Begin")
+}
+
+test "a finished song isn't discarded without asking, and keeping it changes nothing" {
+  tab = open_tab("/?deal=16")
+  play_rounds(tab, deal_16)
+  (title, save) = (text_of(tab, "#song-title"), tab.stored(:local, "choir"))
+  outcome = text_of(tab, "#song-title, .outcome, #play")
+  tab.click(each("Play again", "New game"))
+  expect tab.count(css("dialog")) == 1 and tab.has_text(css("dialog"), title)
+  if each(true, false) { tab.click("Keep my song") } else { tab.press("escape") }
+  expect text_of(tab, "#song-title, .outcome, #play") == outcome
+  expect tab.count(css("dialog")) == 0 and tab.stored(:local, "choir") == save
 }
