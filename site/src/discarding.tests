@@ -1,0 +1,87 @@
+// A song that hasn't been saved is never discarded unless the player agrees to lose that song.
+import test_tabs { BrowserTab, becomes_true, css, open_blank_tab, open_tab }
+import ./notation { deal_16 }
+import ./scenes { Listener, open_finale, open_third_round, play_rounds, text_of }
+import ./speaker { Speaker }
+
+with test_tabs, Speaker = Listener {}
+
+type Way = play_again | new_game | link
+
+fn try_to_leave(tab: BrowserTab, way: Way) {
+  match way {
+    :play_again => tab.click("Play again")
+    :new_game => tab.click("New game")
+    :link => tab.visit("/?deal=16")
+  }
+}
+
+fn agree(tab: BrowserTab) { tab.click(css("dialog .danger")) }
+fn is_asking(tab: BrowserTab) -> Bool { tab.count(css("dialog")) == 1 }
+fn has_song(tab: BrowserTab) -> Bool { tab.count(css("#song-title")) == 1 }
+
+// What the browser holds once deal 16 has been played to its end.
+fn another_song() -> Text? {
+  tab = open_tab("/?deal=16", browser: "elsewhere")
+  play_rounds(tab, deal_16)
+  tab.stored(:local, "choir")
+}
+
+test "no button of the last screen loses the song by itself" {
+  set_time_limit(120s)
+  tab = open_finale()
+  title = text_of(tab, "#song-title")
+  for at in 0..tab.count(css("button:enabled")) {
+    tab.click(tab.texts(css("button:enabled"))[at])
+    tab.reload()
+    expect text_of(tab, "#song-title") == title
+  }
+}
+
+test "every way to leave a song names it, and goes on if the player agrees" {
+  tab = open_finale()
+  title = text_of(tab, "#song-title")
+  try_to_leave(tab, each(Way.all))
+  expect is_asking(tab) and tab.has_text(css("dialog"), title)
+  agree(tab)
+  expect not has_song(tab) and not is_asking(tab)
+}
+
+test "agreeing to lose one game doesn't lose a song that another tab has finished meanwhile" {
+  song = another_song()
+  (way, is_over) =
+    each((Way.play_again, true), (Way.new_game, true), (Way.new_game, false), (Way.link, false))
+  tab = if is_over { open_finale() } else { open_third_round() }
+  try_to_leave(tab, way)
+  tab.store(:local, "choir", song, is_heard: each(true, false))
+  if is_asking(tab) { agree(tab) }
+  expect tab.stored(:local, "choir") == song and has_song(tab)
+}
+
+test "a first screen that's out of date doesn't lose another tab's song" {
+  song = another_song()
+  tab = open_tab("/")
+  tab.store(:local, "choir", song, is_heard: false)
+  tab.click(each("Begin", "Today's deal"))
+  expect tab.stored(:local, "choir") == song and has_song(tab)
+}
+
+test "nothing asks about a song that's been saved, even after a reload, but the next one asks" {
+  set_time_limit(180s)
+  tab = open_tab("/?deal=16")
+  play_rounds(tab, deal_16)
+  tab.click("Save the song")
+  expect becomes_true(60s, () => tab.downloads().size == 1)
+  save = tab.stored(:local, "choir")
+  for way in Way.all {
+    tab.store(:local, "choir", save)
+    tab.reload()
+    expect has_song(tab)
+    try_to_leave(tab, way)
+    expect not has_song(tab) and not is_asking(tab)
+  }
+
+  play_rounds(tab, deal_16)
+  tab.click("Play again")
+  expect has_song(tab) and is_asking(tab)
+}
