@@ -22,14 +22,24 @@ claim never uses BrowserSpeaker.sing except [conductor.conduct, conductor.auditi
 claim never uses conductor.audition except [session.pick]
 claim never uses hall.Hall.sing except [BrowserSpeaker.sing, keepsake.save_song]
 
-// A game is thrown away only by "New game", by starting one, or by a link.
-claim never uses session.leave except [deals.start_over]
+// A game is thrown away only by "New game", by starting one, or by a link, which all ask alike.
+claim never uses session.replace except [deals.leave_for]
 
-claim never uses session.start except [
+claim never uses deals.leave_for except [
+  deals.start_over,
   deals.start_at_random,
   deals.start_daily,
   deals.accept_challenge,
 ]
+
+// While there's a song that hasn't been saved, the player has to have agreed to lose what they saw.
+claim before session.replace(seen, _) {
+  not session.has_unsaved_song or (seen is some(game) and deals.may_abandon(game) returned true)
+}
+
+// A song counts as saved only once the browser has been given a file.
+claim never uses session.note_saved_song except [keepsake.save_song]
+claim before session.note_saved_song(_) { Files.download called }
 
 view Page() {
   task follow_link { await deals.accept_challenge() }

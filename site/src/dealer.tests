@@ -1,7 +1,7 @@
 import random
 import ./brute_force { three_of_each }
 import ./game { Game }
-import ./notation { deal_16, layers_of, mis_and_fas, moves_of }
+import ./notation { deal_16, game_after, layers_of, mis_and_fas }
 
 test "the goal is above what the choir already sings" {
   expect make_request(:rising, layers_of(["drmf...."]), 0).goal == 4
@@ -78,28 +78,18 @@ test "the cards that are dealt are enough in both of the first two rounds" {
   expect has_enough_cards(game)
 }
 
-fn after(deal: Int, rounds: [Text]) -> Game {
-  var game = Game(deal)
-  for keys in rounds {
-    for (card, beat) in moves_of(keys) { expect game.play(:place(card - 1, beat - 1)) }
-    expect game.play(:record)
-  }
-
-  game
-}
-
 fn request_of(game: Game) -> Request { game.round?.request else panic("the game isn't over") }
 
 test "deal 16's last request is one that some cards can meet" {
   set_time_limit(120s)
-  game = after(16, deal_16[..5])
+  game = game_after(16, deal_16[..5])
   expect game.tallies.map(it => it.request.pattern) == [:rising, :leaps, :echoes, :arches, :chords]
   expect brute_force.can_meet(request_of(game), game.layers, three_of_each)
   expect request_of(game).pattern is :falling | :held | :thirds | :unison
 }
 
 test "deal 16's third round asks for 3 Echoes" {
-  expect request_of(after(16, deal_16[..2])) == Request { pattern: :echoes, goal: 3 }
+  expect request_of(game_after(16, deal_16[..2])) == Request { pattern: :echoes, goal: 3 }
 }
 
 test "when nothing is singable, the dealer asks for the least that it may" {

@@ -7,33 +7,48 @@ import widgets/toasts
 import ./conductor
 import ./game { Deal, Game }
 import ./session
+import ./song
 
 // Random deals stay below the daily ones, whose numbers are dates such as 20270301.
 const random_deals = 1_000_000
 
-pub fn start_at_random() { begin(Random.below(random_deals)) }
+pub fn start_at_random() { await begin(Random.below(random_deals)) }
 
 pub fn start_daily() {
   today = time.date(Clock.now() + Window.utc_offset_minutes() * 1m)
-  begin(today.year * 10_000 + today.month * 100 + today.day)
+  await begin(today.year * 10_000 + today.month * 100 + today.day)
 }
 
 fn begin(deal: Deal) {
-  session.start(deal)
-  conductor.wake()
+  if await leave_for(deal, "Play again?", "Play again") { conductor.wake() }
 }
 
-pub fn start_over() {
-  if session.is_over or await may_abandon("Start over?", "Start over") { session.leave() }
+pub fn start_over() { _ = await leave_for(none, "Start over?", "Start over") }
+
+// Leaves the game for this deal, or else for the first screen. Returns false if the game is kept.
+fn leave_for(deal: Deal?, question: Str, accept: Str) -> Bool {
+  seen = session.current
+  if seen is some(game) and (game.round is not none or session.has_unsaved_song) {
+    if not await may_abandon(game, question, accept) { return false }
+  }
+
+  session.replace(seen, deal)
 }
 
-fn may_abandon(question: Str, accept: Str) -> Bool {
-  if session.current is none { return true }
+fn may_abandon(game: Game, question: Str, accept: Str) -> Bool {
+  claim if result { dialog.confirm returned true }
+
+  (detail, decline) = if game.round is none {
+    ("You haven't saved “{song.title(game.layers)}”, so it will be lost.", "Keep my song")
+  } else {
+    ("The choir that you've built will be lost.", "Keep my choir")
+  }
+
   await dialog.confirm(
     question,
-    detail: "The choir that you've built will be lost.",
+    detail: detail,
     accept: accept,
-    decline: "Keep my choir",
+    decline: decline,
     is_destructive: true,
   )
 }
@@ -55,5 +70,5 @@ pub fn accept_challenge() {
   router.replace("/")
   deal = Deal.of(number.to_int() else -1) else return toasts.show("That link doesn't name a deal.")
   if session.current?.deal == deal and not session.is_over { return }
-  if await may_abandon("Play the cards in this link?", "Play them") { session.start(deal) }
+  _ = await leave_for(deal, "Play the cards in this link?", "Play them")
 }

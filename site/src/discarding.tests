@@ -1,6 +1,7 @@
 // A song that hasn't been saved is never discarded unless the player agrees to lose that song.
+import json
 import test_tabs { BrowserTab, becomes_true, css, open_blank_tab, open_tab }
-import ./notation { deal_16 }
+import ./notation { deal_16, game_after }
 import ./scenes { Listener, open_finale, open_third_round, play_rounds, text_of }
 import ./speaker { Speaker }
 
@@ -20,16 +21,22 @@ fn agree(tab: BrowserTab) { tab.click(css("dialog .danger")) }
 fn is_asking(tab: BrowserTab) -> Bool { tab.count(css("dialog")) == 1 }
 fn has_song(tab: BrowserTab) -> Bool { tab.count(css("#song-title")) == 1 }
 
-// What the browser holds once deal 16 has been played to its end.
-fn another_song() -> Text? {
-  tab = open_tab("/?deal=16", browser: "elsewhere")
-  play_rounds(tab, deal_16)
-  tab.stored(:local, "choir")
+// Another tab finishes deal 16.
+fn finish_elsewhere(tab: BrowserTab, is_heard: Bool) {
+  save = json.fill(`{"game":?}`, game_after(16, deal_16))
+  tab.store(:local, "choir", save, is_heard: is_heard)
+}
+
+fn expect_that_song(tab: BrowserTab) {
+  expect tab.is_visible("This song was finished in another tab, so it's been kept.")
+  tab.reload()
+  expect text_of(tab, "#song-title") == "Nocturne for Six Wistful Hands"
 }
 
 test "no button of the last screen loses the song by itself" {
   set_time_limit(120s)
   tab = open_finale()
+  tab.reload()
   title = text_of(tab, "#song-title")
   for at in 0..tab.count(css("button:enabled")) {
     tab.click(tab.texts(css("button:enabled"))[at])
@@ -48,22 +55,20 @@ test "every way to leave a song names it, and goes on if the player agrees" {
 }
 
 test "agreeing to lose one game doesn't lose a song that another tab has finished meanwhile" {
-  song = another_song()
   (way, is_over) =
     each((Way.play_again, true), (Way.new_game, true), (Way.new_game, false), (Way.link, false))
   tab = if is_over { open_finale() } else { open_third_round() }
   try_to_leave(tab, way)
-  tab.store(:local, "choir", song, is_heard: each(true, false))
-  if is_asking(tab) { agree(tab) }
-  expect tab.stored(:local, "choir") == song and has_song(tab)
+  finish_elsewhere(tab, each(true, false))
+  agree(tab)
+  expect_that_song(tab)
 }
 
 test "a first screen that's out of date doesn't lose another tab's song" {
-  song = another_song()
   tab = open_tab("/")
-  tab.store(:local, "choir", song, is_heard: false)
+  finish_elsewhere(tab, false)
   tab.click(each("Begin", "Today's deal"))
-  expect tab.stored(:local, "choir") == song and has_song(tab)
+  expect_that_song(tab)
 }
 
 test "nothing asks about a song that's been saved, even after a reload, but the next one asks" {

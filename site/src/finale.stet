@@ -32,7 +32,7 @@ pub view Finale(game: Game) {
         now={conductor.beat}
       />
       <div class="row keepsakes">
-        <button class="primary" on.click={deals.start_at_random()}>"Play again"</button>
+        <button class="primary" on.click={await deals.start_at_random()}>"Play again"</button>
         <button on.click={await keepsake.save_song(game.layers)}>
           <Icon name={icons.download}/>"Save the song"
         </button>

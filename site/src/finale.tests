@@ -16,6 +16,7 @@ test "the finale adds up the six rounds, and names the song" {
 test "another game starts afresh, and a worse score leaves the best one alone" {
   tab = open_finale()
   tab.click("Play again")
+  tab.click(css("dialog .danger"))
   expect text_of(tab, "#round, #score, .bead") == "Round 1 of 6 | Score 0"
   for _ in 0..6 {
     place(tab, [(1, 1), (2, 2), (3, 3), (4, 4)])

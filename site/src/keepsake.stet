@@ -4,6 +4,7 @@ import widgets/toasts
 import ./conductor { beat_time }
 import ./hall { Hall, echo_seconds }
 import ./music { Layer }
+import ./session
 import ./song
 import ./voice { sample_count, sample_rate }
 import ./wav
@@ -17,6 +18,7 @@ pub fn save_song(layers: [Layer]) {
   bytes =
     wav.encode(sound.get_channel_data(0).list(), sound.get_channel_data(1).list(), sample_rate)
   Files.download(Files.from_bytes("{song.title(layers)}.wav", "audio/wav", bytes))
+  session.note_saved_song(layers)
 }
 
 fn perform(layers: [Layer]) -> OfflineAudioContext {

@@ -1,5 +1,6 @@
 // A short way to write layers in tests. A line has a character for each beat, which is the first
 // letter of a syllable, or a dot for a rest: "dr....l." is do, re, and la on the seventh beat.
+import ./game { Game }
 import ./music { Layer, Note }
 
 pub fn notes_of(line: Str) -> List<Note> {
@@ -21,6 +22,16 @@ pub fn moves_of(keys: Str) -> List<(Int, Int)> {
   keys.words().list().map(move => {
     (1 + ("ASDFG".bytes.find(move[0]) else panic("that's no card's key")), Int(move[1] - '0'))
   })
+}
+
+pub fn game_after(deal: Int, rounds: [Text]) -> Game {
+  var game = Game(deal)
+  for keys in rounds {
+    for (card, beat) in moves_of(keys) { expect game.play(:place(card - 1, beat - 1)) }
+    expect game.play(:record)
+  }
+
+  game
 }
 
 // A game of deal 16 whose last round has few patterns left in reach.

@@ -37,7 +37,12 @@ fn joined(layers: [Layer], notes: [Note]) -> List<Layer> {
   layers + [Layer { singer: round_count - 1, notes }]
 }
 
-pub proof fn lower_goals_are_easier(cards: [Pitch], lower: Request, higher: Request, layers: [Layer]) {
+pub proof fn lower_goals_are_easier(
+  cards: [Pitch],
+  lower: Request,
+  higher: Request,
+  layers: [Layer],
+) {
   require lower.pattern == higher.pattern and lower.goal <= higher.goal
   claim if could_meet(cards, higher, layers) { could_meet(cards, lower, layers) }
 }

@@ -4,10 +4,28 @@ import storage
 import widgets/toasts
 import ./conductor
 import ./game { Deal, Game, Move }
-import ./music { Beat, Singer, Voice }
+import ./music { Beat, Layer, Singer, Voice }
 import ./singers { name_of }
 
-data Saved is Json { game: Game? = none, best_score: Int = 0 }
+// `saved_song` has the layers that were saved as a sound file since this game began, if any were.
+data Saved is Json { game: Game? = none, best_score: Int = 0, saved_song: List<Layer> = [] }
+
+fn Saved.has_unsaved_song(self) -> Bool {
+  @game is some(game) and game.round is none and game.layers != @saved_song
+}
+
+// `seen` is the game that the player chose to leave. Another tab may have finished a song since.
+fn Saved.replace(edit self, next: Game?, seen: Game?) -> Bool {
+  spec is_at_stake = old @game is some(was) and was.round is none and was.layers != old @saved_song
+  claim result == (not is_at_stake or old @game == seen)
+  claim if result { @game == next and @saved_song.is_empty() } else { identical(self, old self) }
+  claim @best_score == old @best_score
+
+  if @has_unsaved_song() and @game != seen { return false }
+  @game = next
+  @saved_song = []
+  true
+}
 
 fn Saved.play(edit self, move: Move) {
   if edit @game is some(latest) and latest.play(move) and latest.round is none {
@@ -29,6 +47,7 @@ live saved =
 pub live current = @saved.value.game
 pub live round = @current?.round
 pub live is_over = @current is not none and @round is none
+pub live has_unsaved_song = @saved.value.has_unsaved_song()
 pub live best_score = @saved.value.best_score
 
 // The card that the player has picked up, by its position in the hand.
@@ -40,12 +59,20 @@ pub live picked_pitch = if @picked is some(card) {
   none
 }
 
-pub fn start(deal: Deal) {
+// Leaves the game that the player has seen, for a new deal or else the first screen. Returns false
+// if that would lose some other song.
+pub fn replace(seen: Game?, deal: Deal?) -> Bool {
   @picked = none
-  @saved.change(it => it.game = Game(deal))
+  next = deal.map(it => Game(it))
+  is_replaced = @saved.change(it => it.replace(next, seen))
+  if not is_replaced {
+    toasts.show("This song was finished in another tab, so it's been kept.")
+  }
+
+  is_replaced
 }
 
-pub fn leave() { @saved.change(it => it.game = none) }
+pub fn note_saved_song(layers: [Layer]) { @saved.change(it => it.saved_song = layers) }
 
 fn play(move: Move) {
   @picked = none

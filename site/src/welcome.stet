@@ -13,8 +13,8 @@ pub view Welcome() {
     </hgroup>
     <Choir game={none} voices={[]}/>
     <div class="row">
-      <button class="primary" on.click={deals.start_at_random()}>"Begin"</button>
-      <button on.click={deals.start_daily()}>"Today's deal"</button>
+      <button class="primary" on.click={await deals.start_at_random()}>"Begin"</button>
+      <button on.click={await deals.start_daily()}>"Today's deal"</button>
     </div>
     <ol class="steps">
       <li>
