@@ -1,4 +1,4 @@
-import test_tabs
+import test_tabs { css, open_tab }
 import ./scenes { Listener, card, open_third_round, place }
 import ./speaker { Speaker }
 
@@ -27,4 +27,15 @@ test "holding any shortcut does just what its first press did" {
     tab.key_repeat(held)
     expect (tab.screen(), Speaker.sing.calls.size) == after_press
   }
+}
+
+test "Escape puts a note back on its beat, and leaves a card from the hand there" {
+  tab = open_tab("/?deal=16")
+  for key in ["s", "4", "4", "escape"] { tab.press(key) }
+  expect tab.name_of(card(2)) == "Card 2: do, on beat 4"
+  expect tab.count(css(".note-card[aria-pressed=true]")) == 0
+  for key in ["a", "escape"] { tab.press(key) }
+  expect tab.name_of(card(1)) == "Card 1: so, in hand"
+  expect tab.name_of(card(2)) == "Card 2: do, on beat 4"
+  expect tab.count(css(".note-card[aria-pressed=true]")) == 0
 }
