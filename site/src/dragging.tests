@@ -32,3 +32,20 @@ test "a drag ignores a second finger, and goes back if it's interrupted" {
   tab.cancel_touch()
   expect tab.name_of(card(3)) == "Card 3: mi, on beat 3" and tab.count(css(".carried")) == 0
 }
+
+test "a drag that's called off puts its note back, even if the note was picked up first" {
+  tab = open_third_round()
+  place(tab, [(3, 3)])
+  if each(true, false) { tab.click(beat(3)) }
+  tab.finger_down(card(3), 30.0, 30.0)
+  tab.finger_move(beat(7), 40.0, 150.0)
+  expect tab.texts(css(".carried")) == ["mi"]
+  if each(true, false) {
+    tab.press("escape")
+    tab.finger_up()
+  } else {
+    tab.cancel_touch()
+  }
+
+  expect tab.name_of(card(3)) == "Card 3: mi, on beat 3" and tab.count(css(".carried")) == 0
+}

@@ -1,5 +1,5 @@
 import test_tabs { css, open_tab }
-import ./scenes { Listener, card, open_third_round, place }
+import ./scenes { Listener, beat, card, open_third_round, place, text_of }
 import ./speaker { Speaker }
 
 with test_tabs, Speaker = Listener {}
@@ -38,4 +38,36 @@ test "Escape puts a note back on its beat, and leaves a card from the hand there
   expect tab.name_of(card(1)) == "Card 1: so, in hand"
   expect tab.name_of(card(2)) == "Card 2: do, on beat 4"
   expect tab.count(css(".note-card[aria-pressed=true]")) == 0
+}
+
+test "however any card is picked up, Escape leaves the game as it was" {
+  tab = open_third_round()
+  moves = [(1, 8), (2, 1), (4, 6), (5, 3)][..each(2, 4)]
+  place(tab, moves)
+  before = (tab.stored(:local, "choir"), text_of(tab, "main"))
+  for number in 1..=5 {
+    home = moves.first_where(move => move.0 == number)?.1
+    for way in 0..if home is none { 2 } else { 4 } {
+      match (way, home) {
+        (2, some(to)) => tab.press("{to}")
+        (3, some(to)) => tab.click(beat(to))
+        (0, _) => tab.press(card_keys[number - 1])
+        else => tab.click(card(number))
+      }
+
+      expect tab.attribute(card(number), "aria-pressed") == "true"
+      for _ in 0..2 {
+        tab.press("escape")
+        expect (tab.stored(:local, "choir"), text_of(tab, "main")) == before
+      }
+    }
+  }
+}
+
+test "a note is still taken back by choosing its card again, or another, and Escape leaves it so" {
+  tab = open_third_round()
+  for key in each("d 3 3 d", "d 3 d d", "d 3 3 a").words() { tab.press(key) }
+  expect tab.name_of(card(3)) == "Card 3: mi, in hand"
+  tab.press("escape")
+  expect tab.count(css(".note-card.placed")) == 0
 }
