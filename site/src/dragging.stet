@@ -5,8 +5,8 @@ import ./conductor
 import ./music { Beat, beat_count, syllable }
 import ./session
 
-// `home` is the beat that the card was on. `at` is none until the press has become a drag.
-data Grip { pointer: Int, card: Int, home: Beat?, at: (F64, F64)? = none }
+// `at` is none until the press has become a drag.
+data Grip { pointer: Int, card: Int, at: (F64, F64)? = none }
 
 var pointers = gestures.Pointers.new()
 var grip: Grip? = none
@@ -17,12 +17,7 @@ pub fn press(event: PointerEvent, card: Int?) {
   is_second_finger = @grip is some(held) and held.pointer != event.id and @carried is not none
   if event.button != 0 or is_second_finger { return }
   @has_dragged = false
-  @grip = card.map(it => Grip {
-    pointer: event.id,
-    card: it,
-    home: session.round?.hand.cards.get(it)?.beat,
-  })
-
+  @grip = card.map(it => Grip { pointer: event.id, card: it })
   @pointers = gestures.Pointers.new()
   @pointers.press(event)
 }
@@ -39,7 +34,12 @@ pub fn move(event: PointerEvent) {
 pub fn drop(event: PointerEvent) {
   if grip_of(event) is none { return }
   if @carried is some(held) {
-    land(held.card, beat_under(event))
+    if beat_under(event) is some(beat) {
+      session.place(held.card, beat)
+    } else {
+      session.put_down()
+    }
+
     conductor.wake()
   }
 
@@ -49,7 +49,7 @@ pub fn drop(event: PointerEvent) {
 // A drag that's interrupted leaves the card where it was.
 pub fn cancel(event: PointerEvent) {
   if grip_of(event) is none { return }
-  if @carried is some(held) { land(held.card, held.home) }
+  if @carried is not none { session.put_back() }
   @grip = none
 }
 
@@ -65,10 +65,6 @@ live carried = if @grip is some(held) and held.at is not none and session.picked
 
 fn grip_of(event: PointerEvent) -> Grip? {
   if @grip?.pointer == event.id { @grip } else { none }
-}
-
-fn land(card: Int, beat: Beat?) {
-  if beat is some(chosen) { session.place(card, chosen) } else { session.put_down() }
 }
 
 fn beat_under(event: PointerEvent) -> Beat? {

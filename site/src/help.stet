@@ -59,7 +59,8 @@ view Rules() {
   <p>
     <b>"Keys. "</b>
     <kbd>"A S D F G"</kbd>" pick a card, and "<kbd>"1"</kbd>" to "<kbd>"8"</kbd>" choose a beat. "
-    <KeyCaps keys="escape"/>" puts it down, "<KeyCaps keys="shift+r"/>" records, and "
+    "To take a note back, press its card's key twice. "
+    <KeyCaps keys="escape"/>" puts a card back where it was, "<KeyCaps keys="shift+r"/>" records, and "
     <KeyCaps keys="p"/>" plays or pauses."
   </p>
 }

@@ -5,7 +5,7 @@ import ./hand { hand_size }
 import ./music { Beat, beat_count }
 import ./session
 
-type Shortcut = card(Int) | beat(Beat) | put_down | record | listen
+type Shortcut = card(Int) | beat(Beat) | put_back | record | listen
 
 const card_keys: List<shortcuts.Keys> = ["a", "s", "d", "f", "g"]
 
@@ -13,7 +13,7 @@ var listener = shortcuts.Listener()
 
 fn commands() -> List<Command<Shortcut>> {
   var all: List<Command<Shortcut>> = [
-    Command { id: :put_down, label: "Put the card down", keys: "escape" },
+    Command { id: :put_back, label: "Put the card back", keys: "escape" },
     Command { id: :record, label: "Record the layer", keys: "shift+r" },
     Command { id: :listen, label: "Listen or pause", keys: "p" },
   ]
@@ -36,7 +36,7 @@ pub fn press(event: KeyEvent) {
   match shortcut {
     :card(card) => session.pick(card)
     :beat(beat) => session.choose_beat(beat)
-    :put_down => session.put_down()
+    :put_back => session.put_back()
     :record => session.record()
     :listen => conductor.toggle()
   }

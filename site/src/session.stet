@@ -4,6 +4,7 @@ import storage
 import widgets/toasts
 import ./conductor
 import ./game { Deal, Game, Move }
+import ./hand { Card }
 import ./music { Beat, Layer, Singer, Voice }
 import ./singers { name_of }
 
@@ -42,7 +43,7 @@ fn read_saved(text: Str) -> Saved? {
 }
 
 live saved =
-  storage.slot("choir", Saved {}, from_text: read_saved, on.outside_change: @picked = none)
+  storage.slot("choir", Saved {}, from_text: read_saved, on.outside_change: @held = none)
 
 pub live current = @saved.value.game
 pub live round = @current?.round
@@ -50,8 +51,12 @@ pub live is_over = @current is not none and @round is none
 pub live has_unsaved_song = @saved.value.has_unsaved_song()
 pub live best_score = @saved.value.best_score
 
-// The card that the player has picked up, by its position in the hand.
-pub var picked: Int? = none
+// The card that the player has picked up, by its position in the hand, and the beat that it was on.
+data Pick { card: Int, home: Beat? }
+
+var held: Pick? = none
+
+pub live picked = @held?.card
 
 pub live picked_pitch = if @picked is some(card) {
   @round?.hand.cards.get(card)?.pitch
@@ -62,7 +67,7 @@ pub live picked_pitch = if @picked is some(card) {
 // Leaves the game that the player has seen, for a new deal or else the first screen. Returns false
 // if that would lose some other song.
 pub fn replace(seen: Game?, deal: Deal?) -> Bool {
-  @picked = none
+  @held = none
   next = deal.map(it => Game(it))
   is_replaced = @saved.change(it => it.replace(next, seen))
   if not is_replaced {
@@ -75,7 +80,7 @@ pub fn replace(seen: Game?, deal: Deal?) -> Bool {
 pub fn note_saved_song(layers: [Layer]) { @saved.change(it => it.saved_song = layers) }
 
 fn play(move: Move) {
-  @picked = none
+  @held = none
   @saved.change(it => it.play(move))
 }
 
@@ -84,14 +89,20 @@ fn play(move: Move) {
 pub fn pick(card: Int, is_dragged: Bool = false) {
   if @picked == card { return put_down() }
   open = @round else return
-  pitch = open.hand.cards.get(card)?.pitch else return
+  Card { pitch, beat: home } = open.hand.cards.get(card) else return
   if not is_dragged { conductor.wake() }
   conductor.audition(Voice { singer: open.singer, pitch })
   play(:lift(card))
-  @picked = card
+  @held = Pick { card, home }
 }
 
-pub fn put_down() { @picked = none }
+// The picked card stays in the hand, even if it came from the board.
+pub fn put_down() { @held = none }
+
+// The picked card goes back to where it was.
+pub fn put_back() {
+  if @held is some(it) and it.home is some(beat) { place(it.card, beat) } else { put_down() }
+}
 
 // Places the picked card on a beat. If there's none, this picks up the card that's there.
 pub fn choose_beat(beat: Beat) {
