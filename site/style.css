@@ -37,17 +37,12 @@ body {
 
 h2 { font-family: var(--font-heading); }
 
-.top { display: flex; flex-wrap: wrap; align-items: center; gap: 0 1rem; min-height: 3.75rem; }
+.top { display: flex; flex-wrap: wrap; align-items: center; gap: 0 1rem; min-height: 3.25rem; }
 .top h1 { margin: 0; font-size: 1.45rem; font-style: italic; font-weight: 400; }
 .standing { display: flex; gap: 1.5rem; margin: 0 0 0 auto; color: var(--dim); white-space: nowrap; }
 .standing b { display: inline-block; color: var(--gold); font: 700 1.45rem var(--font-heading); animation: pop 0.5s; }
 .tools { display: flex; gap: 0.25rem; }
 #play { min-width: 6rem; }
-
-/* Notices keep clear of the buttons, which are in the bottom corner. */
-@media (width >= 60rem) {
-  .toasts { --toasts-inset: 0 auto auto 1rem; }
-}
 
 .table { display: grid; grid-template-columns: minmax(0, 1fr) 18.5rem; align-items: start; gap: 2rem; }
 .stage, .lectern { display: grid; grid-template-columns: minmax(0, 1fr); gap: 0.85rem; }
@@ -73,10 +68,13 @@ button.primary:disabled { background: var(--line); color: var(--dim); opacity: 0
 @keyframes deal { from { opacity: 0; transform: translateY(1rem) rotate(3deg); } }
 
 @media (width < 60rem) {
-  .chapel { padding: 0 0.6rem 1rem; }
-  .table { grid-template-columns: minmax(0, 1fr); gap: 0.6rem; }
-  .stage, .lectern { display: contents; }
-  .request { order: -1; }
+  /* It's all one column, with messages just under the board, where they're in view during play. */
+  .chapel { display: grid; grid-template-columns: minmax(0, 1fr); gap: 0.6rem; padding: 0 0.6rem 1rem; }
+  .table, .stage, .lectern { display: contents; }
+  .top { order: -3; margin-bottom: -0.6rem; }
+  .request { order: -2; }
+  .stage > :is(hgroup, .choir, .board) { order: -1; }
+  .stage > .board { margin-bottom: -0.4rem; }
   .reckoning { order: 1; }
 }
 

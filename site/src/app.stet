@@ -1,6 +1,5 @@
 import icons { Icon }
 import widgets/dialog
-import widgets/toasts
 import ./conductor
 import ./deals
 import ./finale { Finale }
@@ -10,6 +9,7 @@ import ./help { Help }
 import ./keepsake
 import ./keys
 import ./music { round_count }
+import ./notice { Notice }
 import ./playing { Playing }
 import ./session
 import ./speaker { BrowserSpeaker, Speaker }
@@ -51,6 +51,9 @@ view Page() {
         <Standing game={game}/>
         <Tools/>
       </header>
+    }
+    <Notice has_save_failed={session.has_save_failed}/>
+    if session.current is some(game) {
       if game.round is some(round) {
         <Playing game={game} round={round}/>
       } else {
@@ -60,7 +63,6 @@ view Page() {
       <Welcome/>
     }
     <dialog.ConfirmDialog/>
-    <toasts.ToastList/>
   </div>
 }
 

@@ -3,9 +3,9 @@ import browser
 import router
 import time
 import widgets/dialog
-import widgets/toasts
 import ./conductor
 import ./game { Deal, Game }
+import ./notice
 import ./session
 import ./song
 
@@ -57,9 +57,9 @@ pub fn copy_challenge(game: Game) {
   link = "{window.location.origin}{window.location.pathname}?deal={game.deal}"
   challenge = "I scored {game.score()} in A Choir of Past Hands. Try the same cards: {link}"
   if await Clipboard.write(challenge) {
-    toasts.show("Copied your score, and a link to the same cards.", kind: :success)
+    notice.show("Copied your score, and a link to the same cards.", tone: :success)
   } else {
-    toasts.show("Send them this link: {link}", duration: 0s)
+    notice.show("Send them this link: {link}", stays: true)
   }
 }
 
@@ -68,7 +68,7 @@ pub fn accept_challenge() {
 
   // The link is used up, so that a reload doesn't deal again.
   router.replace("/")
-  deal = Deal.of(number.to_int() else -1) else return toasts.show("That link doesn't name a deal.")
+  deal = Deal.of(number.to_int() else -1) else return notice.show("That link doesn't name a deal.")
   if session.current?.deal == deal and not session.is_over { return }
   _ = await leave_for(deal, "Play the cards in this link?", "Play them")
 }

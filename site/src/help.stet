@@ -60,7 +60,10 @@ view Rules() {
     <b>"Keys. "</b>
     <kbd>"A S D F G"</kbd>" pick a card, and "<kbd>"1"</kbd>" to "<kbd>"8"</kbd>" choose a beat. "
     "To take a note back, press its card's key twice. "
-    <KeyCaps keys="escape"/>" puts a card back where it was, "<KeyCaps keys="shift+r"/>" records, and "
+    <KeyCaps keys="escape"/>
+    " puts a card back where it was, "
+    <KeyCaps keys="shift+r"/>
+    " records, and "
     <KeyCaps keys="p"/>" plays or pauses."
   </p>
 }

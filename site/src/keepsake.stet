@@ -1,9 +1,9 @@
 // Saves the song as a sound file.
 import browser
-import widgets/toasts
 import ./conductor { beat_time }
 import ./hall { Hall, echo_seconds }
 import ./music { Layer }
+import ./notice
 import ./session
 import ./song
 import ./voice { sample_count, sample_rate }
@@ -11,7 +11,7 @@ import ./wav
 
 pub fn save_song(layers: [Layer]) {
   if not window.supports("OfflineAudioContext") {
-    return toasts.show("This browser can't make a sound file.", kind: :error)
+    return notice.show("This browser can't make a sound file.", tone: :error)
   }
 
   sound = await perform(layers).start_rendering()

@@ -6,7 +6,7 @@ import ./speaker { Speaker }
 
 with test_tabs, Speaker = Listener {}
 
-const message = ".toast"
+const message = ".notice p"
 const screens = [(360, 640), (390, 800), (1280, 800)]
 
 fn open_at(screen: (Int, Int), address: Str) -> BrowserTab {
@@ -45,6 +45,7 @@ test "every other message covers nothing either, is in view, and doesn't move th
   screen = each(screens)
   tab = open_at(screen, "/?deal=soon")
   expect_message(tab, "That link doesn't name a deal.")
+  expect_in_view(tab, screen.1)
   tab.visit("/?deal=16")
   depth = depth_of_cards(tab)
   place(tab, [(2, 4), (3, 7), (4, 2), (5, 1), (1, 8)])
@@ -82,7 +83,7 @@ test "a result is read out, and goes after a while or with its game" {
   tab = open_tab("/?deal=16")
   for round in 0..6 {
     play_rounds(tab, deal_16[round..round + 1])
-    expect tab.texts(css(":is([role=status], [aria-live]) {message}")).size == 1
+    expect tab.texts(css(".notice[role=status] p")).size == 1
   }
 
   match each(0..3) {

@@ -57,7 +57,7 @@ test "a fifth note is refused, with a reason" {
   tab = open_third_round()
   place(tab, [(1, 1), (2, 2), (3, 3), (4, 4), (5, 7)])
   expect tab.name_of(card(5)) == "Card 5: la, in hand"
-  expect tab.has_text(css(".toast"), "A layer has four notes.")
+  expect tab.has_text(css(".notice"), "A layer has four notes.")
 }
 
 test "a combination over the end of the loop leaves on the right and comes back on the left" {

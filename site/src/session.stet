@@ -1,11 +1,11 @@
 // The game that's being played. It's kept in the browser, so it survives a reload.
 import json { Json }
 import storage
-import widgets/toasts
 import ./conductor
 import ./game { Deal, Game, Move }
 import ./hand { Card }
 import ./music { Beat, Layer, Singer, Voice }
+import ./notice
 import ./singers { name_of }
 
 // `saved_song` has the layers that were saved as a sound file since this game began, if any were.
@@ -42,14 +42,20 @@ fn read_saved(text: Str) -> Saved? {
   json.try_decode<BestScore>(text).map(it => Saved { best_score: it.best_score })
 }
 
-live saved =
-  storage.slot("choir", Saved {}, from_text: read_saved, on.outside_change: @held = none)
+live saved = storage.slot(
+  "choir",
+  Saved {},
+  from_text: read_saved,
+  shows_notice: false,
+  on.outside_change: forget_last_move(),
+)
 
 pub live current = @saved.value.game
 pub live round = @current?.round
 pub live is_over = @current is not none and @round is none
 pub live has_unsaved_song = @saved.value.has_unsaved_song()
 pub live best_score = @saved.value.best_score
+pub live has_save_failed = @saved.has_failed
 
 // The card that the player has picked up, by its position in the hand, and the beat that it was on.
 data Pick { card: Int, home: Beat? }
@@ -64,14 +70,20 @@ pub live picked_pitch = if @picked is some(card) {
   none
 }
 
+// A picked card and a message are about the game as it was.
+fn forget_last_move() {
+  @held = none
+  notice.clear()
+}
+
 // Leaves the game that the player has seen, for a new deal or else the first screen. Returns false
 // if that would lose some other song.
 pub fn replace(seen: Game?, deal: Deal?) -> Bool {
-  @held = none
+  forget_last_move()
   next = deal.map(it => Game(it))
   is_replaced = @saved.change(it => it.replace(next, seen))
   if not is_replaced {
-    toasts.show("This song was finished in another tab, so it's been kept.")
+    notice.show("This song was finished in another tab, so it's been kept.")
   }
 
   is_replaced
@@ -112,14 +124,14 @@ pub fn choose_beat(beat: Beat) {
   } else if hand.card_on(beat) is some(card) {
     pick(card)
   } else {
-    toasts.show("Pick a card first, and then a beat.")
+    notice.show("Pick a card first, and then a beat.")
   }
 }
 
 pub fn place(card: Int, beat: Beat) {
   play(:place(card, beat))
   if @round?.hand.card_on(beat) != card {
-    toasts.show("A layer has four notes. To use this card, put it on a beat that has one of them.")
+    notice.show("A layer has four notes. To use this card, put it on a beat that has one of them.")
   }
 }
 
@@ -130,14 +142,14 @@ pub fn record() {
   singer = @round?.singer else return
   play(:record)
   tally = @current?.tallies.get(singer) else return
-  (outcome, kind) = if tally.is_met() {
-    ("met", toasts.Kind.success)
+  (outcome, tone) = if tally.is_met() {
+    ("met", notice.Tone.success)
   } else {
-    ("missed", toasts.Kind.info)
+    ("missed", notice.Tone.plain)
   }
 
-  toasts.show(
+  notice.show(
     "Request {outcome}. {name_of(singer)} joins the choir with {tally.points()} points.",
-    kind: kind,
+    tone: tone,
   )
 }

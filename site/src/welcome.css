@@ -4,10 +4,10 @@
   place-content: center stretch;
   justify-items: center;
   gap: clamp(1.25rem, 4.5vh, 3rem);
+  width: 100%;
   max-width: 66rem;
-  min-height: calc(100dvh - 1rem);
+  min-height: calc(100dvh - 3rem);
   margin: 0 auto;
-  padding-top: 1rem;
   text-align: center;
 }
 
