@@ -90,3 +90,24 @@ test "nothing asks about a song that's been saved, even after a reload, but the 
   tab.click("Play again")
   expect has_song(tab) and is_asking(tab)
 }
+
+test "a song that the browser couldn't store is asked about too" {
+  tab = open_tab("/?deal=16")
+  tab.set_storage_full(true)
+  play_rounds(tab, deal_16)
+  tab.click("Play again")
+  expect is_asking(tab)
+  agree(tab)
+  expect text_of(tab, "#round") == "Round 1 of 6"
+}
+
+test "saving one song doesn't count as saving another that's finished meanwhile" {
+  set_time_limit(120s)
+  tab = open_finale()
+  finish_elsewhere(tab, false)
+  tab.click("Save the song")
+  expect becomes_true(60s, () => tab.downloads().size == 1)
+  tab.reload()
+  tab.click("Play again")
+  expect tab.has_text(css("dialog"), "Nocturne for Six Wistful Hands")
+}
