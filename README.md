@@ -9,23 +9,23 @@ It's written in Stet, whose pages are experimental, and it has only been tried i
     stet test --thorough --scripts    # needs Chromium and Python
     stet release                      # writes the site to site/dist
 
-## Questions for the owner
-
-The spec doesn't settle these.
-
-1. **May the dealer ask for something that no cards could sing?** It does when none of the patterns that are left is in reach. In 1,000 games of random moves that happened 19 times, in rounds 5 and 6, and in 1,000 careful games it happened once. With the right cards, an erasure would have rescued all but one. The dealer could instead ask for an earlier pattern again.
-2. **Should "Play again" and "New game" ask before they discard a finished song?** They don't, so a song that hasn't been saved is lost in one click. They could ask, or the page could keep past songs.
-3. **May an erased singer finish a note that's about to sound?** Notes are sent 80 ms early, so one can still start just after an erasure, and isn't scored. The speaker could instead cut that singer off.
-4. **Does it matter that a player can cheat by editing their own save?** A challenge's score is plain text anyway. Checking a save would mean keeping every move, and replaying them on loading.
-
 ## How to play
 
-- **Place four of your five cards.** A card sets the note, and you choose its beat by clicking or dragging, or with the keys A S D F G and 1 to 8. Record them, and their singer repeats them from then on.
+- **Place four of your five cards.** A card sets the note, and you choose its beat by clicking or dragging, or with the keys A S D F G and 1 to 8. Escape puts a picked card back where it was. To take a note back, choose its card twice or drag it off the board. Record the four, and their singer repeats them from then on.
 - **Meet the request,** such as rising pairs or three in unison. Each combination scores, whoever sings it, and enough of them earn 50 more. Beat 8 leads back to beat 1.
 - **Mind the clashes.** Two notes a step apart on one beat can't be in any combination, and cost 10 in each round that they're heard. A round never scores below 0.
 - **Gamble or erase.** From round 3 the dealer doesn't look at your cards, so they may not be enough. Once a round you can swap your unplaced cards for one fewer. Or instead, once a game, you can erase a layer for good. You keep its past points.
 
 At the end you can save the song as a WAV file, or send a friend a link to the same cards. Their requests may differ, since those depend on what they play. There's a daily deal too. The game and your best score are kept in the browser.
+
+The page shows one message at a time, such as the latest round's result, on a line of its own.
+
+## Limits
+
+- **A request can be out of reach of any cards,** but only if every pattern that's left is. Its card then says "No cards can meet this as the choir stands." An erasure can clear that line, or bring it on by removing notes that the request needed. A round that an earlier version dealt keeps its request, and shows the line if it's true.
+- **A note that's due within 80 ms of an erasure may finish,** and isn't scored.
+- **A player can cheat by editing their own save.** It isn't checked that its cards came from its deal, or that its past points were earned.
+- **A song counts as saved once the browser has been given its file.** The page can't tell if you then cancel the download.
 
 ## The rules that it keeps
 
@@ -37,7 +37,11 @@ It's proved that starting a game, making a move and working out a beat's notes n
 - Proved: on every turn of the loop, the notes sent to the speaker for a beat are just those that the current game's layers have on it, each once, and no beat is skipped or repeated. The song brings in one layer each turn. That these notes are sent rests on Stet's experimental model of a page.
 - Only tested: the tempo, when the loop starts and stops, that the speaker turns those notes into sound, and that a beat's notes sound together.
 - Notes are sent 80 ms early, so a move or a pause doesn't affect a beat that's due sooner than that. After a pause or a reload, the loop starts from beat 1. It waits for a click, a key or the end of a drag, as browsers require. A note is synthesized when it's first needed, so on a slow device the first turn can drag.
-- Starting another game discards the layers. The compiler checks that outside session.stet, which holds the save, only the functions for "New game", a new deal and a friend's link can do that. It's only tested that the page asks first if a game is unfinished.
+
+**A song that you haven't saved is never discarded without your agreeing.** "Play again", "New game" and a friend's link ask first, and name it. Once it's been saved they don't, even after a reload.
+- The compiler checks that outside session.stet, which holds the save, only the functions for "New game", a new deal and a friend's link can discard a game.
+- Proved: while the page has an unsaved song, they go on only after a yes to a question about the game that's being left. They never replace any other unsaved song, such as one that another tab has finished meanwhile. No song is marked as saved before a download has begun. This rests on Stet's experimental model of a page.
+- Only tested: the question's words, that it's the downloaded song that's marked, that a saved song isn't asked about, and that an unfinished game is.
 
 **Scoring uses exactly the layers you hear.**
 - Proved: a round is judged on the layers that the loop sings, which are the recorded ones and the one being placed. Every note of a counted combination is sung and doesn't clash. Every complete combination without a clash is counted once, and so is every clash.
@@ -46,18 +50,24 @@ It's proved that starting a game, making a move and working out a beat's notes n
 
 **The dealer never offers a request that the existing layers already satisfy on their own.**
 - Proved: at every point in a game, the recorded layers fall short of the open request, even after you erase one that was spoiling the others. A request stays the same throughout its round, and no pattern is asked for twice.
-- Only tested: that your own cards can meet the first two requests, for every hand in round 1 and some deals in round 2. Nothing promises that a later request can be met.
+
+**You're never asked for something that no cards could sing, unless nothing else is left and the page says so.** A request is *singable* if some four cards of the deck, added to the recorded layers, would meet it.
+- Proved: a round opens with a singable request, unless none that it may make is singable. It may ask for any pattern that's due and hasn't been asked for, with any goal that the layers fall short of. Until the game's erasure is spent, they have to fall short after any erasure too.
+- Proved: the search behind the card's warning says no exactly when no four cards of the deck would meet the request.
+- Proved: no pattern comes before its first round, except that a game opens with Held breaths if its hand can meet none of round 1's three patterns.
+- Only tested: that the card shows the warning just when the search says no, how high the goals are, and that your own cards can meet the first two requests, for every hand in round 1 and some deals in round 2.
 
 **A move is accepted exactly when the rules allow it.**
 - Proved: each round deals five cards from a deck with three of each note, and they depend only on the deal's number and the round. Placing and lifting cards never changes their notes, and only a fifth note is refused. A layer can be recorded exactly when it has four.
 - Proved: a round allows one redraw or one erasure, and never both. Until it has had either, you can redraw if fewer than four cards are placed, and erase any past singer if nobody has been erased.
 - Proved: a redraw leaves the placed cards on their beats, and swaps the rest for one fewer from the top of the deck. An erasure leaves your cards alone.
 
-**A saved game is checked each time that it's loaded.** It's set aside for the first screen if a singer's layer is missing or doubled, a layer isn't four notes on four beats, the hand has the wrong number of cards or two on a beat, there's too little left to redraw from, the request is met already, or a goal or a count is too large for the loop. The best score is kept if it can still be read. It isn't checked that its cards came from its deal or that its past points were earned, so someone who edits their own save can cheat.
+**A saved game is checked each time that it's loaded.** It's set aside for the first screen if a singer's layer is missing or doubled, a layer isn't four notes on four beats, the hand has the wrong number of cards or two on a beat, there's too little left to redraw from, the request is met already, or a goal or a count is too large for the loop. The best score is kept if it can still be read.
 
-The rest is only tested, including dragging and the sound.
+The rest is only tested, including dragging, Escape and the sound.
 - playthrough.tests plays six whole games on the page, with redraws, erasures, pauses and reloads. It compares every beat with a model, and each round's board and points with what was just heard.
 - site/test/loudspeaker.py opens the built site in Chromium, and checks the singer and pitch of each note that reaches Web Audio, even if that's slow to start. It also checks their timing on a slow device, and that the sound starts whether you begin with a finger, the mouse or a key.
+- notice.tests checks at three screen sizes that a message is in view and covers nothing. It checks that a result is in a live region, but no real screen reader has been tried.
 - Other tests measure the pitch of every voice, and the notes in a saved song.
 
 ## The code
@@ -66,9 +76,9 @@ It's all in site/src.
 
 | | |
 |-|-|
-| Rules, with no vars or views | music, patterns, judge, hand, dealer, game, song, cues |
+| Rules, with no vars or views | music, patterns, judge, hand, reach, dealer, game, song, cues |
 | Sound | voice, hall, speaker, conductor, wav, keepsake |
-| State and input | session, deals, dragging, keys |
+| State and input | session, deals, dragging, keys, notice |
 | Views | app, welcome, playing, finale, board, threads, cards, request_card, choir, singers, favors, help |
 
-It uses Stet's look, icons, dialogs, toasts, shortcuts, gestures and data table. It leaves out extra/sortable, which reorders lists, since a card here lands on a fixed beat and replaces the one that's there. It also leaves out the shortcuts' help sheet, which would take sixteen rows to say what two sentences do, and tooltips, since the terms of a redraw or an erasure should show on a phone too.
+It uses Stet's look, icons, dialogs, shortcuts, gestures and data table. It leaves out toasts, which float over the page and stack up, since a small phone has no corner that's free. It leaves out extra/sortable, which reorders lists, since a card here lands on a fixed beat and replaces the one that's there. It also leaves out the shortcuts' help sheet, which would take sixteen rows to say what two sentences do, and tooltips, since the terms of a redraw or an erasure should show on a phone too.

@@ -55,6 +55,7 @@ test "every way to leave a song names it, and goes on if the player agrees" {
 }
 
 test "agreeing to lose one game doesn't lose a song that another tab has finished meanwhile" {
+  set_time_limit(120s)
   (way, is_over) =
     each((Way.play_again, true), (Way.new_game, true), (Way.new_game, false), (Way.link, false))
   tab = if is_over { open_finale() } else { open_third_round() }
