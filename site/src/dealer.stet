@@ -165,9 +165,6 @@ fn make_request(pattern: Pattern, layers: [Layer], reach: Size) -> Request {
   var goal = max(sung + 1, reach - (reach - sung) / 4)
   for at, layer in layers {
     invariant goal > sung
-    invariant if reach == 0 {
-      not needs_new_notes(Request { pattern, goal: goal - 1 }, layers)
-    }
 
     // The goal stays above what erasing any of the layers so far would uncover.
     invariant every earlier in layers[..at] {

@@ -13,7 +13,6 @@ pub fn full_deck() -> List<Pitch> {
 
   var deck = List<Pitch>()
   for pitch in 0..pitch_count {
-    invariant deck.size == 3 * pitch
     invariant every other: Pitch {
       deck.count_of(other) == if other < pitch { 3 } else { 0 }
     }

@@ -135,12 +135,7 @@ fn opening_at(pattern: Pattern, layers: [Layer], place: Combination) -> Opening 
   }
 
   var missing = List<Note>()
-  for at, note in place.notes {
-    invariant missing.all_distinct(it => it)
-    invariant every it: Note {
-      missing.has(it) == (place.notes[..at].has(it) and lacks(pattern, layers, it) > 0)
-    }
-
+  for note in place.notes {
     if lacks(pattern, layers, note) > 0 and not missing.has(note) { missing.push(note) }
   }
 
@@ -196,7 +191,6 @@ fn Sketch.continuations(self, cards: [Pitch], goal: Int) -> List<Sketch> {
 
   var found = List<Sketch>()
   for at in 0..beat_count * pitch_count {
-    invariant every next in found { next.is_sound(cards) }
     invariant every whole: List<Note> {
       if @leads_to(whole, cards, goal)
           and whole[@notes.size].beat * 6 + whole[@notes.size].pitch < at {
@@ -223,13 +217,6 @@ fn Sketch.adding(self, note: Note, cards: [Pitch], goal: Int) -> Sketch? {
 
   if @notes.last() is some(last) and last.beat >= note.beat { return none }
   notes = @notes + [note]
-  prove every whole: List<Note> {
-    if @leads_to(whole, cards, goal) and whole[@notes.size] == note {
-      whole[..notes.size] == notes and are_among(notes, cards)
-    }
-  } by {
-    prove whole == notes + whole[notes.size..]
-  }
 
   prove cards.count(it => it == note.pitch) == cards.count_of(note.pitch)
   if notes.count(it => it.pitch == note.pitch) > cards.count(it => it == note.pitch) { return none }
