@@ -54,8 +54,8 @@ It's proved that starting a game, making a move and working out a beat's notes n
 **You're never asked for something that no cards could sing, unless nothing else is left and the page says so.** A request is *singable* if some four cards of the deck, added to the recorded layers, would meet it.
 - Proved: a round opens with a singable request, unless none that it may make is singable. It may ask for any pattern that's due and hasn't been asked for, with any goal that the layers fall short of. Until the game's erasure is spent, they have to fall short after any erasure too.
 - Proved: the search behind the card's warning says no exactly when no four cards of the deck would meet the request.
-- Proved: no pattern comes before its first round, except that a game opens with Held breaths if its hand can meet none of round 1's three patterns.
-- Only tested: that the card shows the warning just when the search says no, how high the goals are, and that your own cards can meet the first two requests, for every hand in round 1 and some deals in round 2.
+- Proved: the dealer offers no pattern before its first round, except that it may open with Held breaths if the hand that it's shown can meet none of round 1's three patterns.
+- Only tested: that the card shows the warning just when the search says no, how high the goals are, that the dealer is shown your own hand, and that your own cards can meet the first two requests, for every hand in round 1 and some deals in round 2.
 
 **A move is accepted exactly when the rules allow it.**
 - Proved: each round deals five cards from a deck with three of each note, and they depend only on the deal's number and the round. Placing and lifting cards never changes their notes, and only a fifth note is refused. A layer can be recorded exactly when it has four.

@@ -94,6 +94,7 @@ pub fn can_meet(cards: [Pitch], request: Request, layers: [Layer]) -> Bool {
 
 // The notes of a place, and those of them that the next layer would have to add.
 type Opening { notes: List<Note>, missing: List<Note> }
+  // Each missing note takes a card, so none may be counted twice.
   claim @missing.all_distinct(note => note)
 
 // The places that one more layer might complete.
