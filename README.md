@@ -14,15 +14,23 @@ It's written in Stet, whose pages are experimental, and it has only been tried i
 - **Place four of your five cards.** A card sets the note, and you choose its beat by clicking or dragging, or with the keys A S D F G and 1 to 8. Escape puts a picked card back where it was. To take a note back, choose its card twice or drag it off the board. Record the four, and their singer repeats them from then on.
 - **Meet the request,** such as rising pairs or three in unison. Each combination scores, whoever sings it, and enough of them earn 50 more. Beat 8 leads back to beat 1.
 - **Mind the clashes.** Two notes a step apart on one beat can't be in any combination, and cost 10 in each round that they're heard. A round never scores below 0.
+- **Sing for later rounds.** The set list has a pattern for each round: 10-point ones in the first three, and dearer ones after. A later entry counts the combinations that are sung now, with your placed cards. Choose it to see its description and price, and its combinations on the board, until you choose it again, record or reload. Only the open request earns points.
 - **Gamble or erase.** From round 3 the dealer doesn't look at your cards, so they may not be enough. Once a round you can swap your unplaced cards for one fewer. Or instead, once a game, you can erase a layer for good. You keep its past points.
 
-At the end you can save the song as a WAV file, or send a friend a link to the same cards. Their requests may differ, since those depend on what they play. There's a daily deal too. The game and your best score are kept in the browser.
+At the end you can save the song as a WAV file, or send a friend a link to the same cards and set list. Their goals and stand-ins may differ, since those depend on what they play. There's a daily deal too. The game and your best score are kept in the browser.
 
 The page shows one message at a time, such as the latest round's result, on a line of its own.
 
+### Goals and stand-ins
+
+A goal is set when its round opens. It's fitted to what a trial hand could add, and if that's nothing, it's the lowest that's allowed. A goal is *allowed* if the recorded layers fall short of it, even after an erasure that can still happen. Combinations that you prepared score in full.
+
+A pattern is *in reach* if some four cards of the deck could meet an allowed goal. In round 2 they have to be from your own hand. With four cards placed, the next entry says "Out of reach if you record this" if its pattern wouldn't be. If you record anyway, that round takes a stand-in that's due, in reach, and neither listed nor asked for already. Its entry then shows the stand-in, and its card and the final results say what it replaced. If there's no such stand-in, the round keeps its listed pattern.
+
 ## Limits
 
-- **A request can be out of reach of any cards,** but only if every pattern that's left is. Its card then says "No cards can meet this as the choir stands." An erasure can clear that line, or bring it on by removing notes that the request needed. A round that an earlier version dealt keeps its request, and shows the line if it's true.
+- **A request can be out of reach of any cards,** but only if every stand-in is too. Its card then says "No cards can meet this as the choir stands." An erasure can clear that line, or bring it on by removing notes that the request needed. A round that an earlier version dealt keeps its request, and shows the line if it's true.
+- **A game that was saved before there were set lists** keeps its past and open requests. Its other rounds get a list that repeats none of them, so that may not be the deal's usual list.
 - **A note that's due within 80 ms of an erasure may finish,** and isn't scored.
 - **A player can cheat by editing their own save.** It isn't checked that its cards came from its deal, or that its past points were earned.
 - **A song counts as saved once the browser has been given its file.** The page can't tell if you then cancel the download.
@@ -50,6 +58,10 @@ It's proved that starting a game, making a move and working out a beat's notes n
 
 **The dealer never offers a request that the existing layers already satisfy on their own.**
 - Proved: at every point in a game, the recorded layers fall short of the open request, even after you erase one that was spoiling the others. A request stays the same throughout its round, and no pattern is asked for twice.
+
+**The set list is a promise.** A deal always begins with the same list, and a round asks for its listed pattern unless you were warned before recording that it would be out of reach.
+
+**Looking ahead changes nothing that's heard, saved or scored.**
 
 **You're never asked for something that no cards could sing, unless nothing else is left and the page says so.** A request is *singable* if some four cards of the deck, added to the recorded layers, would meet it.
 - Proved: a round opens with a singable request, unless none that it may make is singable. It may ask for any pattern that's due and hasn't been asked for, with any goal that the layers fall short of. Until the game's erasure is spent, they have to fall short after any erasure too.
