@@ -1,6 +1,5 @@
-// Chooses each round's request. A rehearsal proposes a goal that's worth playing for. The rest is
-// proved: `make_request` lifts it clear of what the choir sings, and `can_be_sung` has the last
-// word.
+// Makes each round's request. A rehearsal proposes a goal that's worth playing for. The rest is
+// proved: `make_request` lifts it clear of what the choir sings, and `can_meet` has the last word.
 import random { Rng }
 import ./hand { full_deck, hand_size, notes_per_layer, shuffled_deck }
 import ./judge { Request, combinations, is_met }
@@ -23,18 +22,53 @@ pub spec fn stays_unmet(request: Request, layers: [Layer], can_erase: Bool) -> B
   if can_erase { needs_new_notes(request, layers) } else { not is_met(request, layers) }
 }
 
-// Whether no request that this round may make is singable.
-pub spec fn is_nothing_singable(
+// Whether the pattern has a goal that the dealer may ask for, and that four cards of the deck could
+// meet. In the first two rounds, they have to be among the player's own `cards`.
+pub spec fn is_in_reach(
+  pattern: Pattern,
   round: Singer,
   layers: [Layer],
-  asked: [Pattern],
+  cards: [Pitch],
   can_erase: Bool,
 ) -> Bool {
-  every request: Request {
-    is_due = request.pattern.first_round <= round and not asked.has(request.pattern)
-    not (is_due and stays_unmet(request, layers, can_erase) and is_singable(request, layers))
+  any request: Request {
+    request.pattern == pattern
+      and suits(request, if round < 2 { cards } else { full_deck() }, layers, can_erase)
   }
 }
+
+// `taken` has the patterns that are listed, or have been asked for.
+spec fn may_stand_in(pattern: Pattern, round: Singer, taken: [Pattern]) -> Bool {
+  pattern.first_round <= round and not taken.has(pattern)
+}
+
+// The listed pattern gives way just when it's out of reach and some stand-in isn't. Unless neither
+// is in reach, the goal is one that the cards could meet.
+pub spec fn is_fair(
+  request: Request,
+  round: Singer,
+  layers: [Layer],
+  cards: [Pitch],
+  listed: Pattern,
+  taken: [Pattern],
+  can_erase: Bool,
+) -> Bool {
+  can_be_met = could_meet(if round < 2 { cards } else { full_deck() }, request, layers)
+  has_stand_in = any other: Pattern {
+    may_stand_in(other, round, taken) and is_in_reach(other, round, layers, cards, can_erase)
+  }
+
+  if is_in_reach(listed, round, layers, cards, can_erase) {
+    request.pattern == listed and can_be_met
+  } else if has_stand_in {
+    may_stand_in(request.pattern, round, taken) and can_be_met
+  } else {
+    request.pattern == listed
+  }
+}
+
+// Whether no request that the first round may make is singable.
+pub spec fn is_no_opening_singable() -> Bool { cannot_open(full_deck(), []) }
 
 // Whether these cards can meet none of the first round's patterns.
 spec fn cannot_open(cards: [Pitch], layers: [Layer]) -> Bool {
@@ -44,21 +78,44 @@ spec fn cannot_open(cards: [Pitch], layers: [Layer]) -> Bool {
   }
 }
 
-// `asked` has the patterns of the earlier rounds, which aren't asked for again.
+// The first round's request, which the set list begins with.
+pub fn choose_opening(cards: [Pitch], edit rng: Rng) -> Request {
+  claim is_singable(result, []) or is_no_opening_singable()
+  claim needs_new_notes(result, [])
+  claim result.pattern.first_round == 0 or (result.pattern == :held and cannot_open(cards, []))
+  claim result.goal <= patterns.places(result.pattern).size + 1
+
+  choices = patterns_for(0, [], edit rng)
+  for pattern in choices {
+    request = rehearsed_request(pattern, [], [copy cards], edit rng) else continue
+    if can_be_sung(request, []) { return request }
+  }
+
+  // Five cards that really can't rise, fall or leap have two of a kind, so they can hold a note.
+  request = easiest(cards, choices, [], true)
+    else make_request(:held, [], rehearse(:held, [], cards, edit rng))
+  if can_be_sung(request, []) { return request }
+  easiest(full_deck(), choices, [], true) else make_request(choices[0], [], 0)
+}
+
+// A later round's request, for its `listed` pattern if that's in reach.
 pub fn choose_request(
   round: Singer,
   layers: [Layer],
   cards: [Pitch],
-  asked: [Pattern],
+  listed: Pattern,
+  taken: [Pattern],
   can_erase: Bool,
   edit rng: Rng,
 ) -> Request {
-  claim is_singable(result, layers) or is_nothing_singable(round, layers, asked, can_erase)
+  claim is_fair(result, round, layers, cards, listed, taken, can_erase)
   claim stays_unmet(result, layers, can_erase)
-  claim not asked.has(result.pattern)
-  claim result.pattern.first_round <= round
-    or (asked.is_empty() and result.pattern == :held and cannot_open(cards, layers))
   claim result.goal <= patterns.places(result.pattern).size + 1
+
+  pool = cards_in_reach(round, cards)
+  lowest = easiest(pool, [listed], layers, can_erase)
+    else easiest(pool, patterns_for(round, taken, edit rng), layers, can_erase)
+    else return lowest_request(listed, layers, can_erase)
 
   // Later goals are fitted to two other hands, so the player's own may fall short of one. That's
   // what makes a redraw worth its risk.
@@ -68,30 +125,41 @@ pub fn choose_request(
     [shuffled_deck(edit rng)[..hand_size], shuffled_deck(edit rng)[..hand_size]]
   }
 
-  choices = patterns_for(round, asked, edit rng)
-  for pattern in choices {
-    var reach = patterns.places(pattern).size
-    for trial in trial_hands {
-      reach = min(reach, rehearse(pattern, layers, trial, edit rng))
-    }
+  request = rehearsed_request(lowest.pattern, layers, trial_hands, edit rng) else return lowest
+  if can_meet(pool, request, layers) { request } else { lowest }
+}
 
-    request = make_request(pattern, layers, reach)
-    if request.goal <= reach and can_be_sung(request, layers) { return request }
+// The cards that decide whether a pattern is in reach.
+fn cards_in_reach(round: Singer, own: [Pitch]) -> List<Pitch> {
+  if round < gentle_rounds { own } else { full_deck() }
+}
+
+// Returns none if some trial hand found no way to a goal that needs new notes.
+fn rehearsed_request(
+  pattern: Pattern,
+  layers: [Layer],
+  trial_hands: [List<Pitch>],
+  edit rng: Rng,
+) -> Request? {
+  claim if result is some(request) {
+    request.pattern == pattern
+      and needs_new_notes(request, layers)
+      and request.goal <= patterns.places(pattern).size
   }
 
-  if asked.is_empty() {
-    // Five cards that really can't rise, fall or leap have two of a kind, so they can hold a note.
-    request = easiest(cards, choices, layers, true)
-      else make_request(:held, layers, rehearse(:held, layers, cards, edit rng))
-    if can_be_sung(request, layers) { return request }
+  var reach = patterns.places(pattern).size
+  for trial in trial_hands {
+    reach = min(reach, rehearse(pattern, layers, trial, edit rng))
   }
 
-  // Those hands could reach nothing, but other cards may. Once the erasure is spent, a goal that
-  // allows for one can give way to a lower one.
-  deck = full_deck()
-  if easiest(deck, choices, layers, true) is some(request) { return request }
-  if not can_erase and easiest(deck, choices, layers, false) is some(request) { return request }
-  make_request(choices[0], layers, 0)
+  request = make_request(pattern, layers, reach)
+  if request.goal <= reach { request } else { none }
+}
+
+// Once the erasure is spent, the goal needn't allow for one.
+fn lowest_request(pattern: Pattern, layers: [Layer], can_erase: Bool) -> Request {
+  if can_erase { return make_request(pattern, layers, 0) }
+  Request { pattern, goal: combinations(pattern, layers).size + 1 }
 }
 
 // The first of these patterns that four of the cards can meet at all, with its lowest goal.
@@ -113,12 +181,7 @@ fn easiest(cards: [Pitch], choices: [Pattern], layers: [Layer], can_erase: Bool)
       not (choices[..at].has(other.pattern) and suits(other, cards, layers, can_erase))
     }
 
-    request = if can_erase {
-      make_request(pattern, layers, 0)
-    } else {
-      Request { pattern, goal: combinations(pattern, layers).size + 1 }
-    }
-
+    request = lowest_request(pattern, layers, can_erase)
     if can_meet(cards, request, layers) { return request }
     prove every other: Request {
       if other.pattern == pattern and stays_unmet(other, layers, can_erase) {
@@ -136,16 +199,16 @@ spec fn suits(request: Request, cards: [Pitch], layers: [Layer], can_erase: Bool
   stays_unmet(request, layers, can_erase) and could_meet(cards, request, layers)
 }
 
-// The patterns that this round may ask for, with the three-note ones first once they're allowed.
-fn patterns_for(round: Singer, asked: [Pattern], edit rng: Rng) -> List<Pattern> {
-  claim every pattern in result { not asked.has(pattern) and pattern.first_round <= round }
+// The patterns that are due and aren't taken, with the three-note ones first once they're allowed.
+fn patterns_for(round: Singer, taken: [Pattern], edit rng: Rng) -> List<Pattern> {
+  claim every pattern in result { not taken.has(pattern) and pattern.first_round <= round }
   claim every pattern: Pattern {
-    result.has(pattern) or asked.has(pattern) or pattern.first_round > round
+    result.has(pattern) or taken.has(pattern) or pattern.first_round > round
   }
 
-  claim if asked.size <= round { not result.is_empty() }
+  claim if taken.size <= round { not result.is_empty() }
 
-  var choices = Pattern.all.filter(it => it.first_round <= round and not asked.has(it))
+  var choices = Pattern.all.filter(it => it.first_round <= round and not taken.has(it))
   rng.shuffle(edit choices)
   choices.sort_by(pattern => pattern.first_round < gentle_rounds)
   choices

@@ -1,7 +1,7 @@
 import random
 import ./brute_force { three_of_each }
 import ./game { Game }
-import ./notation { deal_16, game_after, layers_of, mis_and_fas }
+import ./notation { layers_of, mis_and_fas }
 
 test "the goal is above what the choir already sings" {
   expect make_request(:rising, layers_of(["drmf...."]), 0).goal == 4
@@ -24,7 +24,8 @@ test "a rehearsal finds the gaps that the cards fill, and no more" {
 
 test "no request is met before a note is added" (round: Singer, layers: List<Layer>, seed: u8) {
   var rng = random.new(seed)
-  request = choose_request(round, layers, [0, 1, 2, 2, 5], [:rising], true, edit rng)
+  request =
+    choose_request(round, layers, [0, 1, 2, 2, 5], :leaps, [:rising, :leaps], true, edit rng)
   expect not is_met(request, layers)
   expect request.pattern != :rising and request.pattern.first_round <= round
 }
@@ -58,7 +59,7 @@ expect hands_of(5).size == 216
 test "any hand is enough for the first request" {
   cards = each(hands_of(5))
   var rng = random.new(cards.sum(pitch => pitch))
-  request = choose_request(0, [], cards, [], true, edit rng)
+  request = choose_opening(cards, edit rng)
   expect brute_force.can_meet(request, [], cards)
 }
 
@@ -66,7 +67,7 @@ test "a game opens with held notes just when no two cards are a step or a leap a
   cards = each(hands_of(5))
   var rng = random.new(cards.sum(pitch => pitch))
   can_move = cards.any(low => cards.any(high => high - low == 1 or high - low >= 3))
-  pattern = choose_request(0, [], cards, [], true, edit rng).pattern
+  pattern = choose_opening(cards, edit rng).pattern
   expect if can_move { pattern is :rising | :falling | :leaps } else { pattern == :held }
 }
 
@@ -80,33 +81,69 @@ test "the cards that are dealt are enough in both of the first two rounds" {
 
 fn request_of(game: Game) -> Request { game.round?.request else panic("the game isn't over") }
 
-test "deal 16's last request is one that some cards can meet" {
-  set_time_limit(120s)
-  game = game_after(16, deal_16[..5])
-  expect game.tallies.map(it => it.request.pattern) == [:rising, :leaps, :echoes, :arches, :chords]
-  expect brute_force.can_meet(request_of(game), game.layers, three_of_each)
-  expect request_of(game).pattern is :falling | :held | :thirds | :unison
-}
-
-test "deal 16's third round asks for 3 Echoes" {
-  expect request_of(game_after(16, deal_16[..2])) == Request { pattern: :echoes, goal: 3 }
-}
-
-test "when nothing is singable, the dealer asks for the least that it may" {
+// The request of the round that follows these layers, for a hand of do, re, mi, fa and so.
+fn ask(lines: [Str], listed: Pattern, others: [Pattern] = [], can_erase: Bool = true) -> Request {
   var rng = random.new(each(0..16))
-  (layers, asked) = (layers_of(mis_and_fas), [Pattern.leaps, :held, :echoes, :rising])
-  request = choose_request(4, layers, [0, 1, 2, 3, 4], asked, each(true, false), edit rng)
-  expect not asked.has(request.pattern) and not can_be_sung(request, layers)
-  expect request == make_request(request.pattern, layers, 0)
+  taken = [listed] + others
+  choose_request(lines.size, layers_of(lines), [0, 1, 2, 3, 4], listed, taken, can_erase, edit rng)
+}
+
+test "when nothing is singable, the dealer asks for the least that it may of the listed pattern" {
+  taken: List<Pattern> = [:leaps, :held, :echoes, :rising]
+  request = ask(mis_and_fas, :ladders, others: taken, can_erase: each(true, false))
+  expect request == Request { pattern: :ladders, goal: 1 }
+  expect not can_be_sung(request, layers_of(mis_and_fas))
 }
 
 // Any erasure would uncover two held notes here, and dos and las can't make three.
 test "a goal allows for an erasure that's spent only if that leaves something singable" {
-  var rng = random.new(each(0..16))
-  (layers, asked) = (layers_of(mis_and_fas), [Pattern.leaps, :echoes, :rising, :falling, :arches])
-  expect needs_new_notes(choose_request(5, layers, [0, 1, 2, 3, 4], asked, true, edit rng), layers)
-  expect choose_request(5, layers, [0, 1, 2, 3, 4], asked, false, edit rng)
+  taken: List<Pattern> = [:leaps, :echoes, :rising, :falling, :arches]
+  expect needs_new_notes(ask(mis_and_fas, :chords, others: taken), layers_of(mis_and_fas))
+  expect ask(mis_and_fas, :chords, others: taken, can_erase: false)
     == Request { pattern: :held, goal: 1 }
+}
+
+test "a listed pattern is asked for even if few hands could meet it" {
+  expect ask(["l.d.....", "l...d...", "......d."], :unison) == Request { pattern: :unison, goal: 1 }
+}
+
+test "a stand-in is a dearer pattern if one is in reach, and is neither listed nor asked for" {
+  lines = ["d.m.s.l.", ".d.m.s.l", "m.s.d.d."]
+  expect ask(lines, :unison, others: [:ladders, :cascades, :chords]).pattern == :arches
+  expect ask(lines, :unison, others: [:ladders, :cascades, :chords, :arches]).pattern.points == 10
+}
+
+// Nothing leaps to or from these mis but a la.
+test "in round 2, a pattern is in reach only of the player's own hand" {
+  var rng = random.new(each(0..16))
+  (layers, taken) = (layers_of(["m.m.m.m."]), [Pattern.rising, :leaps, :thirds])
+  expect choose_request(1, layers, [1, 1, 2, 3, 5], :leaps, taken, true, edit rng).pattern == :leaps
+  expect choose_request(
+    1,
+    layers,
+    [1, 1, 2, 3, 3],
+    :leaps,
+    taken,
+    true,
+    edit rng,
+  ).pattern is :falling | :held | :echoes
+}
+
+// Three of the four gaps between these can be filled with a mi, and each makes two.
+test "a listed pattern's goal is three quarters of what the cards can do" {
+  var rng = random.new(each(0..16))
+  request = choose_request(1, layers_of(["m.m.m.m."]), [2, 2, 2, 0, 5], :held, [], true, edit rng)
+  expect request == Request { pattern: :held, goal: 5 }
+}
+
+test "the first 300 deals open as they did before there were set lists" {
+  set_time_limit(120s)
+  requests = List.filled_by(300, deal => request_of(Game(deal)))
+  codes = List.filled_by(
+    300,
+    deal => (deal + 1) * (Int(requests[deal].pattern) * 10 + requests[deal].goal),
+  )
+  expect codes.sum() == 555_263
 }
 
 // Deal 51 is mi la fa la la. Deal 670807 is fa fa re fa la, whose one leap the rehearsal misses.
@@ -118,7 +155,7 @@ expect request_of(Game(670_807)) == Request { pattern: :leaps, goal: 1 }
 test "the first goals of all the hands add up as they always have, pattern by pattern" {
   requests = hands_of(5).map(cards => {
     var rng = random.new(cards.sum(pitch => pitch))
-    choose_request(0, [], cards, [], true, edit rng)
+    choose_opening(cards, edit rng)
   })
 
   totals = [Pattern.rising, :falling, :leaps, :held].map(pattern => {

@@ -2,14 +2,15 @@
 // handler on the page.
 import json { Json }
 import random
-import ./dealer { is_nothing_singable, needs_new_notes, stays_unmet }
+import ./dealer { is_no_opening_singable, needs_new_notes, stays_unmet }
 import ./hand { Card, Hand, hand_size, shuffled_deck }
 import ./judge { Request, Tally, Verdict, is_met, most_clashes }
 import ./music { Beat, Layer, Note, Singer, are_on_different_beats, round_count, without }
-import ./patterns { places }
+import ./patterns { Pattern, places }
 import ./reach { is_singable }
+import ./set_list { draw_up, is_list_for }
 
-// A deal's number fixes the cards of all six rounds.
+// A deal's number fixes the set list, and the cards of all six rounds.
 pub type Deal = Int where 0 <= it <= 99_999_999
 
 pub type Move = place(card: Int, beat: Beat) | lift(card: Int) | redraw | erase(Singer) | record
@@ -35,13 +36,15 @@ pub fn Round.draft(self) -> Layer {
   Layer { singer: @singer, notes: @hand.notes() }
 }
 
-// `round` is none once the game is over.
+// `round` is none once the game is over. `listed` is the set list, or none in a game that was saved
+// before there were any, until it next records.
 pub type Game {
   pub readonly deal: Deal,
   pub readonly layers: List<Layer>,
   pub readonly tallies: List<Tally>,
   pub readonly erased: Singer?,
   pub readonly round: Round?,
+  listed: List<Pattern>? = none,
 }
   // The recorded layers never meet the open request on their own, and erasing one can't change
   // that.
@@ -76,6 +79,8 @@ pub type Game {
   claim every tally in @tallies {
     tally.combinations <= places(tally.request.pattern).size and tally.clashes <= most_clashes
   }
+  // A set list has six patterns, and those still to come are due and repeat nothing.
+  claim if @listed is some(listed) { is_list_for(listed, asked_in(@tallies, @round)) }
   // No method, even one that's added later, loses a layer that the player didn't erase, or changes
   // the request in the middle of a round.
   claim every pub method {
@@ -87,13 +92,35 @@ pub type Game {
 
 pub Game is Json
 
+// The patterns of the past rounds, and then of the open one.
+fn asked_in(tallies: [Tally], round: Round?) -> List<Pattern> {
+  past = tallies.map(tally => tally.request.pattern)
+  if round is some(open) { past + [open.request.pattern] } else { past }
+}
+
 pub fn Game.new(deal: Deal) -> Game {
   claim never panics
   claim result.deal == deal and result.layers.is_empty() and result.erased is none
   claim result.round is some(round) and round.is_freshly_dealt(deal)
-  claim result.round is some(round) and round.is_fair([], [], true)
+  claim result.round is some(round) and (is_singable(round.request, []) or is_no_opening_singable())
 
-  Game { deal, layers: [], tallies: [], erased: none, round: deal_round(deal, [], [], true) }
+  var rng = random.stream(deal, 0)
+  deck = shuffled_deck(edit rng)
+  request = dealer.choose_opening(deck[..hand_size], edit rng)
+  round = Round { singer: 0, request, hand: Hand(deck), favor: :unused }
+  Game {
+    deal,
+    layers: [],
+    tallies: [],
+    erased: none,
+    round,
+    listed: draw_up(deal, [request.pattern]),
+  }
+}
+
+// The pattern that's listed for each round, even if it has had a stand-in.
+pub fn Game.set_list(self) -> List<Pattern> {
+  @listed else draw_up(@deal, asked_in(@tallies, @round))
 }
 
 // The round's cards depend only on the deal and the singer, and nothing has been done with them.
@@ -103,23 +130,33 @@ spec fn Round.is_freshly_dealt(self, deal: Deal) -> Bool {
   @hand == Hand(deck) and @favor == :unused
 }
 
-// Some four cards of the deck could meet the request, unless they could meet none that's left.
-spec fn Round.is_fair(self, layers: [Layer], tallies: [Tally], can_erase: Bool) -> Bool {
-  asked = tallies.map(tally => tally.request.pattern)
-  is_singable(@request, layers) or is_nothing_singable(@singer, layers, asked, can_erase)
+spec fn Round.is_fair(
+  self,
+  listed: [Pattern],
+  layers: [Layer],
+  tallies: [Tally],
+  can_erase: Bool,
+) -> Bool {
+  taken = listed + tallies.map(tally => tally.request.pattern)
+  dealer.is_fair(@request, @singer, layers, @hand.pitches(), listed[@singer], taken, can_erase)
 }
 
 // Returns none if every round has been played.
-fn deal_round(deal: Deal, layers: [Layer], tallies: [Tally], can_erase: Bool) -> Round? {
-  claim if result is some(round) { round.is_fair(layers, tallies, can_erase) }
+fn deal_round(
+  deal: Deal,
+  listed: [Pattern],
+  layers: [Layer],
+  tallies: [Tally],
+  can_erase: Bool,
+) -> Round? {
   claim if result is some(round) { stays_unmet(round.request, layers, can_erase) }
   claim if result is some(round) { round.is_freshly_dealt(deal) }
 
   singer = try Singer.of(tallies.size)
   var rng = random.stream(deal, singer)
   deck = shuffled_deck(edit rng)
-  asked = tallies.map(tally => tally.request.pattern)
-  request = dealer.choose_request(singer, layers, deck[..hand_size], asked, can_erase, edit rng)
+  (cards, taken) = (deck[..hand_size], listed + asked_in(tallies, none))
+  request = dealer.choose_request(singer, layers, cards, listed[singer], taken, can_erase, edit rng)
   Round { singer, request, hand: Hand(deck), favor: :unused }
 }
 
@@ -236,9 +273,12 @@ pub fn Game.play(edit self, move: Move) -> Bool {
   claim @deal == old @deal
   claim if result and move is :record and @round is some(next) { next.is_freshly_dealt(@deal) }
 
-  // Its request is singable if any is.
+  // No move changes the set list.
+  claim @set_list() == old @set_list()
+
+  // The next round asks for its listed pattern if that's in reach, and else for a stand-in.
   claim if result and move is :record and @round is some(next) {
-    next.is_fair(@layers, @tallies, @erased is none)
+    next.is_fair(@set_list(), @layers, @tallies, @erased is none)
   }
 
   // No pattern is asked for twice.
@@ -302,9 +342,10 @@ fn Game.erase(edit self, singer: Singer) -> Bool {
 fn Game.record(edit self) -> Bool {
   round = @round else return false
   if not round.hand.is_ready() { return false }
-  heard = @heard()
+  (heard, listed) = (@heard(), @set_list())
   @tallies.push(judge.judge(round.request, heard).tally())
   @layers = heard
-  @round = deal_round(@deal, @layers, @tallies, @erased is none)
+  @round = deal_round(@deal, listed, @layers, @tallies, @erased is none)
+  @listed = listed
   true
 }

@@ -1,3 +1,6 @@
+import ./brute_force { three_of_each }
+import ./notation { deal_16, older_deal_16, play_round }
+
 fn place_four(edit game: Game) {
   for card in 0..4 {
     expect game.play(:place(card, (card + 3 * game.tallies.size) % 8))
@@ -64,4 +67,23 @@ test "a saved game reads back, unless its request is already met" {
   saved = json.encode(game)
   expect json.try_decode<Game>(saved) == game
   expect json.try_decode<Game>(saved.replace(`"goal":`, `"goal":-`)) is none
+}
+
+// The claims would allow another order, which would change the list of every link that's been sent.
+test "a deal has the set list that it first had" {
+  expect Game(16).set_list() == [:rising, :thirds, :leaps, :cascades, :unison, :ladders]
+  expect Game(225).set_list() == [:held, :rising, :echoes, :chords, :ladders, :arches]
+}
+
+test "an older save gets a list for its last round, and a request that some cards can meet" {
+  set_time_limit(120s)
+  var game = json.decode<Game>(older_deal_16)
+  listed = game.set_list()
+  expect listed[..5] == [:rising, :leaps, :echoes, :arches, :chords]
+  expect listed[5] is :ladders | :cascades | :unison
+  play_round(edit game, deal_16[4])
+  expect json.decode<Game>(json.encode(game)).set_list() == listed
+  request = game.round?.request else panic("round 6 is open")
+  expect brute_force.can_meet(request, game.layers, three_of_each)
+  expect request.pattern is :falling | :held | :thirds | :unison
 }

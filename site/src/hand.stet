@@ -55,7 +55,7 @@ pub fn Hand.new(deck: [Pitch]) -> Hand {
   Hand { cards: deck[..hand_size].map(pitch => Card { pitch }), stock: deck[hand_size..] }
 }
 
-spec fn Hand.pitches(self) -> [Pitch] { @cards.map(card => card.pitch) }
+pub spec fn Hand.pitches(self) -> [Pitch] { @cards.map(card => card.pitch) }
 
 pub fn Hand.notes(self) -> List<Note> {
   // The notes are the placed cards, each once, at its own pitch and on its own beat.

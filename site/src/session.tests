@@ -107,3 +107,11 @@ test "the best score outlasts a game that's set aside" {
   tab.click("Begin")
   expect tab.stored(:local, "choir") is some(text) and text.contains(`"best_score":400`)
 }
+
+test "a saved set list has six patterns, and those to come repeat nothing" {
+  start = `"deal":1,"listed":["leaps","thirds",`
+  expect not is_refused(`"deal":1,`, start + `"echoes","arches","chords","unison"],`)
+  expect is_refused(`"deal":1,`, start + `"echoes","arches","chords"],`)
+  expect is_refused(`"deal":1,`, start + `"echoes","arches","chords","arches"],`)
+  expect is_refused(`"deal":1,`, start + `"echoes","arches","chords","held"],`)
+}

@@ -7,6 +7,15 @@ import ./patterns { Pattern }
 const first_dear_round = 3
 const plain_price = 10
 
+// Whether each round after those that have been `asked` has a pattern that's due by then, and that
+// no earlier round lists or has asked for.
+pub fn is_list_for(listed: [Pattern], asked: [Pattern]) -> Bool {
+  listed.size == round_count and every round in asked.size..round_count {
+    pattern = listed[round]
+    pattern.first_round <= round and not listed[..round].has(pattern) and not asked.has(pattern)
+  }
+}
+
 // Adds a pattern for each round after those that have been `asked`. A new game has asked for just
 // one, but a game from before there were set lists may have asked for any number.
 pub fn draw_up(deal: Int, asked: [Pattern]) -> List<Pattern> {
