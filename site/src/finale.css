@@ -21,3 +21,4 @@ h2 { margin: 0; outline: none; font-size: clamp(1.7rem, 4vw, 3rem); font-style: 
 #best { color: var(--dim); }
 .outcome :global(:is(div, table, thead, tr, th, td)) { background: none; box-shadow: none; }
 .outcome :global(:is(th, td)) { padding-inline: 0.5rem; white-space: nowrap; }
+.outcome small { display: block; color: var(--dim); font-style: italic; line-height: 1.2; white-space: normal; }

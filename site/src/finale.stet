@@ -47,7 +47,7 @@ pub view Finale(game: Game) {
       <p id="praise">
         "You met {game.requests_met()} of {round_count} requests. {song.praise(game.requests_met())}"
       </p>
-      <Ledger tallies={game.tallies}/>
+      <Ledger game={game}/>
       <p id="best">"Your best is {session.best_score}."</p>
     </section>
   </main>
@@ -62,14 +62,21 @@ fn ledger_line(round: Int, tally: Tally) -> LedgerLine {
   LedgerLine { round, request: tally.request.pattern.title, sung, points: tally.points() }
 }
 
-view Ledger(tallies: [Tally]) {
+view Ledger(game: Game) {
   live columns = [
     data_table.column("request", "Request", sortable: false),
     data_table.column("sung", "Sung", sortable: false),
     data_table.column("points", "Points", sortable: false, numeric: true),
   ]
-  live lines = List.filled_by(tallies.size, round => ledger_line(round, tallies[round]))
+  live lines = List.filled_by(game.tallies.size, round => ledger_line(round, game.tallies[round]))
   live table = data_table.table(@lines, line => "{line.round}", @columns)
 
-  <data_table.Table table={@table} label="The six rounds" cards={false}/>
+  <data_table.Table table={@table} label="The six rounds" cards={false}>
+    view cell(line, field) {
+      "{@table.cell_text(line, field)}"
+      if field == "request" and game.replaced_in(line.round) is some(listed) {
+        " " <small>"In place of {listed.title}"</small>
+      }
+    }
+  </data_table.Table>
 }

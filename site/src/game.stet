@@ -123,6 +123,13 @@ pub fn Game.set_list(self) -> List<Pattern> {
   @listed else draw_up(@deal, asked_in(@tallies, @round))
 }
 
+// The listed pattern that this round's request has taken the place of, if it's a stand-in.
+pub fn Game.replaced_in(self, singer: Singer) -> Pattern? {
+  listed = @set_list()[singer]
+  asked = try asked_in(@tallies, @round).get(singer)
+  if asked == listed { none } else { listed }
+}
+
 // The round's cards depend only on the deal and the singer, and nothing has been done with them.
 spec fn Round.is_freshly_dealt(self, deal: Deal) -> Bool {
   var rng = random.stream(deal, @singer)

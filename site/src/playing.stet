@@ -31,7 +31,7 @@ pub view Playing(game: Game, round: Round) {
       <dragging.CarriedCard/>
     </div>
     <div class="lectern">
-      <RequestCard key={round.singer} tally={judged.tally()} recorded={game.layers}/>
+      <RequestCard key={round.singer} tally={judged.tally()} recorded={game.layers} replaced={game.replaced_in(round.singer)}/>
       <Reckoning tally={judged.tally()}/>
       <button
         id="record"

@@ -16,6 +16,7 @@
 .eyebrow { color: #7a5a1c; }
 h2 { margin: 0; font-size: 1.9rem; line-height: 1.15; }
 .rule { margin: 0; color: #4a4058; font: 1.05rem / 1.3 var(--font-heading); text-wrap: balance; }
+.stand-in { margin: 0; color: #7a5a1c; font: italic 1rem / 1.3 var(--font-heading); }
 
 .diagram { width: 6.5rem; border-radius: 50%; background: var(--panel); }
 .line { stroke: #ffffff26; stroke-width: 0.4; }

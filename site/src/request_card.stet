@@ -6,7 +6,8 @@ import ./patterns { Pattern, explain }
 import ./reach { can_be_sung }
 import ./threads { thread, x_of, y_of }
 
-pub view RequestCard(tally: Tally, recorded: [Layer]) {
+// `replaced` is the listed pattern, if the request is a stand-in for it.
+pub view RequestCard(tally: Tally, recorded: [Layer], replaced: Pattern?) {
   live request = tally.request
   live pattern = @request.pattern
   live is_singable = can_be_sung(@request, recorded)
@@ -16,6 +17,7 @@ pub view RequestCard(tally: Tally, recorded: [Layer]) {
     <hgroup>
       <p class="eyebrow">"The request"</p>
       <h2>{@pattern.title}</h2>
+      if replaced is some(listed) { <p class="stand-in">"In place of {listed.title}"</p> }
       <p class="rule">{explain(@pattern)}</p>
     </hgroup>
     <div class="progress">

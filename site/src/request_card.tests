@@ -1,7 +1,10 @@
 import test_tabs { css, open_tab }
 import ./judge { Request }
+import ./patterns { Pattern }
 import ./notation { deal_16 }
-import ./scenes { Listener, open_round, place, play_rounds, text_of }
+import ./scenes {
+  Listener, open_before_deadlock, open_before_unison, open_round, place, play_rounds, text_of,
+}
 import ./speaker { Speaker }
 
 with test_tabs, Speaker = Listener {}
@@ -17,16 +20,11 @@ test "none of deal 16's requests has the warning" {
 }
 
 test "a round with nothing singable says so, and is played as usual" {
-  tab = open_round(
-    ["mmff....", "ffmm....", "....mmff"],
-    Request { pattern: :arches, goal: 1 },
-    cards: "ffmml",
-    asked: [:leaps, :held, :echoes],
-  )
-
+  tab = open_before_deadlock()
   expect not tab.is_visible(warning)
   play_rounds(tab, ["A5 S6 D7 F8"])
   expect text_of(tab, "#round") == "Round 5 of 6" and tab.has_text(css(".request"), warning)
+  expect text_of(tab, ".request :is(h2, .stand-in)") == "Ladders"
   tab.reload()
   place(tab, [(1, 1), (2, 2), (3, 3), (4, 4)])
   expect tab.is_visible(warning)
@@ -56,4 +54,31 @@ test "the warning is about the deck, and not the player's own cards or where the
   tab = open_round(["d.m.s.l."], Request { pattern: :held, goal: 4 }, cards: "rrfff")
   place(tab, [(1, 1), (2, 3), (3, 5), (4, 7)])
   expect text_of(tab, "#progress") == "0 sung, 4 asked for" and not tab.is_visible(warning)
+}
+
+test "a stand-in says what it replaces, on its card and in the final results" {
+  tab = open_before_unison()
+  expect tab.count(css(".stand-in")) == 0
+  play_rounds(tab, ["A3 S2 D1 G5"])
+  tab.reload()
+  title = text_of(tab, ".request h2")
+  expect title is "Arches" | "Cascades"
+  expect text_of(tab, ".request .stand-in") == "In place of Three in unison"
+  play_rounds(tab, ["A1 S2 D3 F4", "A1 S2 D3 F4", "A1 S2 D3 F4"])
+  expect text_of(tab, "tbody tr > :first-child")
+    == "Leaps of faith | Sweet thirds | Rising pairs | {title} In place of Three in unison | Ladders | Full chords"
+}
+
+test "prepared combinations raise the goal, and score in full" {
+  listed: List<Pattern> = [:leaps, :thirds, :held, :ladders, :arches, :chords]
+  request = Request { pattern: :held, goal: 4 }
+  tab = open_round(["drm....l", "...lfsl."], request, cards: "ddlls", listed: listed)
+  play_rounds(tab, ["A1 S8 D4 F7"])
+  expect text_of(tab, ".request h2") == "Ladders"
+  expect text_of(tab, "#progress").strip_prefix("2 sung, ")?.cut(' ').0.to_int() is some(goal)
+    and goal >= 3
+
+  // Each of these doubles a note that's sung already.
+  play_rounds(tab, ["A3 S5 D1 F8"])
+  expect tab.is_visible("Request missed. Dario joins the choir with 40 points.")
 }

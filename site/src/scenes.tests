@@ -29,24 +29,39 @@ pub fn open_saved(game_json: Str) -> BrowserTab {
   tab
 }
 
-// A redraw gives only fa. `asked` has the patterns of the first rounds, if they matter.
+// A redraw gives only fa. `listed` is the set list, which the past rounds have followed. Without
+// one, the game is saved as it was before there were any.
 pub fn open_round(
   lines: [Str],
   request: Request,
   cards: Str = "drmsl",
-  asked: [Pattern] = [],
+  listed: List<Pattern>? = none,
 ) -> BrowserTab {
   hand = Hand((notes_of(cards) + notes_of("ffff")).map(note => note.pitch))
   open_saved(
     json.fill(
-      `{"deal":1,"layers":?,"tallies":?,"round":{"singer":?,"request":?,"hand":?,"favor":"unused"}}`,
+      `{"deal":1,"listed":?,"layers":?,"tallies":?,"round":{"singer":?,"request":?,"hand":?,"favor":"unused"}}`,
+      listed,
       layers_of(lines),
-      List.filled_by(lines.size, round => past_round(asked.get(round) else :leaps)),
+      List.filled_by(lines.size, round => past_round(listed?.get(round) else :leaps)),
       lines.size,
       request,
       hand,
     )
   )
+}
+
+// Round 4 is listed as Three in unison, and Alba and Bruno have no note in common.
+pub fn open_before_unison() -> BrowserTab {
+  listed: List<Pattern> = [:leaps, :thirds, :rising, :unison, :ladders, :chords]
+  open_round(["d.m.s.l.", ".s.s.d.m"], Request { pattern: :rising, goal: 2 }, listed: listed)
+}
+
+// Dario's first four cards can put a mi and a fa on the last four beats, as the others have already.
+pub fn open_before_deadlock() -> BrowserTab {
+  listed: List<Pattern> = [:leaps, :held, :echoes, :arches, :ladders, :chords]
+  lines = ["mmff....", "ffmm....", "....mmff"]
+  open_round(lines, Request { pattern: :arches, goal: 1 }, cards: "ffmml", listed: listed)
 }
 
 // In round 3, Alba's do and re make a rising pair, and Bruno's la spoils her fa and so.
