@@ -73,7 +73,7 @@ button.primary:disabled { background: var(--line); color: var(--dim); opacity: 0
   .table, .stage, .lectern { display: contents; }
   .top { order: -3; margin-bottom: -0.6rem; }
   .request { order: -2; }
-  .stage > :is(hgroup, .choir, .board) { order: -1; }
+  .stage > :is(hgroup, .choir, .set-list, .board) { order: -1; }
   .stage > .board { margin-bottom: -0.4rem; }
   .reckoning { order: 1; }
 }

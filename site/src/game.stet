@@ -123,11 +123,15 @@ pub fn Game.set_list(self) -> List<Pattern> {
   @listed else draw_up(@deal, asked_in(@tallies, @round))
 }
 
+// What a round has asked for, or else what it's listed as.
+pub fn Game.pattern_of(self, singer: Singer) -> Pattern {
+  asked_in(@tallies, @round).get(singer) else @set_list()[singer]
+}
+
 // The listed pattern that this round's request has taken the place of, if it's a stand-in.
 pub fn Game.replaced_in(self, singer: Singer) -> Pattern? {
   listed = @set_list()[singer]
-  asked = try asked_in(@tallies, @round).get(singer)
-  if asked == listed { none } else { listed }
+  if @pattern_of(singer) == listed { none } else { listed }
 }
 
 // The round's cards depend only on the deal and the singer, and nothing has been done with them.

@@ -4,6 +4,7 @@ import ./cards { Cards }
 import ./choir { Choir }
 import ./conductor
 import ./dragging
+import ./entries { SetList }
 import ./favors { Favors }
 import ./game { Game, Round }
 import ./request_card { Reckoning, RequestCard }
@@ -18,6 +19,7 @@ pub view Playing(game: Game, round: Round) {
   <main class="table" style.--singer={color_of(round.singer)}>
     <div class="stage">
       <Choir game={game} voices={conductor.voices}/>
+      <SetList game={game} round={round}/>
       <Board
         layers={game.heard()}
         verdict={judged}
@@ -31,7 +33,12 @@ pub view Playing(game: Game, round: Round) {
       <dragging.CarriedCard/>
     </div>
     <div class="lectern">
-      <RequestCard key={round.singer} tally={judged.tally()} recorded={game.layers} replaced={game.replaced_in(round.singer)}/>
+      <RequestCard
+        key={round.singer}
+        tally={judged.tally()}
+        recorded={game.layers}
+        replaced={game.replaced_in(round.singer)}
+      />
       <Reckoning tally={judged.tally()}/>
       <button
         id="record"

@@ -94,7 +94,7 @@ test "a round can be played with the keys that the help lists" {
 
 test "the request's picture, its diamonds and the cards are drawn from the round" {
   tab = open_round([".m.m..ld"], Request { pattern: :echoes, goal: 3 })
-  expect tab.attribute(css(".diagram .thread"), "d") == "M5 55 Q15 46 25 55"
+  expect tab.attribute(css(".request .diagram .thread"), "d") == "M5 55 Q15 46 25 55"
   expect tab.attribute(css("path.counted"), "d") == "M15 35 Q25 26 35 35"
   expect (tab.count(css(".pips .lit")), tab.count(css(".pips i"))) == (1, 3)
   expect tab.attribute(css("#card-1 circle"), "cy") == "58"

@@ -1,4 +1,5 @@
 .request {
+  --diagram: 6.5rem;
   display: grid;
   justify-items: center;
   gap: 0.75rem;
@@ -17,11 +18,6 @@
 h2 { margin: 0; font-size: 1.9rem; line-height: 1.15; }
 .rule { margin: 0; color: #4a4058; font: 1.05rem / 1.3 var(--font-heading); text-wrap: balance; }
 .stand-in { margin: 0; color: #7a5a1c; font: italic 1rem / 1.3 var(--font-heading); }
-
-.diagram { width: 6.5rem; border-radius: 50%; background: var(--panel); }
-.line { stroke: #ffffff26; stroke-width: 0.4; }
-.thread { fill: none; stroke: var(--gold); stroke-width: 1.3; }
-circle { fill: #f7ecd4; stroke: var(--panel); stroke-width: 0.8; }
 
 .progress { display: grid; justify-items: center; gap: 0.6rem; }
 .progress strong { display: flex; align-items: center; gap: 0.3rem; }
@@ -45,13 +41,13 @@ dt, dd { margin: 0; color: inherit; font: inherit; font-variant-numeric: tabular
 }
 
 @media (height < 46rem) {
-  .request { gap: 0.4rem; padding-block: 1.1rem; }
-  .diagram { width: 4.5rem; }
+  .request { --diagram: 4.5rem; gap: 0.4rem; padding-block: 1.1rem; }
   .eyebrow { display: none; }
 }
 
 @media (width < 60rem) {
   .request {
+    --diagram: 4rem;
     grid-template-columns: auto 1fr;
     place-items: center start;
     gap: 0.25rem 0.8rem;
@@ -60,7 +56,7 @@ dt, dd { margin: 0; color: inherit; font: inherit; font-variant-numeric: tabular
     text-align: start;
   }
 
-  .diagram { grid-row: span 2; width: 4rem; }
+  .request :global(.diagram) { grid-row: span 2; }
   .eyebrow { display: none; }
   h2 { font-size: 1.3rem; }
   .rule { font-size: 0.95rem; line-height: 1.15; }

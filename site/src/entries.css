@@ -1,0 +1,41 @@
+.set-list {
+  --diagram: 2.4rem;
+  display: grid;
+  grid-template-columns: repeat(6, minmax(0, 1fr));
+  gap: min(0.5rem, 0.8vw);
+  margin: 0;
+  padding: 0;
+  list-style: none;
+}
+
+li { position: relative; display: grid; margin: 0; }
+
+.entry {
+  position: relative;
+  display: grid;
+  grid-template: 1fr auto / auto minmax(0, 1fr);
+  place-items: center start;
+  gap: 0 0.4rem;
+  padding: 0.3rem;
+  border: 1px solid var(--line);
+  border-radius: 0.6rem;
+  background: var(--card);
+  text-align: start;
+}
+
+.entry :global(.diagram) { grid-row: span 2; }
+.entry.past { border-color: transparent; background: none; color: var(--dim); }
+[aria-current="step"] .entry { border-color: var(--gold); }
+[aria-current="step"] .state { color: var(--gold); }
+b { font: 700 0.9rem / 1.05 var(--font-heading); }
+.state, .number { color: var(--dim); font-size: 0.75rem; line-height: 1.2; white-space: nowrap; }
+.number { position: absolute; right: 0.4rem; bottom: 0.3rem; }
+
+@media (width < 50rem), (60rem <= width < 72rem) {
+  .set-list { --diagram: 1.75rem; }
+  .entry { grid-template: auto 1fr auto / minmax(0, 1fr); place-items: center; gap: 0.1rem; padding: 0.15rem 0; text-align: center; }
+  .entry :global(.diagram) { grid-row: auto; }
+  b { font-size: 0.72rem; line-height: 1; }
+  .state, .number { font-size: 0.68rem; }
+  .number { inset: 0.15rem auto auto 0.25rem; }
+}

@@ -1,0 +1,37 @@
+// The set list as it's shown, with an entry for each round.
+import ./diagram { Diagram }
+import ./game { Game, Round }
+import ./judge { combinations }
+import ./music { Singer, round_count }
+import ./patterns { Pattern }
+
+pub view SetList(game: Game, round: Round) {
+  <ol class="set-list" aria-label="The set list">
+    for singer in 0..round_count {
+      pattern = game.pattern_of(singer)
+      <li
+        id="entry-{singer + 1}"
+        aria-current={if singer == round.singer { "step" } else { "false" }}
+      >
+        <div class="entry" class.past={singer < round.singer}>
+          <Entry singer={singer} pattern={pattern}>
+            if singer > round.singer {
+              "{combinations(pattern, game.heard()).size} sung"
+            } else if singer == round.singer {
+              "now"
+            } else {
+              "done"
+            }
+          </Entry>
+        </div>
+      </li>
+    }
+  </ol>
+}
+
+view Entry(singer: Singer, pattern: Pattern, children: view()) {
+  <span class="number"><span class="sr-only">"Round "</span>"{singer + 1} "</span>
+  <Diagram pattern={pattern}/>
+  <b>"{pattern.title} "</b>
+  <span class="state">children()</span>
+}
