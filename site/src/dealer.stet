@@ -129,6 +129,19 @@ pub fn choose_request(
   if can_meet(pool, request, layers) { request } else { lowest }
 }
 
+// Whether a round that opened with these layers and cards would find this pattern in reach.
+pub fn can_reach(
+  pattern: Pattern,
+  round: Singer,
+  layers: [Layer],
+  cards: [Pitch],
+  can_erase: Bool,
+) -> Bool {
+  claim result == is_in_reach(pattern, round, layers, cards, can_erase)
+
+  easiest(cards_in_reach(round, cards), [pattern], layers, can_erase) is not none
+}
+
 // The cards that decide whether a pattern is in reach.
 fn cards_in_reach(round: Singer, own: [Pitch]) -> List<Pitch> {
   if round < gentle_rounds { own } else { full_deck() }

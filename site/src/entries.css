@@ -4,7 +4,7 @@
   grid-template-columns: repeat(6, minmax(0, 1fr));
   gap: min(0.5rem, 0.8vw);
   margin: 0;
-  padding: 0;
+  padding: 0 0 1.1rem;
   list-style: none;
 }
 
@@ -30,6 +30,20 @@ li { position: relative; display: grid; margin: 0; }
 b { font: 700 0.9rem / 1.05 var(--font-heading); }
 .state, .number { color: var(--dim); font-size: 0.75rem; line-height: 1.2; white-space: nowrap; }
 .number { position: absolute; right: 0.4rem; bottom: 0.3rem; }
+
+/* The warning hangs from its entry, in room that's kept for it, so that the board stays still. */
+#warning { position: absolute; top: 100%; left: 50%; width: max-content; margin: 0; translate: -50%; }
+li:last-child #warning { right: 0; left: auto; translate: none; }
+li:has(#warning strong) .entry { border-color: var(--sour); }
+
+#warning strong {
+  display: block;
+  padding-inline: 0.4rem;
+  border-radius: 0.4rem;
+  background: var(--sour);
+  color: var(--ink);
+  font: 700 0.75rem / 1.05rem var(--font-heading);
+}
 
 @media (width < 50rem), (60rem <= width < 72rem) {
   .set-list { --diagram: 1.75rem; }

@@ -6,6 +6,8 @@ import ./music { Singer, round_count }
 import ./patterns { Pattern }
 
 pub view SetList(game: Game, round: Round) {
+  live has_warning = game.has_warning()
+
   <ol class="set-list" aria-label="The set list">
     for singer in 0..round_count {
       pattern = game.pattern_of(singer)
@@ -24,6 +26,15 @@ pub view SetList(game: Game, round: Round) {
             }
           </Entry>
         </div>
+        // This is there before its words are, so that a screen reader says them.
+        if singer == round.singer + 1 {
+          <p id="warning" role="status">
+            if @has_warning {
+              <span class="sr-only">"Round {singer + 1}, {pattern.title}: "</span>
+              <strong>"Out of reach if you record this"</strong>
+            }
+          </p>
+        }
       </li>
     }
   </ol>

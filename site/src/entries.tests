@@ -3,7 +3,8 @@ import ./judge { Request }
 import ./notation { deal_16, older_deal_16 }
 import ./patterns { Pattern }
 import ./scenes {
-  Listener, open_before_unison, open_round, open_saved, place, play_rounds, text_of,
+  Listener, open_before_deadlock, open_before_unison, open_round, open_saved, place, play_rounds,
+  text_of,
 }
 import ./speaker { Speaker }
 
@@ -91,4 +92,40 @@ test "an older save keeps its requests, and gets a list that a reload doesn't ch
     expect names(tab) == listed
     place(tab, [(number, number)])
   }
+}
+
+const warning = "Out of reach if you record this"
+
+test "four cards that leave no unison in reach bring the warning, and mending that clears it" {
+  tab = open_before_unison()
+  place(tab, [(1, 3), (2, 2), (3, 1)])
+  expect not tab.is_visible(warning) and tab.count(css("#entry-4 [role=status]")) == 1
+  place(tab, [(5, 5)])
+  expect text_of(tab, "#entry-4 [role=status]") == "Round 4, Three in unison: {warning}"
+  tab.reload()
+  expect tab.is_visible(warning) and tab.is_enabled("Record Clio's layer")
+
+  // Alba has a la on beat 7.
+  place(tab, [(5, 7)])
+  expect not tab.is_visible(warning)
+  tab.click("Record Clio's layer")
+  expect text_of(tab, ".request :is(h2, .stand-in), #progress")
+    == "Three in unison | 0 sung, 1 asked for"
+}
+
+test "an erasure can bring the warning" {
+  tab = open_before_unison()
+  place(tab, [(1, 3), (2, 2), (3, 1), (5, 7)])
+  expect not tab.is_visible(warning)
+  tab.click("Erase a layer")
+  tab.click("Erase Alba for good")
+  expect tab.is_visible(warning)
+}
+
+test "there's a warning even if nothing could stand in" {
+  tab = open_before_deadlock()
+  place(tab, [(1, 5), (2, 6), (3, 7), (4, 8)])
+  expect text_of(tab, "#entry-5 strong") == warning
+  tab.click("Record Dario's layer")
+  expect names(tab)[4] == "Ladders" and not tab.is_visible(warning)
 }

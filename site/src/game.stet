@@ -2,7 +2,7 @@
 // handler on the page.
 import json { Json }
 import random
-import ./dealer { is_no_opening_singable, needs_new_notes, stays_unmet }
+import ./dealer { is_in_reach, is_no_opening_singable, needs_new_notes, stays_unmet }
 import ./hand { Card, Hand, hand_size, shuffled_deck }
 import ./judge { Request, Tally, Verdict, is_met, most_clashes }
 import ./music { Beat, Layer, Note, Singer, are_on_different_beats, round_count, without }
@@ -194,6 +194,16 @@ pub fn Game.verdict(self) -> Verdict? {
   judge.judge(round.request, @heard())
 }
 
+// Whether recording the four placed cards would put the next round's listed pattern out of reach.
+pub fn Game.has_warning(self) -> Bool {
+  round = @round else return false
+  next = Singer.of(round.singer + 1) else return false
+  if not round.hand.is_ready() { return false }
+  var rng = random.stream(@deal, next)
+  cards = shuffled_deck(edit rng)[..hand_size]
+  not dealer.can_reach(@set_list()[next], next, @heard(), cards, @erased is none)
+}
+
 pub fn Game.score(self) -> Int {
   claim never panics
 
@@ -290,6 +300,14 @@ pub fn Game.play(edit self, move: Move) -> Bool {
   // The next round asks for its listed pattern if that's in reach, and else for a stand-in.
   claim if result and move is :record and @round is some(next) {
     next.is_fair(@set_list(), @layers, @tallies, @erased is none)
+  }
+
+  // Nobody loses a listed pattern without a warning, and no warning is a false alarm.
+  claim if result and move is :record and @round is some(next) {
+    listed = @set_list()[next.singer]
+    (next.request.pattern == listed or old @has_warning())
+      and old @has_warning()
+        == not is_in_reach(listed, next.singer, @layers, next.hand.pitches(), @erased is none)
   }
 
   // No pattern is asked for twice.

@@ -1,4 +1,5 @@
 import ./brute_force { three_of_each }
+import ./judge { combinations }
 import ./notation { deal_16, older_deal_16, play_round }
 
 fn place_four(edit game: Game) {
@@ -86,4 +87,53 @@ test "an older save gets a list for its last round, and a request that some card
   request = game.round?.request else panic("round 6 is open")
   expect brute_force.can_meet(request, game.layers, three_of_each)
   expect request.pattern is :falling | :held | :thirds | :unison
+}
+
+// The lowest goal that the layers fall short of, even after an erasure that can still happen.
+fn lowest_allowed(pattern: Pattern, game: Game) -> Request {
+  var most = combinations(pattern, game.layers).size
+  for layer in game.layers {
+    if game.erased is none {
+      most = max(most, combinations(pattern, without(game.layers, layer.singer)).size)
+    }
+  }
+
+  Request { pattern, goal: most + 1 }
+}
+
+fn could_sing(request: Request, game: Game, round: Round) -> Bool {
+  if round.singer > 1 { return reach.can_be_sung(request, game.layers) }
+  brute_force.can_meet(request, game.layers, round.hand.cards.map(card => card.pitch))
+}
+
+// This follows the README's words, and shares nothing with the dealer but the search of the deck.
+test "rounds, stand-ins and warnings follow the set list, however a game is played" (seed: u16) {
+  set_time_limit(180s)
+  var game = Game(seed), rng = random.new(seed)
+  listed = game.set_list()
+  for singer in 1..6 {
+    if rng.chance(0.2) { _ = game.play(:erase(rng.below(singer))) }
+    if rng.chance(0.2) { _ = game.play(:redraw) }
+    while game.round?.hand.placed() != 4 {
+      expect not game.has_warning()
+      _ = game.play(:place(rng.below(5), rng.below(8)))
+    }
+
+    was_warned = game.has_warning()
+    expect game.play(:record) and game.set_list() == listed
+    round = game.round else panic("the game isn't over")
+    asked = game.tallies.map(tally => tally.request.pattern)
+    in_reach = Pattern.all.filter(it => could_sing(lowest_allowed(it, game), game, round))
+    stand_ins = in_reach.filter(it => it.first_round <= singer and not (listed + asked).has(it))
+    pattern = round.request.pattern
+    expect was_warned == not in_reach.has(listed[singer])
+    expect if was_warned and not stand_ins.is_empty() {
+      stand_ins.has(pattern) and game.replaced_in(singer) == listed[singer]
+    } else {
+      pattern == listed[singer] and game.replaced_in(singer) is none
+    }
+
+    expect round.request.goal >= lowest_allowed(pattern, game).goal
+    expect could_sing(round.request, game, round) == in_reach.has(pattern)
+  }
 }

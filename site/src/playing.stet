@@ -43,6 +43,7 @@ pub view Playing(game: Game, round: Round) {
       <button
         id="record"
         class="primary"
+        aria-describedby="warning"
         disabled={not round.hand.is_ready()}
         on.click={session.record()}
       >
