@@ -9,6 +9,7 @@
   --line: #37305e;
   --dim: #aaa2cc;
   --gold: #f3c969;
+  --ahead: #8fe3ff;
   --sour: #ff6b78;
   --ink: #221a38;
   --paper: linear-gradient(#fbf3e0, #eedcb6);
@@ -47,6 +48,9 @@ h2 { font-family: var(--font-heading); }
 .table { display: grid; grid-template-columns: minmax(0, 1fr) 18.5rem; align-items: start; gap: 2rem; }
 .stage, .lectern { display: grid; grid-template-columns: minmax(0, 1fr); gap: 0.85rem; }
 
+/* A later round's combinations earn nothing yet, so they aren't drawn in gold. */
+.looking > div.board { --gold: var(--ahead); border-color: var(--ahead); }
+
 .eyebrow { margin: 0; font-size: 0.7rem; font-weight: 600; letter-spacing: 0.18em; text-transform: uppercase; }
 
 dialog h2 { font-size: 1.5rem; }
@@ -73,7 +77,7 @@ button.primary:disabled { background: var(--line); color: var(--dim); opacity: 0
   .table, .stage, .lectern { display: contents; }
   .top { order: -3; margin-bottom: -0.6rem; }
   .request { order: -2; }
-  .stage > :is(hgroup, .choir, .set-list, .board) { order: -1; }
+  .stage > :is(hgroup, .choir, .set-list, #look, .board) { order: -1; }
   .stage > .board { margin-bottom: -0.4rem; }
   .reckoning { order: 1; }
 }

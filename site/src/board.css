@@ -80,7 +80,7 @@
   transition: box-shadow 0.25s, scale 0.3s;
 }
 
-.voices.counted { box-shadow: 0 0 0 2px var(--gold), 0 0 14px 2px #f3c96966; }
+.voices.counted { box-shadow: 0 0 0 2px var(--gold), 0 0 14px 2px color-mix(in srgb, var(--gold) 40%, transparent); }
 .voices.sour { box-shadow: 0 0 0 2px var(--sour); }
 .voices.crowd { --bead: min(var(--row) * 0.56, 4.2vw); }
 .voices.crowd:has(> :nth-child(4)) { --bead: min(var(--row) * 0.4, 3vw); }

@@ -27,6 +27,8 @@ li { position: relative; display: grid; margin: 0; }
 .entry.past { border-color: transparent; background: none; color: var(--dim); }
 [aria-current="step"] .entry { border-color: var(--gold); }
 [aria-current="step"] .state { color: var(--gold); }
+.entry[aria-pressed="true"] { border-color: var(--ahead); background: #274a6b; }
+.entry[aria-pressed="true"] :is(.state, .number) { color: var(--ahead); }
 b { font: 700 0.9rem / 1.05 var(--font-heading); }
 .state, .number { color: var(--dim); font-size: 0.75rem; line-height: 1.2; white-space: nowrap; }
 .number { position: absolute; right: 0.4rem; bottom: 0.3rem; }
@@ -43,6 +45,14 @@ li:has(#warning strong) .entry { border-color: var(--sour); }
   background: var(--sour);
   color: var(--ink);
   font: 700 0.75rem / 1.05rem var(--font-heading);
+}
+
+#look { max-width: none; margin: -0.7rem 0 -0.45rem; color: var(--dim); font: 0.95rem / 1.2 var(--font-heading); text-align: center; }
+#look strong { color: var(--ahead); }
+#look span { color: var(--foreground); }
+
+@media (hover: hover) {
+  button.entry:hover { border-color: var(--ahead); }
 }
 
 @media (width < 50rem), (60rem <= width < 72rem) {

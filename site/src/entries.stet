@@ -3,9 +3,10 @@ import ./diagram { Diagram }
 import ./game { Game, Round }
 import ./judge { combinations }
 import ./music { Singer, round_count }
-import ./patterns { Pattern }
+import ./patterns { Pattern, explain }
 
-pub view SetList(game: Game, round: Round) {
+// `ahead` is the later round that the player is looking at.
+pub view SetList(game: Game, round: Round, edit ahead: Singer?) {
   live has_warning = game.has_warning()
 
   <ol class="set-list" aria-label="The set list">
@@ -15,17 +16,23 @@ pub view SetList(game: Game, round: Round) {
         id="entry-{singer + 1}"
         aria-current={if singer == round.singer { "step" } else { "false" }}
       >
-        <div class="entry" class.past={singer < round.singer}>
-          <Entry singer={singer} pattern={pattern}>
-            if singer > round.singer {
+        if singer > round.singer {
+          <button
+            class="plain entry"
+            aria-pressed={@ahead == singer}
+            on.click={@ahead = if @ahead == singer { none } else { singer }}
+          >
+            <Entry singer={singer} pattern={pattern}>
               "{combinations(pattern, game.heard()).size} sung"
-            } else if singer == round.singer {
-              "now"
-            } else {
-              "done"
-            }
-          </Entry>
-        </div>
+            </Entry>
+          </button>
+        } else {
+          <div class="entry" class.past={singer < round.singer}>
+            <Entry singer={singer} pattern={pattern}>
+              if singer == round.singer { "now" } else { "done" }
+            </Entry>
+          </div>
+        }
         // This is there before its words are, so that a screen reader says them.
         if singer == round.singer + 1 {
           <p id="warning" role="status">
@@ -38,6 +45,17 @@ pub view SetList(game: Game, round: Round) {
       </li>
     }
   </ol>
+  <p id="look" role="status">
+    if @ahead is some(singer) {
+      pattern = game.pattern_of(singer)
+      <strong>
+        "Looking at round {singer + 1}: {pattern.title}, {pattern.points} points each. "
+      </strong>
+      <span>{explain(pattern)}</span>
+    } else {
+      "Choose a later round to see its combinations on the board."
+    }
+  </p>
 }
 
 view Entry(singer: Singer, pattern: Pattern, children: view()) {

@@ -7,22 +7,38 @@ import ./dragging
 import ./entries { SetList }
 import ./favors { Favors }
 import ./game { Game, Round }
+import ./judge { Request }
+import ./music { Singer }
 import ./request_card { Reckoning, RequestCard }
 import ./session
 import ./singers { color_of, name_of }
 
 pub view Playing(game: Game, round: Round) {
+  // The later round that's being looked at. It's kept here, and not in the game, so nothing that's
+  // heard, saved or scored can depend on it.
+  var ahead: Singer? = none
   live verdict = game.verdict()
+
+  // That round has no goal yet, and the board doesn't draw one.
+  live preview = @ahead.map(singer => {
+    judge.judge(Request { pattern: game.pattern_of(singer), goal: 1 }, game.heard())
+  })
+
+  task end_look {
+    restart on game.deal, round.singer
+
+    @ahead = none
+  }
 
   judged = @verdict else return
 
   <main class="table" style.--singer={color_of(round.singer)}>
-    <div class="stage">
+    <div class="stage" class.looking={@ahead is not none}>
       <Choir game={game} voices={conductor.voices}/>
-      <SetList game={game} round={round}/>
+      <SetList game={game} round={round} ahead={edit @ahead}/>
       <Board
         layers={game.heard()}
-        verdict={judged}
+        verdict={@preview else judged}
         now={conductor.beat}
         drafter={round.singer}
         picked={session.picked_pitch}

@@ -81,8 +81,9 @@ pub fn open_finale() -> BrowserTab {
   tab
 }
 
-// Cards and beats are numbered from 1, as they are on the page.
+// Cards, rounds and beats are numbered from 1, as they are on the page.
 pub fn card(number: Int) -> Text { css("#card-{number}") }
+pub fn entry(number: Int) -> Text { css("#entry-{number} .entry") }
 pub fn beat(number: Int) -> Text { css(".beat-{number}") }
 
 pub fn place(tab: BrowserTab, moves: [(Int, Int)]) {
