@@ -48,6 +48,9 @@ h2 { font-family: var(--font-heading); }
 .table { display: grid; grid-template-columns: minmax(0, 1fr) 18.5rem; align-items: start; gap: 2rem; }
 .stage, .lectern { display: grid; grid-template-columns: minmax(0, 1fr); gap: 0.85rem; }
 
+/* During a round, the choir makes room for the set list. */
+.stage:has(.set-list) { --portrait: 8.5vh; gap: 0.6rem; }
+
 /* A later round's combinations earn nothing yet, so they aren't drawn in gold. */
 .looking > div.board { --gold: var(--ahead); border-color: var(--ahead); }
 
@@ -73,17 +76,28 @@ button.primary:disabled { background: var(--line); color: var(--dim); opacity: 0
 
 @media (width < 60rem) {
   /* It's all one column, with messages just under the board, where they're in view during play. */
-  .chapel { display: grid; grid-template-columns: minmax(0, 1fr); gap: 0.6rem; padding: 0 0.6rem 1rem; }
+  .chapel { display: grid; grid-template-columns: minmax(0, 1fr); gap: 0.4rem; padding: 0 0.6rem 1rem; }
   .table, .stage, .lectern { display: contents; }
-  .top { order: -3; margin-bottom: -0.6rem; }
+  .top { order: -3; margin-bottom: -0.4rem; }
   .request { order: -2; }
-  .stage > :is(hgroup, .choir, .set-list, #look, .board) { order: -1; }
+  .stage > :is(hgroup, .choir, .set-list, .look, .board) { order: -1; }
   .stage > .board { margin-bottom: -0.4rem; }
-  .reckoning { order: 1; }
+  .reckoning { order: 2; }
+}
+
+/* In a short window, each singer stands beside their name. */
+@media (width >= 60rem) and (height < 48rem) {
+  .stage:has(.set-list) > .choir li { --portrait: 2.2rem; display: flex; align-items: center; justify-content: center; }
+  .stage:has(.set-list) > .choir span { display: block; line-height: 1; }
+}
+
+/* A short phone has no room for the choir above the board, so it goes below the Record button. */
+@media (width < 60rem) and (height < 50rem) {
+  .stage:has(.set-list) > .choir, .favors { order: 1; }
 }
 
 @media (width < 50rem) {
-  .top { gap: 0.25rem; min-height: 3rem; }
+  .top { gap: 0.25rem; min-height: 2.75rem; }
   .top h1 { position: absolute; clip-path: inset(50%); }
   .standing { gap: 0.7rem; margin: 0 auto 0 0; font-size: 0.8rem; }
   .standing b { font-size: 1.15rem; }

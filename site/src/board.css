@@ -1,5 +1,5 @@
 .board {
-  --row: clamp(2.25rem, 5.6vh, 3.75rem);
+  --row: clamp(2.25rem, 5.3vh, 3.75rem);
   --bead: calc(var(--row) * 0.64);
   --count: 1.75rem;
   display: grid;
@@ -121,5 +121,7 @@
 .threads .spoiled { stroke: var(--sour); stroke-width: 2; stroke-dasharray: 2 7; }
 
 @media (width < 40rem) {
-  .board { --row: 2.1rem; grid-template-columns: 1.6rem minmax(0, 1fr); padding: 0.4rem 0.25rem 0 0.1rem; }
+  .board { --row: clamp(1.7rem, 4.2vh, 2.1rem); --count: 1.25rem; grid-template-columns: 1.6rem minmax(0, 1fr); padding: 0.25rem 0.25rem 0 0.1rem; }
+  .clash { top: -0.4rem; width: 0.8rem; font-size: 0.75rem; line-height: 0.8rem; }
+  .voices.crowd:has(> :nth-child(3)) { --bead: min(var(--row) * 0.4, 3vw); }
 }

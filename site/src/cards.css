@@ -39,8 +39,9 @@ small { height: 0.9rem; color: inherit; font-size: 0.7rem; line-height: 1; white
 }
 
 @media (width < 40rem) {
-  .hand { gap: 0.6rem; }
+  .hand { gap: 0.5rem; }
+  .note-card { padding-top: 0.45rem; }
   /* Two lines are kept for the prompt, so that the cards don't move under a finger. */
-  #prompt { min-height: 2.5em; align-content: center; font-size: 1rem; }
+  #prompt { min-height: 2.5em; align-content: center; font-size: 0.85rem; }
   strong { font-size: 1.4rem; }
 }

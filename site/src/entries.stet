@@ -45,14 +45,14 @@ pub view SetList(game: Game, round: Round, edit ahead: Singer?) {
       </li>
     }
   </ol>
-  <p id="look" role="status">
+  <p class="look" role="status">
     if @ahead is some(singer) {
       pattern = game.pattern_of(singer)
       <strong>
         "Looking at round {singer + 1}: {pattern.title}, {pattern.points} points each. "
       </strong>
       <span>{explain(pattern)}</span>
-    } else {
+    } else if round.singer < round_count - 1 {
       "Choose a later round to see its combinations on the board."
     }
   </p>

@@ -2,7 +2,7 @@
 import test_tabs { BrowserTab, css, open_blank_tab, open_tab, wait }
 import ./music { Voice }
 import ./notation { deal_16, moves_of }
-import ./scenes { Listener, entry, open_before_unison, place, text_of }
+import ./scenes { Listener, entry, open_before_unison, place, play_rounds, text_of }
 import ./speaker { Speaker }
 
 with test_tabs, Speaker = Listener {}
@@ -17,7 +17,7 @@ fn open_with_a_ladder() -> BrowserTab {
 fn threads(tab: BrowserTab) -> Int { tab.count(css(".threads path")) }
 
 fn is_looking(tab: BrowserTab) -> Bool {
-  has_words = tab.has_text(css("#look"), "Looking at round")
+  has_words = tab.has_text(css(".look"), "Looking at round")
   expect tab.count(css(".entry[aria-pressed=true]")) == Int(has_words)
   has_words
 }
@@ -26,11 +26,11 @@ test "a later entry shows its round, description and price, and takes over the b
   tab = open_with_a_ladder()
   expect threads(tab) == 2 and not is_looking(tab)
   tab.click(entry(6))
-  expect text_of(tab, "#look")
+  expect text_of(tab, ".look")
     == "Looking at round 6: Ladders, 20 points each. Three beats in a row, each one step higher."
   expect tab.attribute(css("path.counted"), "d") == "M5 55 L15 45 L25 35"
   tab.click(entry(5))
-  expect tab.has_text(css("#look"), "Looking at round 5: Three in unison, 25 points each.")
+  expect tab.has_text(css(".look"), "Looking at round 5: Three in unison, 25 points each.")
   expect threads(tab) == 0 and tab.count(css(".voices.counted")) == 0
   expect text_of(tab, ".request h2, #progress, .sum dd")
     == "Rising pairs | 2 sung, 2 asked for | 70"
@@ -76,9 +76,16 @@ test "only later entries can be chosen, and the keyboard can choose them" {
   expect is_looking(tab)
   tab.press("tab")
   tab.press(key)
-  expect tab.has_text(css("#look"), "round 6")
+  expect tab.has_text(css(".look"), "round 6")
   tab.press(key)
   expect not is_looking(tab)
+}
+
+test "the last round doesn't offer a later one" {
+  tab = open_tab("/?deal=16")
+  expect tab.has_text(css(".look"), "Choose a later round")
+  play_rounds(tab, deal_16[..5])
+  expect text_of(tab, ".look") == "" and tab.count(css(".set-list button")) == 0
 }
 
 test "a finger can choose an entry" {

@@ -5,5 +5,5 @@ p { max-width: none; margin: 0; font-weight: 600; line-height: 1.15; overflow-wr
 .tone-error { color: var(--sour); }
 
 @media (width < 60rem) {
-  .notice { min-height: 2.3em; margin-bottom: -0.6rem; font-size: 0.8rem; }
+  .notice { min-height: 2.3em; margin-bottom: -0.4rem; font-size: 0.8rem; }
 }

@@ -63,3 +63,12 @@ dt, dd { margin: 0; color: inherit; font: inherit; font-variant-numeric: tabular
   .progress { justify-items: start; gap: 0.2rem; }
   .pips { display: none; }
 }
+
+@media (width < 40rem) {
+  .request { --diagram: 3.25rem; gap: 0 0.6rem; padding: 0.5rem 0.7rem; box-shadow: inset 0 0 0 3px #f7ecd4, inset 0 0 0 4px #b9975588, var(--glow, 0 10px 30px #0008); }
+  h2 { font-size: 1.15rem; line-height: 1.1; }
+  .rule, .stand-in, .unsingable { margin: 0; font-size: 0.82rem; line-height: 1.1; }
+  /* Two lines are kept, so that the cards don't move from round to round. */
+  .rule { min-height: 2.2em; align-content: center; }
+  .progress { gap: 0; font-size: 0.82rem; line-height: 1.3; }
+}

@@ -57,7 +57,8 @@ pub fn open_before_unison() -> BrowserTab {
   open_round(["d.m.s.l.", ".s.s.d.m"], Request { pattern: :rising, goal: 2 }, listed: listed)
 }
 
-// Dario's first four cards can put a mi and a fa on the last four beats, as the others have already.
+// Dario's first four cards can put a mi and a fa on the last four beats, as the others have
+// already.
 pub fn open_before_deadlock() -> BrowserTab {
   listed: List<Pattern> = [:leaps, :held, :echoes, :arches, :ladders, :chords]
   lines = ["mmff....", "ffmm....", "....mmff"]

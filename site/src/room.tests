@@ -1,0 +1,70 @@
+// The request, the set list, the board and the cards' names have to be in view together.
+import test_tabs { BrowserTab, css, open_tab }
+import ./judge { Request }
+import ./patterns { Pattern }
+import ./scenes { Listener, entry, open_round, play_rounds }
+import ./speaker { Speaker }
+
+with test_tabs, Speaker = Listener {}
+
+const screens = [(360, 640), (390, 800), (1280, 800)]
+
+const parts =
+  ".top, .request, .entry, #warning strong, .look, .board, .notice p, #prompt, .note-card strong"
+
+// Each part is within the screen, and no two overlap. Nor does an entry's text spill out of it.
+fn expect_room(tab: BrowserTab, screen: (Int, Int)) {
+  boxes = tab.bounding_boxes(css(parts))
+  expect boxes.size >= 16 and not tab.overflows_horizontally(css("html"))
+  for at, box in boxes {
+    expect 0.0 <= box.x and box.x + box.width <= F64(screen.0)
+    expect 0.0 <= box.y and box.y + box.height <= F64(screen.1)
+    expect boxes[..at].filter(other => other.overlaps(box)) == []
+  }
+
+  for number in 1..=6 { expect not tab.overflows_horizontally(entry(number)) }
+}
+
+// Plays by the keys, since a click would scroll to its target.
+fn press_all(tab: BrowserTab, keys: Str) {
+  for key in keys.words() { tab.press(key) }
+}
+
+fn fit(tab: BrowserTab, screen: (Int, Int)) {
+  tab.resize(screen.0, screen.1)
+  tab.set_reduced_motion(true)
+}
+
+test "there's room in every round of a game, whichever entry is chosen" {
+  set_time_limit(180s)
+  screen = each(screens)
+  tab = open_tab("/?deal=16")
+  fit(tab, screen)
+  for round in 1..=6 {
+    expect_room(tab, screen)
+    board = tab.bounding_box(css(".board"))
+    for later in round + 1..=if round == 1 { 6 } else { round } {
+      tab.click(entry(later))
+      expect_room(tab, screen)
+      expect tab.bounding_box(css(".board")) == board
+    }
+
+    play_rounds(tab, ["A1 S2 D3 F4"])
+  }
+}
+
+// This has the longest descriptions, and every line that a card or the list can add.
+test "there's room for a stand-in that no cards can meet, a warning, a look and a message at once" {
+  set_time_limit(180s)
+  screen = each(screens)
+  listed: List<Pattern> = [:leaps, :held, :echoes, :unison, :ladders, :chords]
+  lines = ["mmff....", "ffmm....", "....mmff"]
+  tab = open_round(lines, Request { pattern: :arches, goal: 12 }, cards: "ffmml", listed: listed)
+  fit(tab, screen)
+  cards = tab.bounding_box(css(".cards"))
+  tab.click(entry(6))
+  press_all(tab, "a 5 s 6 d 7 f 8 g 1")
+  expect tab.count(css(".stand-in, .unsingable, #warning strong, .look strong, .notice p")) == 5
+  expect_room(tab, screen)
+  expect tab.bounding_box(css(".cards")) == cards
+}
