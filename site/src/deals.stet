@@ -55,9 +55,17 @@ fn may_abandon(game: Game, question: Str, accept: Str) -> Bool {
 
 pub fn copy_challenge(game: Game) {
   link = "{window.location.origin}{window.location.pathname}?deal={game.deal}"
-  challenge = "I scored {game.score()} in A Choir of Past Hands. Try the same cards: {link}"
+
+  // A game from before there were set lists may not have had its deal's own.
+  offer = if game.set_list() == Game(game.deal).set_list() {
+    "the same cards and set list"
+  } else {
+    "the same cards, with a new set list"
+  }
+
+  challenge = "I scored {game.score()} in A Choir of Past Hands. Try {offer}: {link}"
   if await Clipboard.write(challenge) {
-    notice.show("Copied your score, and a link to the same cards.", tone: :success)
+    notice.show("Copied your score, and a link to {offer}.", tone: :success)
   } else {
     notice.show("Send them this link: {link}", stays: true)
   }

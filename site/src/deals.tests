@@ -1,6 +1,6 @@
 import test_tabs { css, open_blank_tab, open_tab }
-import ./notation { deal_16 }
-import ./scenes { Listener, open_finale, open_third_round, place, play_rounds, text_of }
+import ./notation { deal_16, older_deal_16 }
+import ./scenes { Listener, open_finale, open_saved, open_third_round, place, play_rounds, text_of }
 import ./speaker { Speaker }
 
 with test_tabs, Speaker = Listener {}
@@ -29,6 +29,21 @@ test "a challenge has the score and the deal" {
   expect tab.copied() is some(text)
     and text.starts_with("I scored 375 ")
     and text.ends_with("/?deal=1")
+}
+
+test "a challenge promises the same set list only if the link has it" {
+  tab = open_tab("/?deal=16")
+  listed = text_of(tab, ".entry b")
+  play_rounds(tab, deal_16)
+  tab.click("Challenge a friend")
+  (words, link) = (tab.copied() else "").cut_text("?deal=")
+  expect words.contains("Try the same cards and set list: ")
+  expect text_of(open_tab("/?deal={link else ""}", browser: "friend"), ".entry b") == listed
+  tab.close()
+  older = open_saved(older_deal_16)
+  play_rounds(older, deal_16[4..])
+  older.click("Challenge a friend")
+  expect older.copied() is some(text) and text.contains("Try the same cards, with a new set list: ")
 }
 
 test "opening a link again doesn't restart its game" {

@@ -52,6 +52,13 @@ view Rules() {
     <figcaption>"Bruno completes one rising pair for Alba, and spoils another."</figcaption>
   </figure>
   <p>
+    <b>"Sing for later rounds. "</b>
+    "The set list shows each round's pattern, and how many are sung already. Choose a later round to "
+    "see its combinations on the board, and choose it again to come back. They score when that round "
+    "opens, though its goal will ask for more. If your four cards would put the next pattern out of "
+    "reach, its entry warns you, and another may stand in for it."
+  </p>
+  <p>
     <b>"Stuck? "</b>
     "Your cards won't always be enough. Place the good ones and redraw the rest, or once in a game, "
     "erase a layer. A round allows one or the other."

@@ -84,6 +84,7 @@ test "a round can be played with the keys that the help lists" {
 
   expect text_of(tab, ".note-card.placed small") == "on beat 1 | on beat 3 | on beat 7 | on beat 2"
   tab.click("How to play")
+  expect tab.has_text(css("dialog"), "The set list shows each round's pattern")
   tab.press("shift+r")
   tab.click("Close")
   expect text_of(tab, "#score") == "Score 140"
