@@ -109,6 +109,7 @@ pub fn choose_request(
   edit rng: Rng,
 ) -> Request {
   claim is_fair(result, round, layers, cards, listed, taken, can_erase)
+  claim result.pattern == listed or may_stand_in(result.pattern, round, taken)
   claim stays_unmet(result, layers, can_erase)
   claim result.goal <= patterns.places(result.pattern).size + 1
 

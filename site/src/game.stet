@@ -5,7 +5,7 @@ import random
 import ./dealer { is_in_reach, is_no_opening_singable, needs_new_notes, stays_unmet }
 import ./hand { Card, Hand, hand_size, shuffled_deck }
 import ./judge { Request, Tally, Verdict, is_met, most_clashes }
-import ./music { Beat, Layer, Note, Singer, are_on_different_beats, round_count, without }
+import ./music { Beat, Layer, Note, Pitch, Singer, are_on_different_beats, round_count, without }
 import ./patterns { Pattern, places }
 import ./reach { is_singable }
 import ./set_list { draw_up, is_list_for }
@@ -104,6 +104,15 @@ pub fn Game.new(deal: Deal) -> Game {
   claim result.round is some(round) and round.is_freshly_dealt(deal)
   claim result.round is some(round) and (is_singable(round.request, []) or is_no_opening_singable())
 
+  // The set list begins with that request, and has six different patterns. The last three are
+  // dearer.
+  spec listed = result.set_list()
+  claim listed.size == 6 and listed[0] == result.round?.request.pattern
+  claim every at in 1..6 {
+    not listed[..at].has(listed[at])
+      and if at < 3 { listed[at].points == 10 } else { listed[at].points > 10 }
+  }
+
   var rng = random.stream(deal, 0)
   deck = shuffled_deck(edit rng)
   request = dealer.choose_opening(deck[..hand_size], edit rng)
@@ -120,6 +129,11 @@ pub fn Game.new(deal: Deal) -> Game {
 
 // The pattern that's listed for each round, even if it has had a stand-in.
 pub fn Game.set_list(self) -> List<Pattern> {
+  claim is_list_for(result, asked_in(@tallies, @round))
+
+  // An older save keeps its past and open requests.
+  claim if @listed is none { result.starts_with(asked_in(@tallies, @round)) }
+
   @listed else draw_up(@deal, asked_in(@tallies, @round))
 }
 
@@ -160,8 +174,17 @@ fn deal_round(
   tallies: [Tally],
   can_erase: Bool,
 ) -> Round? {
+  proved require is_list_for(listed, asked_in(tallies, none))
+  claim never panics
+  claim is_list_for(listed, asked_in(tallies, result))
+  claim if result is some(round) { round.is_fair(listed, layers, tallies, can_erase) }
   claim if result is some(round) { stays_unmet(round.request, layers, can_erase) }
   claim if result is some(round) { round.is_freshly_dealt(deal) }
+  claim if result is some(round) { round.hand.pitches() == cards_of(deal, round.singer) }
+  claim if result is some(round) {
+    round.request.pattern.first_round <= round.singer
+      and not asked_in(tallies, none).has(round.request.pattern)
+  }
 
   singer = try Singer.of(tallies.size)
   var rng = random.stream(deal, singer)
@@ -196,12 +219,31 @@ pub fn Game.verdict(self) -> Verdict? {
 
 // Whether recording the four placed cards would put the next round's listed pattern out of reach.
 pub fn Game.has_warning(self) -> Bool {
+  claim never panics
+  claim if @round is some(round) and round.draft().notes.size == 4 and round.singer < 5 {
+    next = round.singer + 1
+    result
+      == not is_in_reach(@set_list()[next], next, @heard(), cards_of(@deal, next), @erased is none)
+  } else {
+    not result
+  }
+
   round = @round else return false
   next = Singer.of(round.singer + 1) else return false
-  if not round.hand.is_ready() { return false }
-  var rng = random.stream(@deal, next)
-  cards = shuffled_deck(edit rng)[..hand_size]
-  not dealer.can_reach(@set_list()[next], next, @heard(), cards, @erased is none)
+  round.hand.is_ready()
+    and not dealer.can_reach(
+      @set_list()[next],
+      next,
+      @heard(),
+      cards_of(@deal, next),
+      @erased is none,
+    )
+}
+
+// The hand that a round is dealt.
+fn cards_of(deal: Deal, singer: Singer) -> List<Pitch> {
+  var rng = random.stream(deal, singer)
+  shuffled_deck(edit rng)[..hand_size]
 }
 
 pub fn Game.score(self) -> Int {
@@ -310,9 +352,10 @@ pub fn Game.play(edit self, move: Move) -> Bool {
         == not is_in_reach(listed, next.singer, @layers, next.hand.pitches(), @erased is none)
   }
 
-  // No pattern is asked for twice.
+  // No pattern is asked for twice, or before it's due.
   claim if result and move is :record and @round is some(next) {
-    every tally in @tallies { tally.request.pattern != next.request.pattern }
+    next.request.pattern.first_round <= next.singer
+      and every tally in @tallies { tally.request.pattern != next.request.pattern }
   }
 
   // A redraw changes nothing that's heard.
@@ -361,6 +404,8 @@ fn Game.redraw(edit self) -> Bool {
 }
 
 fn Game.erase(edit self, singer: Singer) -> Bool {
+  claim result == old @allows_erasing(singer)
+
   if not @can_erase() or not @layers.any(layer => layer.singer == singer) { return false }
   @layers = without(@layers, singer)
   @erased = singer
@@ -369,11 +414,37 @@ fn Game.erase(edit self, singer: Singer) -> Bool {
 }
 
 fn Game.record(edit self) -> Bool {
+  claim @set_list() == old @set_list()
+  claim if result and old @round is some(round) {
+    @tallies == old @tallies + [judge.judge(round.request, old @heard()).tally()]
+  }
+
+  claim if result and @round is some(next) {
+    next.is_freshly_dealt(@deal)
+      and next.is_fair(@set_list(), @layers, @tallies, @erased is none)
+      and every tally in @tallies { tally.request.pattern != next.request.pattern }
+  }
+
+  claim if result and @round is some(next) {
+    old @has_warning() == not is_in_reach(
+      @set_list()[next.singer],
+      next.singer,
+      @layers,
+      next.hand.pitches(),
+      @erased is none,
+    )
+  }
+
   round = @round else return false
   if not round.hand.is_ready() { return false }
   (heard, listed) = (@heard(), @set_list())
+  prove every singer in 0..=round.singer {
+    singer == @erased or heard.count(layer => layer.singer == singer) == 1
+  }
+
   @tallies.push(judge.judge(round.request, heard).tally())
   @layers = heard
+  prove asked_in(@tallies, none) == old asked_in(@tallies, @round)
   @round = deal_round(@deal, listed, @layers, @tallies, @erased is none)
   @listed = listed
   true

@@ -24,6 +24,7 @@ pub fn full_deck() -> List<Pitch> {
 }
 
 pub fn shuffled_deck(edit rng: Rng) -> List<Pitch> {
+  claim result.size == 18
   claim every pitch: Pitch { result.count_of(pitch) == 3 }
 
   var deck = full_deck()

@@ -20,17 +20,52 @@ pub fn is_list_for(listed: [Pattern], asked: [Pattern]) -> Bool {
 // one, but a game from before there were set lists may have asked for any number.
 pub fn draw_up(deal: Int, asked: [Pattern]) -> List<Pattern> {
   require 0 < asked.size <= round_count
+  claim never panics
+  claim is_list_for(result, asked) and result[..asked.size] == asked
+
+  // A new game lists 10-point patterns for rounds 2 and 3, and dearer ones after that.
+  claim if asked.size == 1 {
+    every round in 1..6 {
+      if round < 3 { result[round].points == 10 } else { result[round].points > 10 }
+    }
+  }
 
   // The lower streams deal the rounds' cards.
   var rng = random.stream(deal, round_count), order: List<Pattern> = Pattern.all
   rng.shuffle(edit order)
   var listed: List<Pattern> = asked
-  for round in asked.size..round_count { listed.push(next_for(round, listed, order)) }
+  for round in asked.size..round_count {
+    invariant listed.size == round and listed[..asked.size] == asked
+    invariant every at in asked.size..round {
+      listed[at].first_round <= at and not listed[..at].has(listed[at])
+    }
+
+    invariant if asked.size == 1 {
+      every at in 1..round {
+        if at < 3 { listed[at].points == 10 } else { listed[at].points > 10 }
+      }
+    }
+
+    listed.push(next_for(listed, order))
+  }
+
   listed
 }
 
 // Only a save that's been edited can have used up the dearer patterns.
-fn next_for(round: Int, listed: [Pattern], order: [Pattern]) -> Pattern {
+fn next_for(listed: [Pattern], order: [Pattern]) -> Pattern {
+  proved require 0 < listed.size < 6 and every pattern: Pattern { order.has(pattern) }
+  claim never panics
+  claim not listed.has(result) and result.first_round <= listed.size
+  claim if listed.size < 3 { result.points == 10 }
+  claim if listed.size >= 3 and listed[1].points == 10 { result.points > 10 }
+
+  prove any it: Pattern { it.points == 10 and not listed.has(it) }
+  prove if listed.size >= 3 and listed[1].points == 10 {
+    any it: Pattern { it.points > 10 and not listed.has(it) }
+  }
+
+  is_dear = listed.size >= first_dear_round
   left = order.filter(pattern => not listed.has(pattern))
-  left.first_where(it => (it.points > plain_price) == (round >= first_dear_round)) else left[0]
+  left.first_where(pattern => (pattern.points > plain_price) == is_dear) else left[0]
 }
