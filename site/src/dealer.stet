@@ -190,11 +190,7 @@ fn easiest(cards: [Pitch], choices: [Pattern], layers: [Layer], can_erase: Bool)
     }
   }
 
-  for at, pattern in choices {
-    invariant every other: Request {
-      not (choices[..at].has(other.pattern) and suits(other, cards, layers, can_erase))
-    }
-
+  for pattern in choices {
     request = lowest_request(pattern, layers, can_erase)
     if can_meet(cards, request, layers) { return request }
     prove every other: Request {

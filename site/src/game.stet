@@ -438,12 +438,16 @@ fn Game.record(edit self) -> Bool {
   round = @round else return false
   if not round.hand.is_ready() { return false }
   (heard, listed) = (@heard(), @set_list())
+
+  // The draft is the one layer of this round's singer.
   prove every singer in 0..=round.singer {
     singer == @erased or heard.count(layer => layer.singer == singer) == 1
   }
 
   @tallies.push(judge.judge(round.request, heard).tally())
   @layers = heard
+
+  // The open request has become a past one, so the set list still fits.
   prove asked_in(@tallies, none) == old asked_in(@tallies, @round)
   @round = deal_round(@deal, listed, @layers, @tallies, @erased is none)
   @listed = listed

@@ -40,12 +40,6 @@ pub fn draw_up(deal: Int, asked: [Pattern]) -> List<Pattern> {
       listed[at].first_round <= at and not listed[..at].has(listed[at])
     }
 
-    invariant if asked.size == 1 {
-      every at in 1..round {
-        if at < 3 { listed[at].points == 10 } else { listed[at].points > 10 }
-      }
-    }
-
     listed.push(next_for(listed, order))
   }
 
@@ -60,10 +54,8 @@ fn next_for(listed: [Pattern], order: [Pattern]) -> Pattern {
   claim if listed.size < 3 { result.points == 10 }
   claim if listed.size >= 3 and listed[1].points == 10 { result.points > 10 }
 
+  // There are six 10-point patterns, so one is always left.
   prove any it: Pattern { it.points == 10 and not listed.has(it) }
-  prove if listed.size >= 3 and listed[1].points == 10 {
-    any it: Pattern { it.points > 10 and not listed.has(it) }
-  }
 
   is_dear = listed.size >= first_dear_round
   left = order.filter(pattern => not listed.has(pattern))
