@@ -1,5 +1,7 @@
+import json
 import test_tabs { css }
-import ./scenes { Listener, open_finale, place, text_of }
+import ./notation { deal_16, game_after }
+import ./scenes { Listener, open_finale, open_saved, place, text_of }
 import ./speaker { Speaker }
 
 with test_tabs, Speaker = Listener {}
@@ -25,4 +27,13 @@ test "another game starts afresh, and a worse score leaves the best one alone" {
 
   expect text_of(tab, "#final-score").to_int() is some(score) and score < 375
   expect text_of(tab, "#best") == "Your best is 375."
+}
+
+test "a game that was finished before there were set lists has no stand-ins" {
+  save = json.encode(game_after(16, deal_16))
+  tab = open_saved(save)
+  expect tab.count(css("tbody small")) > 0
+  tab.close()
+  older = open_saved(save.cut_text(`,"listed":`).0 + "}")
+  expect older.count(css("tbody tr")) == 6 and older.count(css("tbody small")) == 0
 }
