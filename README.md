@@ -23,14 +23,14 @@ The page shows one message at a time, such as the latest round's result, on a li
 
 ### Goals and stand-ins
 
-A goal is set when its round opens. It's fitted to what a trial hand could add, and if that's nothing, it's the lowest that's allowed. A goal is *allowed* if the recorded layers fall short of it, even after an erasure that can still happen. Combinations that you prepared score in full.
+A goal is set when its round opens. It's fitted to what trial hands could add, and if they fall short, it's the lowest that's allowed. A goal is *allowed* if the recorded layers fall short of it, even after an erasure that can still happen. Combinations that you prepared score in full.
 
 A pattern is *in reach* if some four cards of the deck could meet an allowed goal. In round 2 they have to be from your own hand. With four cards placed, the next entry says "Out of reach if you record this" if its pattern wouldn't be. If you record anyway, that round takes a stand-in that's due, in reach, and neither listed nor asked for already. Its entry then shows the stand-in, and its card and the final results say what it replaced. If there's no such stand-in, the round keeps its listed pattern.
 
 ## Limits
 
-- **A request can be out of reach of any cards,** but only if every stand-in is too. Its card then says "No cards can meet this as the choir stands." An erasure can clear that line, or bring it on by removing notes that the request needed. A round that an earlier version dealt keeps its request, and shows the line if it's true.
-- **A game that was saved before there were set lists** keeps its past and open requests. Its other rounds get a list that repeats none of them, so that may not be the deal's usual list.
+- **A request can be out of reach of any cards,** but only if no stand-in is in reach. Its card then says "No cards can meet this as the choir stands." An erasure can clear that line, or bring it on by removing notes that the request needed. A round that an earlier version dealt keeps its request, and shows the line if it's true.
+- **A game that was saved before there were set lists** keeps its past and open requests. Its other rounds get a list that repeats none of them, so that may not be the deal's usual list. Its challenge then says that the link has a new one.
 - **A note that's due within 80 ms of an erasure may finish,** and isn't scored.
 - **A player can cheat by editing their own save.** It isn't checked that its cards came from its deal, or that its past points were earned.
 - **A song counts as saved once the browser has been given its file.** The page can't tell if you then cancel the download.
@@ -60,26 +60,33 @@ It's proved that starting a game, making a move and working out a beat's notes n
 - Proved: at every point in a game, the recorded layers fall short of the open request, even after you erase one that was spoiling the others. A request stays the same throughout its round, and no pattern is asked for twice.
 
 **The set list is a promise.** A deal always begins with the same list, and a round asks for its listed pattern unless you were warned before recording that it would be out of reach.
+- Proved: a new game's list has six different patterns. It begins with round 1's request, has 10-point patterns in rounds 2 and 3, and dearer ones after that. A new game is made from the deal's number alone, and no move changes its list.
+- Proved: a round asks for its listed pattern whenever that's in reach. Otherwise it takes a stand-in that's due, in reach, and neither listed nor asked for already, and keeps its listed pattern only if there's none.
+- Proved: the game has a warning exactly when four cards are placed and recording them would put the next listed pattern out of reach.
+- Proved: an older save's list begins with its past and open requests, and the rest of it repeats none of them.
+- Only tested: that the page shows the list, its counts, the warning and "In place of" as the game has them, that lists vary, that an older save's later rounds have the usual prices, and that a list survives a reload. Two deals' lists are pinned, and round 1 is compared with the last version for 300 deals.
 
 **Looking ahead changes nothing that's heard, saved or scored.**
+- Only tested: a whole game with looking ahead has the same notes, saves and figures as one without. The look is a var of the round's screen, and isn't part of the game.
 
-**You're never asked for something that no cards could sing, unless nothing else is left and the page says so.** A request is *singable* if some four cards of the deck, added to the recorded layers, would meet it.
-- Proved: a round opens with a singable request, unless none that it may make is singable. It may ask for any pattern that's due and hasn't been asked for, with any goal that the layers fall short of. Until the game's erasure is spent, they have to fall short after any erasure too.
-- Proved: the search behind the card's warning says no exactly when no four cards of the deck would meet the request.
+**You're never asked for something that no cards could sing, unless no stand-in is left and the page says so.** A request is *singable* if some four cards of the deck, added to the recorded layers, would meet it.
+- Proved: round 1 opens with a singable request, if there's any that it may make. A later round does unless its listed pattern and every possible stand-in are out of reach. With the same exception, your own cards can meet round 2's request.
+- Proved: the search behind the card's line says no exactly when no four cards of the deck would meet the request.
 - Proved: the dealer offers no pattern before its first round, except that it may open with Held breaths if the hand that it's shown can meet none of round 1's three patterns.
-- Only tested: that the card shows the warning just when the search says no, how high the goals are, that the dealer is shown your own hand, and that your own cards can meet the first two requests, for every hand in round 1 and some deals in round 2.
+- Only tested: that the card shows its line just when the search says no, how high the goals are, and that in round 1 the dealer is shown your own hand, and every hand can meet its request.
 
 **A move is accepted exactly when the rules allow it.**
 - Proved: each round deals five cards from a deck with three of each note, and they depend only on the deal's number and the round. Placing and lifting cards never changes their notes, and only a fifth note is refused. A layer can be recorded exactly when it has four.
 - Proved: a round allows one redraw or one erasure, and never both. Until it has had either, you can redraw if fewer than four cards are placed, and erase any past singer if nobody has been erased.
 - Proved: a redraw leaves the placed cards on their beats, and swaps the rest for one fewer from the top of the deck. An erasure leaves your cards alone.
 
-**A saved game is checked each time that it's loaded.** It's set aside for the first screen if a singer's layer is missing or doubled, a layer isn't four notes on four beats, the hand has the wrong number of cards or two on a beat, there's too little left to redraw from, the request is met already, or a goal or a count is too large for the loop. The best score is kept if it can still be read.
+**A saved game is checked each time that it's loaded.** It's set aside for the first screen if a singer's layer is missing or doubled, a layer isn't four notes on four beats, the hand has the wrong number of cards or two on a beat, there's too little left to redraw from, the request is met already, a goal or a count is too large for the loop, or its set list isn't six long or has a repeat or a pattern that isn't due in a round to come. The best score is kept if it can still be read.
 
 The rest is only tested, including dragging, Escape and the sound.
 - playthrough.tests plays six whole games on the page, with redraws, erasures, pauses and reloads. It compares every beat with a model, and each round's board and points with what was just heard.
 - site/test/loudspeaker.py opens the built site in Chromium, and checks the singer and pitch of each note that reaches Web Audio, even if that's slow to start. It also checks their timing on a slow device, and that the sound starts whether you begin with a finger, the mouse or a key.
 - notice.tests checks at three screen sizes that a message is in view and covers nothing. It checks that a result is in a live region, but no real screen reader has been tried.
+- room.tests checks at those sizes that the request, the set list, the board and the cards' names are in view together, and that none covers another. Screen readers get a count in its entry's name, and the warning in a live region. On a phone under 800 px high, the choir goes below the Record button to make room.
 - Other tests measure the pitch of every voice, and the notes in a saved song.
 
 ## The code
@@ -88,9 +95,9 @@ It's all in site/src.
 
 | | |
 |-|-|
-| Rules, with no vars or views | music, patterns, judge, hand, reach, dealer, game, song, cues |
+| Rules, with no vars or views | music, patterns, judge, hand, reach, dealer, set_list, game, song, cues |
 | Sound | voice, hall, speaker, conductor, wav, keepsake |
 | State and input | session, deals, dragging, keys, notice |
-| Views | app, welcome, playing, finale, board, threads, cards, request_card, choir, singers, favors, help |
+| Views | app, welcome, playing, finale, board, threads, cards, request_card, entries, diagram, choir, singers, favors, help |
 
-It uses Stet's look, icons, dialogs, shortcuts, gestures and data table. It leaves out toasts, which float over the page and stack up, since a small phone has no corner that's free. It leaves out extra/sortable, which reorders lists, since a card here lands on a fixed beat and replaces the one that's there. It also leaves out the shortcuts' help sheet, which would take sixteen rows to say what two sentences do, and tooltips, since the terms of a redraw or an erasure should show on a phone too.
+It uses Stet's look, icons, dialogs, shortcuts, gestures and data table. It leaves out toasts, which float over the page and stack up, since a small phone has no corner that's free. It leaves out extra/sortable, which reorders lists, since a card here lands on a fixed beat and replaces the one that's there. It leaves out tabs for the set list, since one tab is always selected, and choosing an entry again has to end the look. It also leaves out the shortcuts' help sheet, which would take sixteen rows to say what two sentences do, and tooltips, since the terms of a redraw or an erasure should show on a phone too.
