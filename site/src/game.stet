@@ -407,6 +407,12 @@ fn Game.erase(edit self, singer: Singer) -> Bool {
   claim result == old @allows_erasing(singer)
 
   if not @can_erase() or not @layers.any(layer => layer.singer == singer) { return false }
+
+  // The other layers keep their order.
+  prove every later in 0..@layers.size {
+    every earlier in 0..later { @layers[earlier].singer < @layers[later].singer }
+  }
+
   @layers = without(@layers, singer)
   @erased = singer
   if edit @round is some(round) { round.favor = :erased }
