@@ -16,6 +16,7 @@ It's written in Stet, whose pages are experimental, and it has only been tried i
 - **Mind the clashes.** Two notes a step apart on one beat can't be in any combination, and cost 10 in each round that they're heard. A round never scores below 0.
 - **Sing for later rounds.** The set list has a pattern for each round: 10-point ones in the first three, and dearer ones after. A later entry counts the combinations that are sung now, with your placed cards. Choose it to see its description and price, and its combinations on the board, until you choose it again, record or reload. Only the open request earns points.
 - **Gamble or erase.** From round 3 the dealer doesn't look at your cards, so they may not be enough. Once a round you can swap your unplaced cards for one fewer. Or instead, once a game, you can erase a layer for good. You keep its past points.
+- **Ease a request.** Once a game you can lower the open request's goal by one, before or after placing cards. It can't be undone, and it leaves you the round's redraw or erasure. An eased request that's met earns the full 50. Its card and its line in the final results say "Eased", and later rounds ask for just what they would have anyway.
 
 At the end you can save the song as a WAV file, or send a friend a link to the same cards and set list. Their goals and stand-ins may differ, since those depend on what they play. There's a daily deal too. The game and your best score are kept in the browser.
 
@@ -24,6 +25,8 @@ The page shows one message at a time, such as the latest round's result, on a li
 ### Goals and stand-ins
 
 A goal is set when its round opens. It's fitted to what trial hands could add, and if they fall short, it's the lowest that's allowed. A goal is *allowed* if the recorded layers fall short of it, even after an erasure that can still happen. Combinations that you prepared score in full.
+
+An eased goal has to be allowed too, so a request always needs a new note. A goal of 1 can't be eased, and nor can one that's just one above what the recorded layers sing, or would sing after an erasure that can still happen in this round. The button then says why, and you keep the easing. Once you've redrawn or erased, only the layers as they stand count.
 
 A pattern is *in reach* if some four cards of the deck could meet an allowed goal. In round 2 they have to be from your own hand. With four cards placed, the next entry says "Out of reach if you record this" if its pattern wouldn't be. If you record anyway, that round takes a stand-in that's due, in reach, and neither listed nor asked for already. Its entry then shows the stand-in, and its card and the final results say what it replaced. If there's no such stand-in, the round keeps its listed pattern.
 
