@@ -4,7 +4,7 @@ import json { Json }
 import random
 import ./dealer { is_in_reach, is_no_opening_singable, needs_new_notes, stays_unmet }
 import ./hand { Card, Hand, hand_size, shuffled_deck }
-import ./judge { Request, Tally, Verdict, is_met, most_clashes }
+import ./judge { Request, Tally, Verdict, combinations, is_met, most_clashes }
 import ./music { Beat, Layer, Note, Pitch, Singer, are_on_different_beats, round_count, without }
 import ./patterns { Pattern, places }
 import ./reach { is_singable }
@@ -13,7 +13,13 @@ import ./set_list { draw_up, is_list_for }
 // A deal's number fixes the set list, and the cards of all six rounds.
 pub type Deal = Int where 0 <= it <= 99_999_999
 
-pub type Move = place(card: Int, beat: Beat) | lift(card: Int) | redraw | erase(Singer) | record
+pub type Move =
+  | place(card: Int, beat: Beat)
+  | lift(card: Int)
+  | redraw
+  | erase(Singer)
+  | ease
+  | record
 
 // A round allows a redraw or an erasure, but not both.
 pub type Favor = unused | redrew | erased
@@ -37,7 +43,7 @@ pub fn Round.draft(self) -> Layer {
 }
 
 // `round` is none once the game is over. `listed` is the set list, or none in a game that was saved
-// before there were any, until it next records.
+// before there were any, until it next records. `eased` is the round whose request was eased.
 pub type Game {
   pub readonly deal: Deal,
   pub readonly layers: List<Layer>,
@@ -45,11 +51,15 @@ pub type Game {
   pub readonly erased: Singer?,
   pub readonly round: Round?,
   listed: List<Pattern>? = none,
+  pub readonly eased: Singer? = none,
 }
   // The recorded layers never meet the open request on their own, and erasing one can't change
   // that.
   claim if @round is some(round) { not is_met(round.request, @layers) }
-  claim if @round is some(round) and @erased is none { needs_new_notes(round.request, @layers) }
+  claim if @round is some(round) and @erased is none {
+    // A round that's eased after its redraw needn't allow for an erasure, since it can't have one.
+    needs_new_notes(round.request, @layers) or (@eased == round.singer and round.favor == :redrew)
+  }
   // Rounds come in order, and the game ends after the sixth.
   claim @tallies.size == if @round is some(round) { round.singer } else { round_count }
   claim every layer in @layers { layer.singer < @tallies.size }
@@ -81,13 +91,20 @@ pub type Game {
   }
   // A set list has six patterns, and those still to come are due and repeat nothing.
   claim if @listed is some(listed) { is_list_for(listed, asked_in(@tallies, @round)) }
-  // No method, even one that's added later, loses a layer that the player didn't erase, or changes
-  // the request in the middle of a round.
+  // Only a round that has opened can have been eased.
+  claim if @eased is some(singer) { singer <= @tallies.size }
+  // No method, even one that's added later, loses a layer that the player didn't erase, gives the
+  // easing back, or changes the request in the middle of a round except by spending the easing.
   claim every pub method {
     every layer in old @layers { @layers.has(layer) or layer.singer == @erased }
   }
+  claim every pub method { old @eased is none or @eased == old @eased }
   claim every pub method {
-    @round?.singer != old @round?.singer or @round?.request == old @round?.request
+    if @round is some(now) and old @round is some(was) and now.singer == was.singer {
+      is_eased_now = old @eased is none and @eased == now.singer
+      now.request.pattern == was.request.pattern
+        and now.request.goal == was.request.goal - if is_eased_now { 1 } else { 0 }
+    }
   }
 
 pub Game is Json
@@ -101,6 +118,7 @@ fn asked_in(tallies: [Tally], round: Round?) -> List<Pattern> {
 pub fn Game.new(deal: Deal) -> Game {
   claim never panics
   claim result.deal == deal and result.layers.is_empty() and result.erased is none
+  claim result.eased is none
   claim result.round is some(round) and round.is_freshly_dealt(deal)
   claim result.round is some(round) and (is_singable(round.request, []) or is_no_opening_singable())
 
@@ -264,6 +282,18 @@ spec fn Game.allows_erasing(self, singer: Singer) -> Bool {
   @round is some(round) and round.favor == :unused and @erased is none and singer < round.singer
 }
 
+// Whether the recorded layers would fall short of one fewer, even after any erasure that's allowed.
+spec fn Game.allows_easing(self) -> Bool {
+  @round is some(round) and @eased is none and {
+    pattern = round.request.pattern
+    combinations(pattern, @layers).size < round.request.goal - 1 and every singer: Singer {
+      if @allows_erasing(singer) {
+        combinations(pattern, without(@layers, singer)).size < round.request.goal - 1
+      }
+    }
+  }
+}
+
 pub fn Game.can_redraw(self) -> Bool {
   claim result == @allows_redraw()
 
@@ -276,12 +306,23 @@ pub fn Game.can_erase(self) -> Bool {
   @round is some(round) and round.favor == :unused and @erased is none and not @layers.is_empty()
 }
 
+// The game's one easing is refused if the request could then be met without a new note.
+pub fn Game.can_ease(self) -> Bool {
+  claim result == @allows_easing()
+
+  round = @round else return false
+  if @eased is not none { return false }
+  eased = round.request.eased()
+  if @can_erase() { needs_new_notes(eased, @layers) } else { not is_met(eased, @layers) }
+}
+
 spec fn Round.follows(self, was: Round, move: Move) -> Bool {
   match move {
     :place(card, beat) => @hand.has_moved(was.hand, card, beat) and @favor == was.favor
     :lift(card) => @hand.has_moved(was.hand, card, none) and @favor == was.favor
     :redraw => @hand.is_redraw_of(was.hand) and @favor == :redrew
     :erase(_) => @hand == was.hand and @favor == :erased
+    :ease => @hand == was.hand and @favor == was.favor
     :record => false
   }
 }
@@ -308,6 +349,7 @@ pub fn Game.play(edit self, move: Move) -> Bool {
   // Every other move is accepted exactly when it's allowed, too.
   claim if move is :redraw { result == old @allows_redraw() }
   claim if move is :erase(singer) { result == old @allows_erasing(singer) }
+  claim if move is :ease { result == old @allows_easing() }
   claim if move is :place(card, beat) {
     result == (old @round is some(round) and round.hand.has_room_for(card, beat))
   }
@@ -316,12 +358,13 @@ pub fn Game.play(edit self, move: Move) -> Bool {
     result == (old @round is some(round) and 0 <= card < round.hand.cards.size)
   }
 
-  // Until it's recorded, a round keeps its singer and its request, and its cards change only as the
-  // move says.
+  // Until it's recorded, a round keeps its singer and its pattern, and its goal and its cards
+  // change only as the move says.
   claim if result and move is not :record and old @round is some(was) {
     @round is some(now)
       and now.singer == was.singer
-      and now.request == was.request
+      and now.request.pattern == was.request.pattern
+      and now.request.goal == was.request.goal - if move is :ease { 1 } else { 0 }
       and now.follows(was, move)
   }
 
@@ -358,8 +401,15 @@ pub fn Game.play(edit self, move: Move) -> Bool {
       and every tally in @tallies { tally.request.pattern != next.request.pattern }
   }
 
-  // A redraw changes nothing that's heard.
-  claim if move is :redraw { @heard() == old @heard() }
+  // A redraw or an easing changes nothing that's heard.
+  claim if move is :redraw | :ease { @heard() == old @heard() }
+
+  // Only one request is ever eased, and only when the player asks.
+  claim if result and move is :ease {
+    old @eased is none and @round is some(round) and @eased == round.singer
+  } else {
+    @eased == old @eased
+  }
 
   // Only one layer is ever erased, and only when the player asks.
   claim if old @erased is not none or move is not :erase(_) { @erased == old @erased }
@@ -381,6 +431,7 @@ pub fn Game.play(edit self, move: Move) -> Bool {
     :lift(card) => @lift(card)
     :redraw => @redraw()
     :erase(singer) => @erase(singer)
+    :ease => @ease()
     :record => @record()
   }
 }
@@ -416,6 +467,16 @@ fn Game.erase(edit self, singer: Singer) -> Bool {
   @layers = without(@layers, singer)
   @erased = singer
   if edit @round is some(round) { round.favor = :erased }
+  true
+}
+
+fn Game.ease(edit self) -> Bool {
+  if not @can_ease() { return false }
+  if edit @round is some(round) {
+    round.request = round.request.eased()
+    @eased = round.singer
+  }
+
   true
 }
 

@@ -1,6 +1,5 @@
 import ./brute_force { three_of_each }
-import ./judge { combinations }
-import ./notation { deal_16, older_deal_16, play_round }
+import ./notation { deal_16, game_after, older_deal_16, play_round }
 
 fn place_four(edit game: Game) {
   for card in 0..4 {
@@ -23,6 +22,7 @@ test "a game is six different requests, and then takes no more moves" {
   expect game.round is none and game.layers.size == 6
   expect Set.of(game.tallies.map(tally => tally.request.pattern)).size == 6
   expect not game.play(:record) and not game.play(:erase(0)) and not game.play(:redraw)
+  expect not game.play(:ease)
 }
 
 test "a layer can't be recorded until it has four notes" {
@@ -136,4 +136,64 @@ test "rounds, stand-ins and warnings follow the set list, however a game is play
     expect round.request.goal >= lowest_allowed(pattern, game).goal
     expect could_sing(round.request, game, round) == in_reach.has(pattern)
   }
+}
+
+test "one request a game can be eased, by one" {
+  var game = Game(16)
+  expect game.play(:ease) and not game.play(:ease)
+  expect game.round?.request == Request { pattern: :rising, goal: 1 }
+  play_round(edit game, "S1 F2 A5 G7")
+  expect game.score() == 60 and game.requests_met() == 1
+  expect game.eased == 0 and not game.play(:ease)
+}
+
+test "an easing and a redraw or an erasure can be had in either order" {
+  favor = each(Move.redraw, Move.erase(0))
+  var game = game_after(60, ["A4 S5 F3 G7", "A2 S7 D3 G8"])
+  for move in each([favor, Move.ease], [Move.ease, favor]) { expect game.play(move) }
+  expect game.round?.request == Request { pattern: :falling, goal: 3 }
+  expect json.try_decode<Game>(json.encode(game)) == game
+}
+
+// The twin makes the same moves, but never eases. This follows the README's words.
+test "an easing is refused just when it's spent or too low, and changes nothing else" (seed: u16) {
+  set_time_limit(180s)
+  var game = Game(seed), twin = Game(seed), rng = random.new(seed), eased: Int? = none
+  first_to_ask = rng.below(6)
+  while game.round is some(round) {
+    move: Move = match rng.below(12) {
+      0 => :redraw
+      1 => :erase(rng.below(6))
+      2 | 3 if round.singer >= first_to_ask => :ease
+      4 | 5 => :record
+      else => :place(rng.below(5), rng.below(8))
+    }
+
+    if move is :ease {
+      pattern = round.request.pattern
+      lowest = if round.favor == :unused {
+        lowest_allowed(pattern, game).goal
+      } else {
+        combinations(pattern, game.layers).size + 1
+      }
+
+      is_due = eased is none and round.request.goal > lowest
+      if is_due { eased = round.singer }
+      expect game.play(move) == is_due
+    } else {
+      expect game.play(move) == twin.play(move)
+    }
+
+    expect (game.layers, game.set_list()) == (twin.layers, twin.set_list())
+    expect (game.round?.hand, game.round?.favor) == (twin.round?.hand, twin.round?.favor)
+    expect game.has_warning() == twin.has_warning() and game.eased == eased
+    var expected = requests_of(twin)
+    if eased is some(singer) { expected[singer].goal -= 1 }
+    expect requests_of(game) == expected
+  }
+}
+
+fn requests_of(game: Game) -> List<Request> {
+  past = game.tallies.map(tally => tally.request)
+  if game.round is some(round) { past + [round.request] } else { past }
 }

@@ -10,6 +10,8 @@ pub const most_clashes = beat_count * (pitch_count - 1)
 // A request is met by `goal` or more combinations of its pattern.
 pub data Request is Json { pattern: Pattern, goal: Int }
 
+pub fn Request.eased(self) -> Request { Request { ..self, goal: @goal - 1 } }
+
 // These three are the claims' own words, and share no code with the judge.
 spec fn is_sung(layers: [Layer], beat: Int, pitch: Int) -> Bool {
   any layer in layers {

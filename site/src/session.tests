@@ -115,3 +115,8 @@ test "a saved set list has six patterns, and those to come repeat nothing" {
   expect is_refused(`"deal":1,`, start + `"echoes","arches","chords","arches"],`)
   expect is_refused(`"deal":1,`, start + `"echoes","arches","chords","held"],`)
 }
+
+test "a saved game has eased no round that's still to come" {
+  expect not is_refused(`"deal":1,`, `"deal":1,"eased":2,`)
+  expect is_refused(`"deal":1,`, `"deal":1,"eased":3,`)
+}
