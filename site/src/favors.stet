@@ -1,9 +1,9 @@
-// The two ways out of a bad round: the redraw, and erasing a layer.
+// The three ways out of a bad round: the redraw, erasing a layer, and easing the request.
 import icons { Icon }
 import widgets/dialog
 import ./board { Board }
 import ./game { Game, Round }
-import ./judge { Tally }
+import ./judge { Tally, is_met }
 import ./music { Singer, without }
 import ./session
 import ./singers { color_of, name_of }
@@ -32,6 +32,16 @@ pub view Favors(game: Game, round: Round) {
       </button>
       <small id="erase-terms">{erase_terms(game, round)}</small>
     </div>
+    <div>
+      <button
+        disabled={not game.can_ease()}
+        aria-describedby="ease-terms"
+        on.click={session.ease()}
+      >
+        <Icon name={icons.feather}/>"Ease the request"
+      </button>
+      <small id="ease-terms">{ease_terms(game, round)}</small>
+    </div>
   </div>
   if @is_erasing and game.can_erase() {
     <EraseDialog game={game} round={round} on.close={@is_erasing = false}/>
@@ -54,6 +64,17 @@ fn erase_terms(game: Game, round: Round) -> Text {
   if game.layers.is_empty() { return "Nothing is recorded yet." }
   if round.favor == :redrew { return "Not in a round when you redraw." }
   "Silence one singer for good, in place of this round's redraw. Once a game."
+}
+
+fn ease_terms(game: Game, round: Round) -> Text {
+  if game.eased is some(singer) { return "You eased round {singer + 1}." }
+  if game.can_ease() { return "Ask for one fewer. Once a game." }
+  if round.request.goal == 1 { return "It can't ask for fewer than one." }
+  if is_met(round.request.eased(), game.layers) {
+    return "The recorded layers would meet it on their own."
+  }
+
+  "After an erasure, the other layers could meet it on their own."
 }
 
 // Shows the loop as it would be, since there's no going back.

@@ -54,6 +54,7 @@ pub view Playing(game: Game, round: Round) {
         tally={judged.tally()}
         recorded={game.layers}
         replaced={game.replaced_in(round.singer)}
+        is_eased={game.eased == round.singer}
       />
       <Reckoning tally={judged.tally()}/>
       <button

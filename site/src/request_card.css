@@ -21,6 +21,9 @@ h2 { margin: 0; font-size: 1.9rem; line-height: 1.15; }
 
 .progress { display: grid; justify-items: center; gap: 0.6rem; }
 .progress strong { display: flex; align-items: center; gap: 0.3rem; }
+/* "Eased" shares the count's line, since a small phone has no room for another. */
+.count { display: flex; align-items: center; gap: 0.5rem; }
+.eased { padding-inline: 0.45em; border-radius: 0.4rem; background: #7a5a1c; color: #fbf3e0; font: italic 700 1em / 1.2 var(--font-heading); }
 .unsingable { margin: 0; color: #9a1f2e; font: italic 1rem / 1.15 var(--font-heading); text-wrap: balance; }
 .pips { display: flex; flex-wrap: wrap; justify-content: center; gap: 0.55rem; }
 .pips i { width: 0.75rem; height: 0.75rem; border: 1.5px solid #8a6414; rotate: 45deg; transition: background 0.3s; }

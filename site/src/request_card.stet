@@ -7,7 +7,7 @@ import ./patterns { Pattern, explain }
 import ./reach { can_be_sung }
 
 // `replaced` is the listed pattern, if the request is a stand-in for it.
-pub view RequestCard(tally: Tally, recorded: [Layer], replaced: Pattern?) {
+pub view RequestCard(tally: Tally, recorded: [Layer], replaced: Pattern?, is_eased: Bool) {
   live request = tally.request
   live pattern = @request.pattern
   live is_singable = can_be_sung(@request, recorded)
@@ -26,10 +26,13 @@ pub view RequestCard(tally: Tally, recorded: [Layer], replaced: Pattern?) {
           <i class.lit={pip < tally.combinations}></i>
         }
       </span>
-      <strong id="progress" role="status">
-        if tally.is_met() { <Icon name={icons.check}/> }
-        "{tally.combinations} sung, {tally.request.goal} asked for"
-      </strong>
+      <div class="count">
+        <strong id="progress" role="status">
+          if tally.is_met() { <Icon name={icons.check}/> }
+          "{tally.combinations} sung, {tally.request.goal} asked for"
+        </strong>
+        if is_eased { <span class="eased">"Eased"</span> }
+      </div>
       if not @is_singable {
         <p class="unsingable">"No cards can meet this as the choir stands."</p>
       }

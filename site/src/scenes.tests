@@ -94,14 +94,17 @@ pub fn place(tab: BrowserTab, moves: [(Int, Int)]) {
   }
 }
 
+pub fn place_by_keys(tab: BrowserTab, keys: Str) {
+  for (from, to) in moves_of(keys) {
+    tab.press("asdfg"[from - 1..from])
+    tab.press("{to}")
+  }
+}
+
 // Plays each round by its keys, and records it.
 pub fn play_rounds(tab: BrowserTab, rounds: [Text]) {
   for keys in rounds {
-    for (from, to) in moves_of(keys) {
-      tab.press("asdfg"[from - 1..from])
-      tab.press("{to}")
-    }
-
+    place_by_keys(tab, keys)
     tab.press("shift+r")
   }
 }

@@ -138,6 +138,9 @@ pub fn place(card: Int, beat: Beat) {
 pub fn redraw() { play(:redraw) }
 pub fn erase(singer: Singer) { play(:erase(singer)) }
 
+// This changes no card, so one that's picked up stays picked.
+pub fn ease() { @saved.change(it => it.play(:ease)) }
+
 pub fn record() {
   singer = @round?.singer else return
   play(:record)

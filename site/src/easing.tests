@@ -1,0 +1,163 @@
+// Easing a request, on the page.
+import test_tabs { BrowserTab, css, open_tab }
+import ./judge { Request }
+import ./scenes {
+  Listener, beat, card, open_round, open_saved, open_third_round, place_by_keys, play_rounds,
+  text_of,
+}
+import ./speaker { Speaker }
+
+with test_tabs, Speaker = Listener {}
+
+const ease = "Ease the request"
+const terms = "Ask for one fewer. Once a game."
+
+// The progress, "Eased" if the card says so, and the round's points.
+fn figures(tab: BrowserTab) -> Text { text_of(tab, "#progress, .request .eased, .sum dd") }
+
+fn expect_refusal(tab: BrowserTab, reason: Str) {
+  expect tab.is_disabled(ease) and text_of(tab, "#ease-terms") == reason
+}
+
+// Round 3 of deal 16, with four cards placed that are one combination short.
+fn open_one_short() -> BrowserTab {
+  tab = open_tab("/?deal=16")
+  play_rounds(tab, ["A7 S1 D3 F2", "A6 D3 F2 G4"])
+  place_by_keys(tab, "A3 S7 D5 F8")
+  tab
+}
+
+fn open_falling_pairs() -> BrowserTab {
+  tab = open_tab("/?deal=60")
+  play_rounds(tab, ["A4 S5 F3 G7", "A2 S7 D3 G8"])
+  expect text_of(tab, ".request h2, #progress") == "Falling pairs | 0 sung, 4 asked for"
+  tab
+}
+
+fn erase(tab: BrowserTab, name: Str) {
+  tab.click("Erase a layer")
+  tab.click(name)
+  tab.click("Erase {name} for good")
+}
+
+test "an eased request asks for one fewer and earns the full 50, once a game" {
+  tab = open_tab("/?deal=16")
+  place_by_keys(tab, "S1 F2 A5 G7")
+  expect figures(tab) == "1 sung, 2 asked for | 10" and text_of(tab, "#ease-terms") == terms
+  others = text_of(tab, ".note-card, .bead, .entry")
+  tab.click(ease)
+  expect figures(tab) == "1 sung, 1 asked for | Eased | 60"
+  expect text_of(tab, ".note-card, .bead, .entry") == others
+  expect_refusal(tab, "You eased round 1.")
+  tab.click(css("#record"))
+  expect tab.is_visible("Request met. Alba joins the choir with 60 points.")
+  expect text_of(tab, "#score, .request h2") == "Score 60 | Sweet thirds"
+  expect figures(tab) == "0 sung, 2 asked for | 0"
+  expect_refusal(tab, "You eased round 1.")
+}
+
+test "an easing outlasts a reload, and the next round asks for what it would have anyway" {
+  tab = open_one_short()
+  expect figures(tab) == "4 sung, 5 asked for | 40"
+  (is_eased, score) = each((true, 230), (false, 180))
+  if is_eased {
+    tab.click(ease)
+    tab.reload()
+    expect figures(tab) == "4 sung, 4 asked for | Eased | 90"
+    expect_refusal(tab, "You eased round 3.")
+  }
+
+  tab.click(css("#record"))
+  expect text_of(tab, "#score, .request h2, #progress")
+    == "Score {score} | Cascades | 1 sung, 3 asked for"
+}
+
+test "a request can be eased before any card is placed, and the redraw is still there" {
+  tab = open_falling_pairs()
+  tab.click(ease)
+  expect figures(tab) == "0 sung, 3 asked for | Eased | 0" and tab.is_enabled("Erase a layer")
+  tab.click("Gamble on a redraw")
+  expect tab.count(css(".note-card")) == 4 and figures(tab) == "0 sung, 3 asked for | Eased | 0"
+}
+
+test "a request can be eased after an erasure, which still rules out the redraw" {
+  tab = open_falling_pairs()
+  erase(tab, "Alba")
+  tab.click(ease)
+  expect figures(tab) == "0 sung, 3 asked for | Eased | 0"
+  expect tab.is_disabled("Gamble on a redraw")
+}
+
+// What the last version without easing saved after the moves of `open_one_short`.
+const older_one_short = `{"deal":16,"layers":[`
+  + `{"singer":0,"notes":[{"beat":6,"pitch":4},{"beat":0,"pitch":0},{"beat":2,"pitch":2},{"beat":1,"pitch":1}]},`
+  + `{"singer":1,"notes":[{"beat":5,"pitch":1},{"beat":2,"pitch":4},{"beat":1,"pitch":3},{"beat":3,"pitch":3}]}],`
+  + `"tallies":[{"request":{"pattern":"rising","goal":2},"combinations":2,"clashes":0},`
+  + `{"request":{"pattern":"thirds","goal":2},"combinations":2,"clashes":0}],`
+  + `"round":{"singer":2,"request":{"pattern":"leaps","goal":5},`
+  + `"hand":{"cards":[{"pitch":0,"beat":2},{"pitch":2,"beat":6},{"pitch":3,"beat":4},{"pitch":1,"beat":7},{"pitch":2}],`
+  + `"stock":[1,1,4,2,0,4,5,3,4,3,5,0,5]},"favor":"unused"},`
+  + `"listed":["rising","thirds","leaps","cascades","unison","ladders"]},"best_score":0,"saved_song":[]`
+
+test "a game that was saved before there was any easing has one" {
+  tab = open_saved(older_one_short)
+  expect figures(tab) == "4 sung, 5 asked for | 40"
+  tab.click(ease)
+  expect figures(tab) == "4 sung, 4 asked for | Eased | 90"
+}
+
+test "a request for one can't be eased" {
+  tab = open_round(["d.m.s.l."], Request { pattern: :rising, goal: 1 })
+  expect_refusal(tab, "It can't ask for fewer than one.")
+}
+
+test "a request can't be eased to what the recorded layers sing, and the easing is kept" {
+  tab = open_round(["dr..fs.."], Request { pattern: :rising, goal: 3 })
+  expect_refusal(tab, "The recorded layers would meet it on their own.")
+  erase(tab, "Alba")
+  tab.click(ease)
+  expect figures(tab) == "0 sung, 2 asked for | Eased | 0"
+}
+
+// Without Bruno, Alba sings two of the three rising pairs that are asked for.
+test "a request can't be eased to what an erasure would uncover, while that can still happen" {
+  tab = open_third_round()
+  expect_refusal(tab, "After an erasure, the other layers could meet it on their own.")
+  match each(0..3) {
+    0 => {
+      erase(tab, "Bruno")
+      return expect_refusal(tab, "The recorded layers would meet it on their own.")
+    }
+    1 => erase(tab, "Alba")
+    else => tab.click("Gamble on a redraw")
+  }
+
+  tab.click(ease)
+  tab.reload()
+  expect text_of(tab, "#progress").ends_with("sung, 2 asked for") and tab.is_visible("Eased")
+  expect tab.is_disabled("Erase a layer")
+}
+
+test "the line that no cards can meet a request follows the eased goal" {
+  tab = open_round(["d.m.s.l."], Request { pattern: :thirds, goal: 5 })
+  expect tab.count(css(".unsingable")) == 1
+  tab.click(ease)
+  expect tab.count(css(".unsingable")) == 0
+}
+
+test "a card that's picked up stays picked, and can still be put back" {
+  tab = open_one_short()
+  tab.click(card(1))
+  tab.click(ease)
+  tab.press("escape")
+  expect tab.name_of(beat(3)).contains("Clio do")
+  expect figures(tab) == "4 sung, 4 asked for | Eased | 90"
+}
+
+test "two tabs share the game's one easing" {
+  (tab, other) = (open_falling_pairs(), open_tab("/"))
+  expect other.is_enabled(ease)
+  tab.click(ease)
+  expect figures(other) == "0 sung, 3 asked for | Eased | 0"
+  expect_refusal(other, "You eased round 3.")
+}
