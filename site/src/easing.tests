@@ -72,6 +72,27 @@ test "an easing outlasts a reload, and the next round asks for what it would hav
     == "Score {score} | Cascades | 1 sung, 3 asked for"
 }
 
+test "the final results mark the eased request, and the next game has its own easing" {
+  tab = open_one_short()
+  (is_eased, score, met, line) = each(
+    (true, 860, 6, "Leaps of faith Eased 4 of 4 ✓ 90"),
+    (false, 810, 5, "Leaps of faith 4 of 5 40"),
+  )
+  if is_eased { tab.click(ease) }
+  tab.click(css("#record"))
+  play_rounds(tab, ["A1 S6 D8 G4", "A5 D1 F3 G2", "A1 S6 F3 G7"])
+  tab.reload()
+  expect text_of(tab, "#final-score") == "{score}"
+  expect tab.has_text(css("#praise"), "You met {met} of 6 requests.")
+  lines = tab.texts(css("tbody tr"))
+  expect lines[2] == line and lines.count(it => it.contains("Eased")) == Int(is_eased)
+  tab.visit("/?deal=16")
+  tab.click("Play them")
+  expect figures(tab) == "0 sung, 2 asked for | 0"
+  tab.click(ease)
+  expect figures(tab) == "0 sung, 1 asked for | Eased | 0"
+}
+
 test "a request can be eased before any card is placed, and the redraw is still there" {
   tab = open_falling_pairs()
   tab.click(ease)

@@ -77,6 +77,7 @@ view Ledger(game: Game) {
       if field == "request" and game.replaced_in(line.round) is some(listed) {
         " " <small>"In place of {listed.title}"</small>
       }
+      if field == "request" and game.eased == line.round { " " <small>"Eased"</small> }
     }
   </data_table.Table>
 }
