@@ -30,7 +30,9 @@ small { height: 0.9rem; color: inherit; font-size: 0.7rem; line-height: 1; white
 .note-card.placed { background: var(--panel); box-shadow: inset 0 0 0 1px var(--line); color: var(--dim); }
 
 @media (hover: hover) {
-  .note-card:hover { translate: 0 -0.25rem; }
+  .note-card:hover { position: relative; translate: 0 -0.25rem; }
+  /* This fills the gap that the card leaves, or a mouse on its lower edge would make it shake. */
+  .note-card:hover::after { content: ""; position: absolute; inset: 100% 0 -0.35rem; }
 }
 
 .note-card[aria-pressed="true"] {

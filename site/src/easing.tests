@@ -182,3 +182,9 @@ test "two tabs share the game's one easing" {
   expect figures(other) == "0 sung, 3 asked for | Eased | 0"
   expect_refusal(other, "You eased round 3.")
 }
+
+test "the help mentions easing" {
+  tab = open_third_round()
+  tab.click("How to play")
+  expect tab.has_text(css("dialog"), "you can ease the request so that it asks for one fewer")
+}

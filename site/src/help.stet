@@ -64,6 +64,12 @@ view Rules() {
     "erase a layer. A round allows one or the other."
   </p>
   <p>
+    <b>"One short? "</b>
+    "Once in a game, you can ease the request so that it asks for one fewer. It still earns "
+    "{request_bonus}, and you keep your redraw or erasure. It can't be undone, and it's only allowed "
+    "if the request would still need a new note, even after an erasure."
+  </p>
+  <p>
     <b>"Keys. "</b>
     <kbd>"A S D F G"</kbd>" pick a card, and "<kbd>"1"</kbd>" to "<kbd>"8"</kbd>" choose a beat. "
     "To take a note back, press its card's key twice. "

@@ -108,3 +108,13 @@ test "there's no warning of a clash with the note that a card would replace" {
   tab.click(card(3))
   expect text_of(tab, ".beat:has(.offer.sour) .count") == "2 | 5"
 }
+
+test "a card stays lifted while the mouse is on its lower edge" {
+  set_time_limit(120s)
+  tab = open_third_round()
+  tab.resize(1280, 800)
+  tab.set_reduced_motion(true)
+  box = tab.bounding_box(card(2))
+  tab.point_at(card(2), 30.0, box.height - 1.0)
+  expect tab.bounding_box(card(2)).y < box.y
+}

@@ -1,8 +1,8 @@
 // The request, the set list, the board and the cards' names have to be in view together.
-import test_tabs { BrowserTab, css, open_tab }
+import test_tabs { BrowserTab, css, open_blank_tab, open_tab }
 import ./judge { Request }
 import ./patterns { Pattern }
-import ./scenes { Listener, entry, open_round, play_rounds }
+import ./scenes { Listener, entry, open_round, place_by_keys, play_rounds, text_of }
 import ./speaker { Speaker }
 
 with test_tabs, Speaker = Listener {}
@@ -34,6 +34,9 @@ fn fit(tab: BrowserTab, screen: (Int, Int)) {
   tab.resize(screen.0, screen.1)
   tab.set_reduced_motion(true)
 }
+
+// On a phone, the button that eases a request is below the fold.
+fn scroll_to_top(tab: BrowserTab) { tab.scroll_by(css("#record"), 0.0, -2000.0) }
 
 test "there's room in every round of a game, whichever entry is chosen" {
   set_time_limit(180s)
@@ -67,4 +70,44 @@ test "there's room for a stand-in that no cards can meet, a warning, a look and 
   expect tab.count(css(".stand-in, .unsingable, #warning strong, .look strong, .notice p")) == 5
   expect_room(tab, screen)
   expect tab.bounding_box(css(".cards")) == cards
+
+  // The card can say "Eased" as well.
+  tab.click("Ease the request")
+  scroll_to_top(tab)
+  expect tab.count(css(".eased, .stand-in, .unsingable, #warning strong, .look strong")) == 5
+  expect_room(tab, screen)
+  expect tab.bounding_box(css(".cards")) == cards
+}
+
+test "a finger or a key eases the request, and that moves nothing out of view" {
+  set_time_limit(180s)
+  (size, means) = each((0, "finger"), (0, "enter"), (1, "finger"), (2, "space"))
+  screen = screens[size]
+  tab = open_blank_tab()
+  tab.add_touch_screen()
+  tab.visit("/?deal=16")
+  fit(tab, screen)
+  play_rounds(tab, ["A7 S1 D3 F2", "A6 D3 F2 G4"])
+  place_by_keys(tab, "A3 S7 D5 F8")
+  before = tab.bounding_boxes(css(".request, .set-list, .board, .cards, #record"))
+  if means == "finger" {
+    tab.tap("Ease the request")
+  } else {
+    tab.focus("Erase a layer")
+    tab.press("tab")
+    tab.press(means)
+  }
+
+  scroll_to_top(tab)
+  expect text_of(tab, "#progress, .eased") == "4 sung, 4 asked for | Eased"
+  expect_room(tab, screen)
+  expect tab.bounding_boxes(css(".request, .set-list, .board, .cards, #record")) == before
+  (request, mark) = (tab.bounding_box(css(".request")), tab.bounding_box(css(".eased")))
+  expect mark.x + mark.width <= request.x + request.width
+  expect mark.y + mark.height <= request.y + request.height
+  expect not mark.overlaps(tab.bounding_box(css("#progress")))
+
+  // The keys still work, though the button that had the focus is disabled.
+  tab.press("shift+r")
+  expect text_of(tab, "#score") == "Score 230"
 }
