@@ -8,5 +8,6 @@
 footer { justify-content: end; }
 
 @media (width < 60rem) {
-  .favors { grid-template-columns: repeat(auto-fit, minmax(10.5rem, 1fr)); }
+  .favors { display: flex; flex-wrap: wrap; }
+  .favors div { flex: 1 1 10.5rem; }
 }
