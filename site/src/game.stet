@@ -212,6 +212,22 @@ fn deal_round(
   Round { singer, request, hand: Hand(deck), favor: :unused }
 }
 
+// A round is dealt alike whatever the past rounds' goals and scores were, so easing one of them
+// makes no difference to it.
+pub proof fn dealing_ignores_past_goals(
+  deal: Deal,
+  listed: [Pattern],
+  layers: [Layer],
+  tallies: [Tally],
+  others: [Tally],
+  can_erase: Bool,
+) {
+  require is_list_for(listed, asked_in(tallies, none))
+  require asked_in(others, none) == asked_in(tallies, none)
+  claim deal_round(deal, listed, layers, tallies, can_erase)
+    == deal_round(deal, listed, layers, others, can_erase)
+}
+
 // The layers that are sung, drawn and scored: the recorded ones, and the one being placed.
 pub fn Game.heard(self) -> List<Layer> {
   claim every layer in @layers { result.has(layer) }
@@ -379,6 +395,11 @@ pub fn Game.play(edit self, move: Move) -> Bool {
   claim @deal == old @deal
   claim if result and move is :record and @round is some(next) { next.is_freshly_dealt(@deal) }
 
+  // The next round is dealt from these alone. An easing affects only a goal in the tallies.
+  claim if result and move is :record {
+    @round == deal_round(@deal, @set_list(), @layers, @tallies, @erased is none)
+  }
+
   // No move changes the set list.
   claim @set_list() == old @set_list()
 
@@ -481,6 +502,10 @@ fn Game.ease(edit self) -> Bool {
 }
 
 fn Game.record(edit self) -> Bool {
+  claim if result {
+    @round == deal_round(@deal, @set_list(), @layers, @tallies, @erased is none)
+  }
+
   claim @set_list() == old @set_list()
   claim if result and old @round is some(round) {
     @tallies == old @tallies + [judge.judge(round.request, old @heard()).tally()]
