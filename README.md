@@ -32,10 +32,10 @@ A pattern is *in reach* if some four cards of the deck could meet an allowed goa
 
 ## Limits
 
-- **A request can be out of reach of any cards,** but only if no stand-in is in reach. Its card then says "No cards can meet this as the choir stands." An erasure can clear that line, or bring it on by removing notes that the request needed. A round that an earlier version dealt keeps its request, and shows the line if it's true.
+- **A request can be out of reach of any cards,** but only if no stand-in is in reach. Its card then says "No cards can meet this as the choir stands." An easing or an erasure can clear that line, and an erasure can bring it on by removing notes that the request needed. A round that an earlier version dealt keeps its request, and shows the line if it's true.
 - **A game that was saved before there were set lists** keeps its past and open requests. Its other rounds get a list that repeats none of them, so that may not be the deal's usual list. Its challenge then says that the link has a new one.
 - **A note that's due within 80 ms of an erasure may finish,** and isn't scored.
-- **A player can cheat by editing their own save.** It isn't checked that its cards came from its deal, or that its past points were earned.
+- **A player can cheat by editing their own save.** It isn't checked that its cards came from its deal, that its past points were earned, or that it owns up to an easing.
 - **A song counts as saved once the browser has been given its file.** The page can't tell if you then cancel the download.
 
 ## The rules that it keeps
@@ -60,7 +60,13 @@ It's proved that starting a game, making a move and working out a beat's notes n
 - Only tested: that each pattern's shapes are what the page's words say (against a separate model), each pattern's price, and that the board and the figures show what's judged.
 
 **The dealer never offers a request that the existing layers already satisfy on their own.**
-- Proved: at every point in a game, the recorded layers fall short of the open request, even after you erase one that was spoiling the others. A request stays the same throughout its round, and no pattern is asked for twice.
+- Proved: at every point in a game, the recorded layers fall short of the open request, even after you ease it, or erase one that was spoiling the others. Unless you ease it, a request stays the same throughout its round, and no pattern is asked for twice.
+
+**At most one request in a game is eased, by exactly one, and only when you ask.**
+- Proved: an easing is accepted exactly when a round is open, the game hasn't had one, and the recorded layers would fall short of the lower goal, even after any erasure that's still allowed. It lowers that goal by one. No other move changes an open request, and none gives the easing back. A new game has one.
+- Proved: it changes no card, no layer, no past result and nothing on the set list, and it leaves the redraw and the erasure as they were. The round is scored against the lower goal.
+- Proved: a later round is dealt from just the deal, the set list, the layers, the patterns asked for and whether you've erased, so no past goal affects it.
+- Only tested: the button and its reasons, where "Eased" shows, that a picked card stays picked, that a reload keeps the easing, and that an older save has one. Random games are compared, move by move, with twins that never ease.
 
 **The set list is a promise.** A deal always begins with the same list, and a round asks for its listed pattern unless you were warned before recording that it would be out of reach.
 - Proved: a new game's list has six different patterns. It begins with round 1's request, has 10-point patterns in rounds 2 and 3, and dearer ones after that. A new game is made from the deal's number alone, and no move changes its list.
@@ -83,13 +89,13 @@ It's proved that starting a game, making a move and working out a beat's notes n
 - Proved: a round allows one redraw or one erasure, and never both. Until it has had either, you can redraw if fewer than four cards are placed, and erase any past singer if nobody has been erased.
 - Proved: a redraw leaves the placed cards on their beats, and swaps the rest for one fewer from the top of the deck. An erasure leaves your cards alone.
 
-**A saved game is checked each time that it's loaded.** It's set aside for the first screen if a singer's layer is missing or doubled, a layer isn't four notes on four beats, the hand has the wrong number of cards or two on a beat, there's too little left to redraw from, the request is met already, a goal or a count is too large for the loop, or its set list isn't six long or has a repeat or a pattern that isn't due in a round to come. The best score is kept if it can still be read.
+**A saved game is checked each time that it's loaded.** It's set aside for the first screen if a singer's layer is missing or doubled, a layer isn't four notes on four beats, the hand has the wrong number of cards or two on a beat, there's too little left to redraw from, the request is met already, it has eased a round that's still to come, a goal or a count is too large for the loop, or its set list isn't six long or has a repeat or a pattern that isn't due in a round to come. The best score is kept if it can still be read.
 
 The rest is only tested, including dragging, Escape and the sound.
 - playthrough.tests plays six whole games on the page, with redraws, erasures, pauses and reloads. It compares every beat with a model, and each round's board and points with what was just heard.
 - site/test/loudspeaker.py opens the built site in Chromium, and checks the singer and pitch of each note that reaches Web Audio, even if that's slow to start. It also checks their timing on a slow device, and that the sound starts whether you begin with a finger, the mouse or a key.
 - notice.tests checks at three screen sizes that a message is in view and covers nothing. It checks that a result is in a live region, but no real screen reader has been tried.
-- room.tests checks at those sizes that the request, the set list, the board and the cards' names are in view together, and that none covers another. Screen readers get a count in its entry's name, and the warning in a live region. On a phone under 800 px high, the choir goes below the Record button to make room.
+- room.tests checks at those sizes that the request, the set list, the board and the cards' names are in view together, and that none covers another, with an eased request too. Screen readers get a count in its entry's name, and the warning in a live region. On a phone under 800 px high, the choir goes below the Record button to make room.
 - Other tests measure the pitch of every voice, and the notes in a saved song.
 
 ## The code
@@ -103,4 +109,4 @@ It's all in site/src.
 | State and input | session, deals, dragging, keys, notice |
 | Views | app, welcome, playing, finale, board, threads, cards, request_card, entries, diagram, choir, singers, favors, help |
 
-It uses Stet's look, icons, dialogs, shortcuts, gestures and data table. It leaves out toasts, which float over the page and stack up, since a small phone has no corner that's free. It leaves out extra/sortable, which reorders lists, since a card here lands on a fixed beat and replaces the one that's there. It leaves out tabs for the set list, since one tab is always selected, and choosing an entry again has to end the look. It also leaves out the shortcuts' help sheet, which would take sixteen rows to say what two sentences do, and tooltips, since the terms of a redraw or an erasure should show on a phone too.
+It uses Stet's look, icons, dialogs, shortcuts, gestures and data table. It leaves out toasts, which float over the page and stack up, since a small phone has no corner that's free. It leaves out extra/sortable, which reorders lists, since a card here lands on a fixed beat and replaces the one that's there. It leaves out tabs for the set list, since one tab is always selected, and choosing an entry again has to end the look. It also leaves out the shortcuts' help sheet, which would take sixteen rows to say what two sentences do, and tooltips, since the terms of a redraw, an erasure or an easing should show on a phone too.
