@@ -28,6 +28,8 @@ A goal is set when its round opens. It's fitted to what trial hands could add, a
 
 An eased goal has to be allowed too, so a request always needs a new note. A goal of 1 can't be eased, and nor can one that's just one above what the recorded layers sing, or would sing after an erasure that can still happen in this round. The button then says why, and you keep the easing. Once you've redrawn or erased, only the layers as they stand count.
 
+A pattern is *due* once the dealer may ask for it: Rising pairs, Falling pairs and Leaps of faith from round 1, the other 10-point patterns from round 2, and the dearer ones from round 4.
+
 A pattern is *in reach* if some four cards of the deck could meet an allowed goal. In round 2 they have to be from your own hand. With four cards placed, the next entry says "Out of reach if you record this" if its pattern wouldn't be. If you record anyway, that round takes a stand-in that's due, in reach, and neither listed nor asked for already. Its entry then shows the stand-in, and its card and the final results say what it replaced. If there's no such stand-in, the round keeps its listed pattern.
 
 ## Limits
@@ -40,24 +42,27 @@ A pattern is *in reach* if some four cards of the deck could meet an allowed goa
 
 ## The rules that it keeps
 
-It's proved that starting a game, making a move and working out a beat's notes never panic. The other proofs are about calls that return. No proof says what the page draws, or that a control makes the move that it names.
+It's proved that starting a game, making a move and working out a beat's notes never crash. The other proofs assume that the code finishes, and those about the speaker and about discarding a song rest on Stet's experimental model of a page.
+
+Three things are only tested, for every rule below: what the page draws, that a control makes the move that it names, and that a reload brings back the game as it was.
 
 **A recorded layer repeats the same notes on the same beats until it's erased.**
 - Proved: a recorded layer has exactly four notes on four different beats, and they're the cards that you placed. Each past singer who isn't erased has exactly one layer.
 - Proved: no move changes the recorded layers, except to add the one that you placed or remove the one that you erase. Only one is ever erased, and it's never sung again.
-- Proved: on every turn of the loop, the notes sent to the speaker for a beat are just those that the current game's layers have on it, each once, and no beat is skipped or repeated. The song brings in one layer each turn. That these notes are sent rests on Stet's experimental model of a page.
+- Proved: on every turn of the loop, the notes sent to the speaker for a beat are just those that the current game's layers have on it, each once, and no beat is skipped or repeated. The final song brings in one layer each turn.
 - Only tested: the tempo, when the loop starts and stops, that the speaker turns those notes into sound, and that a beat's notes sound together.
-- Notes are sent 80 ms early, so a move or a pause doesn't affect a beat that's due sooner than that. After a pause or a reload, the loop starts from beat 1. It waits for a click, a key or the end of a drag, as browsers require. A note is synthesized when it's first needed, so on a slow device the first turn can drag.
+- Notes are sent 80 ms early, so a move or a pause doesn't affect a beat that's due sooner than that. After a pause or a reload, the loop starts from beat 1. Browsers don't let it start by itself, so after a reload it's silent until you pick or drag a card, or press Listen. A note is synthesized when it's first needed, so on a slow device the first turn can drag.
 
-**A song that you haven't saved is never discarded without your agreeing.** "Play again", "New game" and a friend's link ask first, and name it. Once it's been saved they don't, even after a reload.
-- The compiler checks that outside session.stet, which holds the save, only the functions for "New game", a new deal and a friend's link can discard a game.
-- Proved: while the page has an unsaved song, they go on only after a yes to a question about the game that's being left. They never replace any other unsaved song, such as one that another tab has finished meanwhile. No song is marked as saved before a download has begun. This rests on Stet's experimental model of a page.
-- Only tested: the question's words, that it's the downloaded song that's marked, that a saved song isn't asked about, and that an unfinished game is.
+**A song that you haven't saved is never discarded without your agreeing.** "Play again", "New game" and a friend's link ask first, and name it. Once it's been saved they don't, even after a reload. If the browser can't store the game, the page says so, and a reload then loses the song.
+- Proved: if the page knows that the song is unsaved, those three go on only after a yes. "Save the song" marks it as saved only once a download has begun.
+- The compiler checks that nothing else on the page can ask for a game to be discarded, or a song to be marked as saved.
+- Only tested: that the page knows whether a song is unsaved, that storing a game never loses a song or marks it as saved, and that a song is kept if another tab finished it while you were being asked.
+- Only tested: the question's words, that it's the downloaded song that's marked, and that an unfinished game is asked about too.
 
 **Scoring uses exactly the layers you hear.**
 - Proved: a round is judged on the layers that the loop sings, which are the recorded ones and the one being placed. Every note of a counted combination is sung and doesn't clash. Every complete combination without a clash is counted once, and so is every clash.
 - Proved: a round scores its combinations at the pattern's price, plus 50 if the request is met, less 10 for each clash, and never below 0. Another combination never lowers that, and another clash never raises it. The score rises by just those points, and past rounds' results never change.
-- Only tested: that each pattern's shapes are what the page's words say (against a separate model), each pattern's price, and that the board and the figures show what's judged.
+- Only tested: each pattern's price, and that its combinations are the ones that the page describes, including those that run from beat 8 to beat 1.
 
 **The dealer never offers a request that the existing layers already satisfy on their own.**
 - Proved: at every point in a game, the recorded layers fall short of the open request, even after you ease it, or erase one that was spoiling the others. Unless you ease it, a request stays the same throughout its round, and no pattern is asked for twice.
@@ -65,31 +70,32 @@ It's proved that starting a game, making a move and working out a beat's notes n
 **At most one request in a game is eased, by exactly one, and only when you ask.**
 - Proved: an easing is accepted exactly when a round is open, the game hasn't had one, and the recorded layers would fall short of the lower goal, even after any erasure that's still allowed. It lowers that goal by one. No other move changes an open request, and none gives the easing back. A new game has one.
 - Proved: it changes no card, no layer, no past result and nothing on the set list, and it leaves the redraw and the erasure as they were. The round is scored against the lower goal.
-- Proved: a later round is dealt from just the deal, the set list, the layers, the patterns asked for and whether you've erased, so no past goal affects it.
-- Only tested: the button and its reasons, where "Eased" shows, that a picked card stays picked, that a reload keeps the easing, and that an older save has one. Random games are compared, move by move, with twins that never ease.
+- Proved: later rounds are dealt just as they would have been, since no past goal affects them.
+- Only tested: that a picked card stays picked, and that an older save has an easing.
 
 **The set list is a promise.** A deal always begins with the same list, and a round asks for its listed pattern unless you were warned before recording that it would be out of reach.
-- Proved: a new game's list has six different patterns. It begins with round 1's request, has 10-point patterns in rounds 2 and 3, and dearer ones after that. A new game is made from the deal's number alone, and no move changes its list.
+- Proved: a new game's list has six different patterns. It begins with round 1's request, has 10-point patterns in rounds 2 and 3, and dearer ones after that. No move changes it.
 - Proved: a round asks for its listed pattern whenever that's in reach. Otherwise it takes a stand-in that's due, in reach, and neither listed nor asked for already, and keeps its listed pattern only if there's none.
 - Proved: the game has a warning exactly when four cards are placed and recording them would put the next listed pattern out of reach.
 - Proved: an older save's list begins with its past and open requests, and the rest of it repeats none of them.
-- Only tested: that the page shows the list, its counts, the warning and "In place of" as the game has them, that lists vary, that an older save's later rounds have the usual prices, and that a list survives a reload. Two deals' lists are pinned, and round 1 is compared with the last version for 300 deals.
+- Only tested: that a deal always has the same list and first request, so that a friend's link gets yours.
+- Only tested: that lists vary, and that an older save's later rounds have the usual prices.
 
 **Looking ahead changes nothing that's heard, saved or scored.**
-- Only tested: a whole game with looking ahead has the same notes, saves and figures as one without. The look is a var of the round's screen, and isn't part of the game.
+- Only tested: a whole game with looking ahead has the same notes, saves and figures as one without.
 
 **You're never asked for something that no cards could sing, unless no stand-in is left and the page says so.** A request is *singable* if some four cards of the deck, added to the recorded layers, would meet it.
 - Proved: round 1 opens with a singable request, if there's any that it may make. A later round does unless its listed pattern and every possible stand-in are out of reach. With the same exception, your own cards can meet round 2's request.
-- Proved: the search behind the card's line says no exactly when no four cards of the deck would meet the request.
-- Proved: the dealer offers no pattern before its first round, except that it may open with Held breaths if the hand that it's shown can meet none of round 1's three patterns.
-- Only tested: that the card shows its line just when the search says no, how high the goals are, and that in round 1 the dealer is shown your own hand, and every hand can meet its request.
+- Proved: the search behind "No cards can meet this" says no exactly when the request isn't singable, even if it was until you erased a layer.
+- Proved: the dealer offers no pattern before it's due, except that it may open with Held breaths if the hand that it's shown can meet none of round 1's three patterns.
+- Only tested: how high the goals are, and that round 1's request is chosen for your own hand, which can always meet it.
 
 **A move is accepted exactly when the rules allow it.**
 - Proved: each round deals five cards from a deck with three of each note, and they depend only on the deal's number and the round. Placing and lifting cards never changes their notes, and only a fifth note is refused. A layer can be recorded exactly when it has four.
 - Proved: a round allows one redraw or one erasure, and never both. Until it has had either, you can redraw if fewer than four cards are placed, and erase any past singer if nobody has been erased.
 - Proved: a redraw leaves the placed cards on their beats, and swaps the rest for one fewer from the top of the deck. An erasure leaves your cards alone.
 
-**A saved game is checked each time that it's loaded.** It's set aside for the first screen if a singer's layer is missing or doubled, a layer isn't four notes on four beats, the hand has the wrong number of cards or two on a beat, there's too little left to redraw from, the request is met already, it has eased a round that's still to come, a goal or a count is too large for the loop, or its set list isn't six long or has a repeat or a pattern that isn't due in a round to come. The best score is kept if it can still be read.
+**A saved game is checked each time that it's loaded.** It's set aside, and the first screen opens with no message, if a singer's layer is missing or doubled, a layer isn't four notes on four beats, the hand has the wrong number of cards or two on a beat, there's too little left to redraw from, the request is met already, it has eased a round that's still to come, a goal or a count is too large for the loop, or its set list isn't six long or has a repeat or a pattern that isn't due in a round to come. The best score is kept if it can still be read.
 
 The rest is only tested, including dragging, Escape and the sound.
 - playthrough.tests plays six whole games on the page, with redraws, erasures, pauses and reloads. It compares every beat with a model, and each round's board and points with what was just heard.
