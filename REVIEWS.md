@@ -40,3 +40,39 @@ All of it was on the built site in Chromium, with emulated touch. I didn't liste
 - Requests that no cards can meet. The page still opened within half a second.
 
 In a scratch copy I planted four slips together, and all 184 claims still held. They drew the set list at random, marked a song as saved when its game ended, hid an unsaved song from the question, and replaced another tab's song. README.md had called all four ruled out by proof. The program has none of these slips.
+
+## 2027-01-08, at bb6f3ed
+
+A second look at the same code, in the places that the review above left. One more small bug, and again no wrong score, unfair request or panic. The two bugs above haven't been mended.
+
+### Bugs
+
+1. **Scrolling with a finger can take a note off the board.**
+   - Input: on a touch screen at 360 by 640, 390 by 800 or 844 by 390, open deal 16, and put the do on beat 4 and the so on beat 6. Tap beat 4 to pick the do up. Then scroll the page, by a swipe upward that starts in beat 6's column.
+   - Right: the page scrolls and the do stays picked, as it does if the swipe starts on an empty beat. A scroll isn't a move, and the player hasn't taken the do back in either of README.md's ways.
+   - Seen: the page scrolls, and the do is in the hand, no longer picked. Tapping a beat says "Pick a card first, and then a beat", and Escape doesn't put it back. A card that was picked from the hand is let go too.
+
+### For the owner to decide
+
+README.md names only the last of these.
+
+- **A browser crash can lose a finished song and the best score.** I played deal 16 to 810 in about 15 seconds, and killed Chromium. When that was up to 40 seconds after the end, it reopened in round 3 with 140, and no message. After 70 seconds, or an ordinary quit, nothing was lost. `stet doc storage -v` warns of that minute, and has a kind of storage that outlasts a crash.
+- **The easing can be spent for nothing.** Deal 16: S1 F2 D3 G5 meets the request, for 70 points. "Ease the request" is still enabled, and one click spends it with no question. The round still scores 70. The ticket allows this.
+- **A click that slips doesn't replace a note.** Deal 16: S4 A6, pick the mi, and click beat 6 while the mouse moves 5 px. That counts as dragging the so, which stays, and the mi is let go. A finger does it at 11 px.
+- **The keys assume an English layout.** With a Russian one, the key in S's place picks no card. With a French one, the digits need Shift.
+- **High contrast hides which beats would clash.** With forced colors, the places offered for a picked card all look alike, and your own notes differ from recorded ones only by their initial. The game can still be played.
+- **On a slow device the first turn drags.** With the processor slowed six times and six singers, the first turn's beats were up to 0.75 s apart, in place of 0.5 s. The second turn was in time.
+
+### What I tried
+
+All but the last were on the released site in Chromium, with emulated touch, layouts and colors. I too had no real phone, screen reader or other browser, and measured the sound without hearing it.
+
+- The sound itself. In six saved songs, three of them with an erasure, every note was on its beat, and stronger than any pitch that wasn't sung. So were the live loop's, before and after an erasure.
+- Five minutes of the loop, with no drift and no pile of audio nodes. Audio at 8 to 192 kHz, and audio that's suspended during a round, which picking a card starts again.
+- "Play again" while the song is still being saved. The file arrives, and the next song is still asked about.
+- 42 saves from the three earliest versions, opened and played to the end. An old version left open in another tab can't overwrite an eased game, and says that it couldn't save.
+- Double clicks and taps on "Erase a layer", where the dialog's red button opens under the pointer, and Enter held on nine buttons. None agreed to a question or spent a second favor, though a second tap counts once it's half a second later.
+- Pinching the board, and a right click or Escape during a mouse's drag.
+- Today's deal on each side of midnight in four time zones, with a leap day and a change of clocks. A challenge with and without a clipboard.
+- 70 random games at the three promised sizes, with stand-ins, warnings, easings and looks ahead. The cards' names stayed in view, and no key took over a quarter of a second. At 320 by 568, at 375 by 553 and on a phone held sideways, you have to scroll to the cards.
+- In a scratch test, 100,000 random deals and ten years of daily ones. The first hand could always meet its request, by brute force, and dealing twice gave the same set list.
