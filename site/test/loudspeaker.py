@@ -3,7 +3,9 @@
 
 The page tests listen at the Speaker port, so this covers the stretch from there on.
 """
-import copy, functools, http.server, json, os, shutil, subprocess, tempfile, threading, time
+import copy, json, tempfile, time
+
+from chromium import Browser
 
 # Notes each sound that's started, as its singer (by where they stand) and its strongest pitch.
 # `leads` has how far ahead of the audio's clock the page put each one, and `onsets` when it sounds.
@@ -85,61 +87,12 @@ GAME = {
 ONE_TURN = "Ad Bs Ar Bd Af As Bl Bl".split()
 
 
-class Tab:
-    """Talks to Chromium's DevTools, which reads from descriptor 3 and writes to 4."""
-
-    def __init__(self, profile):
-        flags = ["--headless", "--mute-audio", "--remote-debugging-pipe"]
-        flags += ["--disable-background-networking", f"--user-data-dir={profile}"]
-        flags.append("--autoplay-policy=document-user-activation-required")  # As people have it.
-        if os.geteuid() == 0:
-            flags.append("--no-sandbox")  # Chromium has none for root.
-        chromium = os.environ.get("CHROME_PATH") or shutil.which("chromium")
-        self.process = subprocess.Popen(
-            ["sh", "-c", 'exec "$@" 3<&0 4>&1 >/dev/null 2>&1', "sh", chromium, *flags],
-            stdin=subprocess.PIPE,
-            stdout=subprocess.PIPE,
-        )
-        self.target = None
-
+class Tab(Browser):
     def open(self, fakes="", game=GAME):
         """Opens the saved game in a new tab, which nobody has touched, in place of the last."""
-        self.session = {}
-        if self.target:
-            self.call("Target.closeTarget", **self.target)
-        self.target = self.call("Target.createTarget", url="about:blank")
-        self.session = self.call("Target.attachToTarget", flatten=True, **self.target)
-        self.call("Page.enable")
-        size = {"width": 390, "height": 844, "deviceScaleFactor": 1, "mobile": True}
-        self.call("Emulation.setDeviceMetricsOverride", **size)
         saved = json.dumps(json.dumps({"game": game}))
-        source = f"{EAR} {fakes} localStorage.choir = {saved};"
-        self.call("Page.addScriptToEvaluateOnNewDocument", source=source)
-        self.call("Page.navigate", url=f"http://127.0.0.1:{server.server_port}/")
+        self.visit("/", f"{EAR} {fakes} localStorage.choir = {saved};")
         self.wait_for("document.querySelector('#play')")
-
-    def call(self, method, **params):
-        request = {"id": 1, "method": method, "params": params, **self.session}
-        self.process.stdin.write(json.dumps(request).encode() + b"\0")
-        self.process.stdin.flush()
-        while True:
-            reply = json.loads(b"".join(iter(lambda: self.process.stdout.read(1) or b"\0", b"\0")))
-            if "id" in reply:
-                return reply.get("result", {})
-
-    def run(self, code, **options):
-        reply = self.call("Runtime.evaluate", expression=code, returnByValue=True, **options)
-        return reply.get("result", {}).get("value")
-
-    def wait_for(self, condition):
-        deadline = time.monotonic() + 60
-        while not self.run(f"Boolean({condition})"):
-            assert time.monotonic() < deadline, f"never saw {condition}"
-            time.sleep(0.05)
-
-    def click(self, selector):
-        self.wait_for(f"document.querySelector('{selector}')")
-        self.run(f"document.querySelector('{selector}').click()", userGesture=True)
 
     def middle_of(self, selector):
         box = self.run(f"document.querySelector('{selector}').getBoundingClientRect().toJSON()")
@@ -160,14 +113,6 @@ class Tab:
         for kind, selector in [*steps, ("mouseReleased", steps[-1][1])]:
             point = self.middle_of(selector)
             self.call("Input.dispatchMouseEvent", type=kind, button="left", clickCount=1, **point)
-
-    def press(self, key):
-        for kind in ["keyDown", "keyUp"]:
-            self.call("Input.dispatchKeyEvent", type=kind, key=key, text=key)
-
-    def close(self):
-        self.process.stdin.close()
-        self.process.wait()
 
 
 def check_notes(tab):
@@ -228,15 +173,6 @@ def check_slow_device(tab):
         assert min(leads) >= 0, leads
 
 
-class Files(http.server.SimpleHTTPRequestHandler):
-    def log_message(self, *_):
-        pass
-
-
-server = http.server.ThreadingHTTPServer(
-    ("127.0.0.1", 0), functools.partial(Files, directory=os.environ["SITE"])
-)
-threading.Thread(target=server.serve_forever, daemon=True).start()
 with tempfile.TemporaryDirectory(ignore_cleanup_errors=True) as profile:
     tab = Tab(profile)
     try:
