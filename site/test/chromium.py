@@ -1,5 +1,5 @@
 """Serves the built site, and drives Chromium for the scripts beside this file."""
-import functools, http.server, json, os, shutil, subprocess, threading, time
+import functools, http.server, json, os, shutil, signal, subprocess, threading, time
 
 
 class Files(http.server.SimpleHTTPRequestHandler):
@@ -27,6 +27,7 @@ class Browser:
             ["sh", "-c", 'exec "$@" 3<&0 4>&1 >/dev/null 2>&1', "sh", chromium, *flags],
             stdin=subprocess.PIPE,
             stdout=subprocess.PIPE,
+            start_new_session=True,
         )
         self.target = None
 
@@ -67,8 +68,14 @@ class Browser:
         self.run(f"document.querySelector('{selector}').click()", userGesture=True)
 
     def press(self, key):
+        shift = 8 if key.isupper() else 0
         for kind in ["keyDown", "keyUp"]:
-            self.call("Input.dispatchKeyEvent", type=kind, key=key, text=key)
+            self.call("Input.dispatchKeyEvent", type=kind, key=key, text=key, modifiers=shift)
+
+    def kill(self):
+        """Ends all of its processes at once, as a crash would."""
+        os.killpg(self.process.pid, signal.SIGKILL)
+        self.process.wait()
 
     def close(self):
         self.process.stdin.close()

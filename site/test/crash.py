@@ -1,0 +1,70 @@
+#!/usr/bin/env python3
+"""Kills Chromium five seconds after a move, and checks that the game reopens as it was left."""
+import contextlib, shutil, tempfile, time
+
+from chromium import Browser
+
+# The keys of a whole game of deal 16, where "R" records.
+GAME = "a7s1d3f2R a6d3f2g4R a3s7d5f8R a1s6d8g4R a5d1f3g2R a1s6f3g7R".replace(" ", "")
+SONG = "Anthem for Six Wistful Hands"
+
+
+class Player(Browser):
+    def text_of(self, selector):
+        self.wait_for(f"document.querySelector('{selector}')")
+        return self.run(f"document.querySelector('{selector}').textContent")
+
+    def play(self, pause):
+        self.text_of("#round")
+        for key in GAME:
+            time.sleep(pause)
+            self.press(key)
+
+    def expect_song(self):
+        assert self.text_of("#score") == "Score 810", self.text_of(".standing")
+        assert self.text_of("#final-score") == "810"
+        assert self.text_of("#best") == "Your best is 810."
+
+
+@contextlib.contextmanager
+def open_until_killed(profile, address):
+    player = Player(profile)
+    try:
+        player.visit(address)
+        yield player
+    finally:
+        player.kill()
+
+
+with tempfile.TemporaryDirectory(ignore_cleanup_errors=True) as folder:
+    profile, twin = f"{folder}/profile", f"{folder}/twin"
+
+    # Chromium writes its text storage five seconds after the first change, and then much less often.
+    # At this pace, that first write is in the middle of the game.
+    with open_until_killed(profile, "/?deal=16") as player:
+        player.play(pause=0.15)
+        player.expect_song()
+        time.sleep(5)
+    shutil.copytree(profile, twin, symlinks=True)
+
+    # A link asks about the song, and not about the round that the crash went back to.
+    with open_until_killed(twin, "/?deal=60") as player:
+        question = player.text_of("dialog")
+        assert "Play the cards in this link?" in question and SONG in question, question
+        assert player.text_of("dialog button:not(.danger)") == "Keep my song"
+        player.click("dialog button:not(.danger)")
+        player.wait_for("!document.querySelector('dialog')")
+        player.expect_song()
+
+    with open_until_killed(profile, "/") as player:
+        player.expect_song()
+        player.click(".keepsakes .primary")
+        assert SONG in player.text_of("dialog")
+        player.click("dialog .danger")
+        player.text_of("#round")
+        new_game = player.text_of("main")
+        time.sleep(5)
+
+    with open_until_killed(profile, "/") as player:
+        assert player.text_of("main") == new_game, player.text_of("main")
+        assert player.run("JSON.parse(localStorage.choir).best_score") == 810
