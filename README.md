@@ -38,6 +38,7 @@ A pattern is *in reach* if some four cards of the deck could meet an allowed goa
 - **A game that was saved before there were set lists** keeps its past and open requests. Its other rounds get a list that repeats none of them, so that may not be the deal's usual list. Its challenge then says that the link has a new one.
 - **A note that's due within 80 ms of an erasure may finish,** and isn't scored.
 - **A player can cheat by editing their own save.** It isn't checked that its cards came from its deal, that its past points were earned, or that it owns up to an easing.
+- **A crash can undo the last five seconds of play.** An older move outlasts it, since the game is copied to the browser's files after each change, and the page shows nothing until it has checked that copy. If the browser refuses the copy, or takes ten seconds to open it, the page says "This device may not keep your latest moves." If there had been a crash too, what you play meanwhile gives way to the copy once it can be read.
 - **A song counts as saved once the browser has been given its file.** The page can't tell if you then cancel the download.
 
 ## The rules that it keeps
@@ -53,10 +54,11 @@ Three things are only tested, for every rule below: what the page draws, that a 
 - Only tested: the tempo, when the loop starts and stops, that the speaker turns those notes into sound, and that a beat's notes sound together.
 - Notes are sent 80 ms early, so a move or a pause doesn't affect a beat that's due sooner than that. After a pause or a reload, the loop starts from beat 1. Browsers don't let it start by itself, so after a reload it's silent until you pick or drag a card, or press Listen. A note is synthesized when it's first needed, so on a slow device the first turn can drag.
 
-**A song that you haven't saved is never discarded without your agreeing.** "Play again", "New game" and a friend's link ask first, and name it. Once it's been saved they don't, even after a reload. If the browser can't store the game, the page says so, and a reload then loses the song.
+**A song that you haven't saved is never discarded without your agreeing.** "Play again", "New game" and a friend's link ask first, and name it. Once it's been saved they don't, even after a reload or a crash. If the browser can't store the game, the page says so, and a reload then loses the song.
 - Proved: if the page knows that the song is unsaved, those three go on only after a yes. "Save the song" marks it as saved only once a download has begun.
 - The compiler checks that nothing else on the page can ask for a game to be discarded, or a song to be marked as saved.
 - Only tested: that the page knows whether a song is unsaved, that storing a game never loses a song or marks it as saved, and that a song is kept if another tab finished it while you were being asked.
+- Only tested: that the song, the best score and any other game outlast a crash, even if the browser reopens at a link.
 - Only tested: the question's words, that it's the downloaded song that's marked, and that an unfinished game is asked about too.
 
 **Scoring uses exactly the layers you hear.**
@@ -100,6 +102,7 @@ Three things are only tested, for every rule below: what the page draws, that a 
 The rest is only tested, including dragging, Escape and the sound.
 - playthrough.tests plays six whole games on the page, with redraws, erasures, pauses and reloads. It compares every beat with a model, and each round's board and points with what was just heard.
 - site/test/loudspeaker.py opens the built site in Chromium, and checks the singer and pitch of each note that reaches Web Audio, even if that's slow to start. It also checks their timing on a slow device, and that the sound starts whether you begin with a finger, the mouse or a key.
+- crashing.tests plays random moves, takes the browser's text storage back to a random moment, and checks that the game reopens as it was left. site/test/crash.py kills Chromium five seconds after a move, and reopens it with files that are slow or refused too. No power cut has been tried.
 - notice.tests checks at three screen sizes that a message is in view and covers nothing. It checks that a result is in a live region, but no real screen reader has been tried.
 - room.tests checks at those sizes that the request, the set list, the board and the cards' names are in view together, and that none covers another, with an eased request too. Screen readers get a count in its entry's name, and the warning in a live region. On a phone under 800 px high, the choir goes below the Record button to make room.
 - Other tests measure the pitch of every voice, and the notes in a saved song.
@@ -112,7 +115,7 @@ It's all in site/src.
 |-|-|
 | Rules, with no vars or views | music, patterns, judge, hand, reach, dealer, set_list, game, song, cues |
 | Sound | voice, hall, speaker, conductor, wav, keepsake |
-| State and input | session, deals, dragging, keys, notice |
+| State and input | session, backup, deals, dragging, keys, notice |
 | Views | app, welcome, playing, finale, board, threads, cards, request_card, entries, diagram, choir, singers, favors, help |
 
-It uses Stet's look, icons, dialogs, shortcuts, gestures and data table. It leaves out toasts, which float over the page and stack up, since a small phone has no corner that's free. It leaves out extra/sortable, which reorders lists, since a card here lands on a fixed beat and replaces the one that's there. It leaves out tabs for the set list, since one tab is always selected, and choosing an entry again has to end the look. It also leaves out the shortcuts' help sheet, which would take sixteen rows to say what two sentences do, and tooltips, since the terms of a redraw, an erasure or an easing should show on a phone too.
+It uses Stet's look, icons, dialogs, shortcuts, gestures and data table. It leaves out toasts, which float over the page and stack up, since a small phone has no corner that's free. It leaves out extra/sortable, which reorders lists, since a card here lands on a fixed beat and replaces the one that's there. It leaves out tabs for the set list, since one tab is always selected, and choosing an entry again has to end the look. It also leaves out the shortcuts' help sheet, which would take sixteen rows to say what two sentences do, and tooltips, since the terms of a redraw, an erasure or an easing should show on a phone too. The game isn't in storage's `:unsent` area, which also outlasts a crash, since a page can't tell when that has been put back, and a link has to wait for it.

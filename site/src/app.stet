@@ -42,7 +42,14 @@ claim never uses session.note_saved_song except [keepsake.save_song]
 claim before session.note_saved_song(_) { Files.download called }
 
 view Page() {
-  task follow_link { await deals.accept_challenge() }
+  task follow_link {
+    run while not session.is_loading
+
+    await deals.accept_challenge()
+  }
+
+  // Nothing is shown or played until what a crash took has been put back.
+  if session.is_loading { return }
 
   <div class="dark chapel" on.keydown={keys.press(event)}>
     if session.current is some(game) {
@@ -52,7 +59,7 @@ view Page() {
         <Tools/>
       </header>
     }
-    <Notice has_save_failed={session.has_save_failed}/>
+    <Notice has_save_failed={session.has_save_failed} is_at_risk={session.is_at_risk}/>
     if session.current is some(game) {
       if game.round is some(round) {
         <Playing game={game} round={round}/>

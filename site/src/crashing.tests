@@ -123,3 +123,79 @@ test "a crash loses neither tab's moves, and nor does a second crash" {
     expect state_of(reopened) == left
   }
 }
+
+// What the last version without a backup saved in deal 16, before its third record and at its end.
+const listed = `"listed":["rising","thirds","leaps","cascades","unison","ladders"]`
+
+const two_layers = `{"singer":0,"notes":[{"beat":6,"pitch":4},{"beat":0,"pitch":0},{"beat":2,"pitch":2},{"beat":1,"pitch":1}]},`
+  + `{"singer":1,"notes":[{"beat":5,"pitch":1},{"beat":2,"pitch":4},{"beat":1,"pitch":3},{"beat":3,"pitch":3}]}`
+
+const six_layers = two_layers
+  + `,{"singer":2,"notes":[{"beat":2,"pitch":0},{"beat":6,"pitch":2},{"beat":4,"pitch":3},{"beat":7,"pitch":1}]},`
+  + `{"singer":3,"notes":[{"beat":0,"pitch":2},{"beat":5,"pitch":3},{"beat":7,"pitch":3},{"beat":3,"pitch":1}]},`
+  + `{"singer":4,"notes":[{"beat":4,"pitch":0},{"beat":0,"pitch":4},{"beat":2,"pitch":4},{"beat":1,"pitch":5}]},`
+  + `{"singer":5,"notes":[{"beat":0,"pitch":2},{"beat":5,"pitch":3},{"beat":2,"pitch":0},{"beat":6,"pitch":0}]}`
+
+const two_tallies = `{"request":{"pattern":"rising","goal":2},"combinations":2,"clashes":0},`
+  + `{"request":{"pattern":"thirds","goal":2},"combinations":2,"clashes":0}`
+
+const older_third_round =
+  "\{\"game\":\{\"deal\":16,\"layers\":[{two_layers}],\"tallies\":[{two_tallies}],"
+    + `"round":{"singer":2,"request":{"pattern":"leaps","goal":5},"hand":{"cards":[{"pitch":0,"beat":2},`
+    + `{"pitch":2,"beat":6},{"pitch":3,"beat":4},{"pitch":1,"beat":7},{"pitch":2}],`
+    + `"stock":[1,1,4,2,0,4,5,3,4,3,5,0,5]},"favor":"unused"},`
+    + listed
+    + `},"best_score":0,"saved_song":[]}`
+
+fn older_finale(saved_song: Str) -> Text {
+  "\{\"game\":\{\"deal\":16,\"layers\":[{six_layers}],\"tallies\":[{two_tallies},"
+    + `{"request":{"pattern":"leaps","goal":5},"combinations":4,"clashes":0},`
+    + `{"request":{"pattern":"cascades","goal":3},"combinations":6,"clashes":0},`
+    + `{"request":{"pattern":"arches","goal":10},"combinations":12,"clashes":0},`
+    + `{"request":{"pattern":"ladders","goal":9},"combinations":9,"clashes":0}],`
+    + listed
+    + `},"best_score":810,"saved_song":[`
+    + saved_song
+    + "]}"
+}
+
+// That version may have been left open in a tab, and played on after this one had made a backup.
+fn open_older(save: Str, has_backup: Bool) -> BrowserTab {
+  if has_backup { open_tab("/?deal=5").close() }
+  tab = open_blank_tab()
+  tab.store(:local, "choir", save)
+  tab.visit("/")
+  tab
+}
+
+test "an older version's song opens with its best score, and is asked about unless it was saved" {
+  is_saved = each(false, true)
+  tab = open_older(older_finale(if is_saved { six_layers } else { "" }), each(false, true))
+  expect text_of(tab, "#final-score, #best") == "810 | Your best is 810."
+  tab.click("Play again")
+  expect tab.count(css("dialog", showing: "Anthem for Six Wistful Hands"))
+    == if is_saved { 0 } else { 1 }
+  expect tab.count(css("#round")) == if is_saved { 1 } else { 0 }
+}
+
+test "an older version's round opens with its cards placed" {
+  tab = open_older(older_third_round, each(false, true))
+  expect text_of(tab, "#round, #progress") == "Round 3 of 6 | 4 sung, 5 asked for"
+  expect text_of(tab, ".note-card.placed small") == "on beat 3 | on beat 7 | on beat 5 | on beat 8"
+}
+
+test "a backup that there's no room to put back is kept until there is" {
+  tab = open_tab("/?deal=16")
+  before = texts_in(tab)
+  play_rounds(tab, deal_16)
+  left = state_of(tab)
+  reopened = crash(tab, before)
+  reopened.set_storage_full(true)
+  reopened.visit("/")
+  expect text_of(reopened, "#round, .notice p")
+    == "Round 1 of 6 | This device may not keep your latest moves."
+  reopened.set_storage_full(false)
+  place_by_keys(reopened, "A1")
+  reopened.reload()
+  expect state_of(reopened) == left and reopened.count(css(".notice p")) == 0
+}

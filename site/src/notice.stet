@@ -21,10 +21,12 @@ pub fn clear() { @latest = none }
 
 // This has to outlast the screens, since a screen reader may not read a region that's just
 // appeared.
-pub view Notice(has_save_failed: Bool) {
+pub view Notice(has_save_failed: Bool, is_at_risk: Bool) {
   <div class="notice" role="status" aria-atomic="false">
     if has_save_failed {
       <p class="tone-error">"Your changes couldn't be saved on this device."</p>
+    } else if is_at_risk {
+      <p class="tone-error">"This device may not keep your latest moves."</p>
     }
     if @latest is some(message) {
       <p key={message.number} class="tone-{message.tone.name}">{message.text}</p>

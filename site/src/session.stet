@@ -1,6 +1,7 @@
-// The game that's being played. It's kept in the browser, so it survives a reload.
+// The game that's being played. It's kept in the browser, so it survives a reload or a crash.
 import json { Json }
 import storage
+import ./backup
 import ./conductor
 import ./game { Deal, Game, Move }
 import ./hand { Card }
@@ -42,13 +43,49 @@ fn read_saved(text: Str) -> Saved? {
   json.try_decode<BestScore>(text).map(it => Saved { best_score: it.best_score })
 }
 
+const saved_key = "choir"
+
 live saved = storage.slot(
-  "choir",
+  saved_key,
   Saved {},
   from_text: read_saved,
   shows_notice: false,
   on.outside_change: forget_last_move(),
 )
+
+// Until the backup has been checked, what's saved may be a game that a crash went back to.
+type Backup = unchecked | checked | out_of_reach
+
+var backup_state = Backup.unchecked
+var has_backup_failed = false
+
+pub live is_loading = @backup_state == :unchecked
+pub live is_at_risk = @backup_state == :out_of_reach or @has_backup_failed
+
+task check_backup {
+  run while @is_loading
+
+  is_checked = await backup.recover(saved_key)
+
+  // The slot would hear of it by itself, but only after a link had been followed.
+  @saved.read_again()
+  @backup_state = if is_checked { :checked } else { :out_of_reach }
+}
+
+// A browser that never answers mustn't keep the page blank.
+task give_up_on_backup {
+  run while @is_loading
+
+  await sleep(10s)
+  @backup_state = :out_of_reach
+}
+
+task renew_backup {
+  run while @backup_state == :checked
+  restart on @saved.value
+
+  @has_backup_failed = not await backup.renew(saved_key)
+}
 
 pub live current = @saved.value.game
 pub live round = @current?.round

@@ -7,6 +7,23 @@ from chromium import Browser
 # The keys of a whole game of deal 16, where "R" records.
 GAME = "a7s1d3f2R a6d3f2g4R a3s7d5f8R a1s6d8g4R a5d1f3g2R a1s6f3g7R".replace(" ", "")
 SONG = "Anthem for Six Wistful Hands"
+AT_RISK = "This device may not keep your latest moves."
+
+# The browser's files, which are in IndexedDB, open only once `areFilesHeld` has been cleared.
+HELD_FILES = """
+window.areFilesHeld = true;
+const { open } = IDBFactory.prototype;
+IDBFactory.prototype.open = function (...args) {
+  const request = open.apply(this, args);
+  request.addEventListener("success", event => {
+    if (!areFilesHeld) return;
+    event.stopImmediatePropagation();
+    setTimeout(() => request.dispatchEvent(new Event("success")), 50);
+  });
+  return request;
+};
+"""
+REFUSED_FILES = "IDBFactory.prototype.open = () => { throw new DOMException('', 'SecurityError') };"
 
 
 class Player(Browser):
@@ -27,10 +44,10 @@ class Player(Browser):
 
 
 @contextlib.contextmanager
-def open_until_killed(profile, address):
+def open_until_killed(profile, address, script=""):
     player = Player(profile)
     try:
-        player.visit(address)
+        player.visit(address, script)
         yield player
     finally:
         player.kill()
@@ -47,8 +64,23 @@ with tempfile.TemporaryDirectory(ignore_cleanup_errors=True) as folder:
         time.sleep(5)
     shutil.copytree(profile, twin, symlinks=True)
 
-    # A link asks about the song, and not about the round that the crash went back to.
-    with open_until_killed(twin, "/?deal=60") as player:
+    # If the backup is refused or never comes, the page opens and says so, and leaves it alone.
+    for script in [REFUSED_FILES, HELD_FILES]:
+        with open_until_killed(twin, "/", script) as player:
+            assert player.text_of(".notice p") == AT_RISK
+            player.text_of("main")
+            player.run("areFilesHeld = false")
+            time.sleep(0.5)
+
+    # If it's only slow, no key or link gets at the round that the crash went back to.
+    with open_until_killed(twin, "/?deal=60", HELD_FILES) as player:
+        player.wait_for("window.areFilesHeld && document.readyState == 'complete'")
+        saved = player.run("localStorage.choir")
+        for key in "a1s2d3f4R":
+            player.press(key)
+        assert player.run("localStorage.choir") == saved
+        assert player.run("document.querySelectorAll('button').length") == 0
+        player.run("areFilesHeld = false")
         question = player.text_of("dialog")
         assert "Play the cards in this link?" in question and SONG in question, question
         assert player.text_of("dialog button:not(.danger)") == "Keep my song"
