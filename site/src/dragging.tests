@@ -1,5 +1,5 @@
-import test_tabs { css }
-import ./scenes { Listener, beat, card, open_third_round, place }
+import test_tabs { BrowserTab, css, open_blank_tab }
+import ./scenes { Listener, beat, card, open_third_round, place, place_by_keys, text_of }
 import ./speaker { Speaker }
 
 with test_tabs, Speaker = Listener {}
@@ -48,4 +48,72 @@ test "a drag that's called off puts its note back, even if the note was picked u
   }
 
   expect tab.name_of(card(3)) == "Card 3: mi, on beat 3" and tab.count(css(".carried")) == 0
+}
+
+type Means = mouse | finger
+
+// Deal 16's first hand is so, do, mi, re, mi.
+fn open_deal_16(means: Means, phone: (Int, Int) = (360, 640)) -> BrowserTab {
+  tab = open_blank_tab()
+  if means == :finger {
+    tab.add_touch_screen()
+    tab.resize(phone.0, phone.1)
+  }
+
+  tab.set_reduced_motion(true)
+  tab.visit("/?deal=16")
+  tab
+}
+
+// A point is in pixels from the window's top left corner.
+type Point = (F64, F64)
+
+fn middle_of(tab: BrowserTab, target: Str) -> Point {
+  box = tab.bounding_box(target)
+  (box.x + box.width / 2.0, box.y + box.height / 2.0)
+}
+
+// Presses at a point, moves to each offset from it in turn, and lets go.
+fn stroke(tab: BrowserTab, means: Means, start: Point, offsets: [Point]) {
+  for step, offset in [(0.0, 0.0)] + offsets.list() {
+    page = tab.bounding_box(css("body"))
+    (x, y) = (start.0 + offset.0 - page.x, start.1 + offset.1 - page.y)
+    match means {
+      :mouse => tab.point_at(css("body"), x, y)
+      :finger if step == 0 => tab.finger_down(css("body"), x, y)
+      :finger => tab.finger_move(css("body"), x, y)
+    }
+
+    if means == :mouse and step == 0 { tab.pointer_down() }
+  }
+
+  if means == :mouse { tab.pointer_up() } else { tab.finger_up() }
+}
+
+// Each card's beat, with a star for the one that's picked.
+fn cards_in(tab: BrowserTab) -> Text {
+  List
+    .filled_by(5, at => {
+      name = tab.name_of(card(at + 1))
+      place = if name.ends_with("in hand") { "-" } else { name[name.size - 1..] }
+      "{place}{if tab.attribute(card(at + 1), "aria-pressed") == "true" { "*" } else { "" }}"
+    })
+    .join(" ")
+}
+
+test "a click that slips picks a card, picks up a note and replaces one" {
+  set_time_limit(120s)
+  (means, slip) = each((Means.mouse, 5.0), (Means.finger, 11.0))
+  tab = open_deal_16(means)
+  stroke(tab, means, middle_of(tab, card(2)), [(slip, 0.0)])
+  expect cards_in(tab) == "- -* - - -"
+  tab.press("4")
+  stroke(tab, means, middle_of(tab, card(2)), [(slip, 0.0)])
+  expect cards_in(tab) == "- -* - - -"
+  tab.press("escape")
+  expect cards_in(tab) == "- 4 - - -"
+  place_by_keys(tab, "A6")
+  tab.press("d")
+  stroke(tab, means, middle_of(tab, css(".beat-6 .bead")), [(slip, 0.0)])
+  expect cards_in(tab) == "- 4 6 - -"
 }
