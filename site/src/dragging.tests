@@ -1,4 +1,4 @@
-import test_tabs { BrowserTab, css, open_blank_tab }
+import test_tabs { BrowserTab, css, open_blank_tab, open_tab }
 import ./scenes { Listener, beat, card, open_third_round, place, place_by_keys, text_of }
 import ./speaker { Speaker }
 
@@ -116,4 +116,48 @@ test "a click that slips picks a card, picks up a note and replaces one" {
   tab.press("d")
   stroke(tab, means, middle_of(tab, css(".beat-6 .bead")), [(slip, 0.0)])
   expect cards_in(tab) == "- 4 6 - -"
+}
+
+// Most are at the left or right edge, so that a slip can leave the element.
+fn random_point_in(tab: BrowserTab, target: Str) -> Point {
+  box = tab.bounding_box(target)
+  across = [3.0, box.width / 2.0, box.width - 3.0][Random.below(3)]
+  down = 12.0 + (box.height - 24.0) * F64(Random.below(11)) / 10.0
+  ((box.x + across).round(), (box.y + down).round())
+}
+
+fn random_slip() -> Point {
+  (x, y) = [(12.0, 0.0), (0.0, 12.0), (8.0, 8.0), (11.0, 4.0), (2.0, 1.0)][Random.below(5)]
+  (if Random.below(2) == 0 { x } else { -x }, if Random.below(2) == 0 { y } else { -y })
+}
+
+test "any press that stays within 12 px does just what the key does for where it began" {
+  set_time_limit(240s)
+  means = each(Means.all)
+  (tab, twin) = (open_deal_16(means), open_tab("/?deal=16", browser: "keyboard"))
+  for _ in 0..50 {
+    (at, number) = (Random.below(5), 1 + Random.below(8))
+    (target, key) = if Random.below(2) == 0 {
+      (card(at + 1), "{"asdfg"[at..at + 1]}")
+    } else {
+      (beat(number), "{number}")
+    }
+
+    slips = List.filled_by(Random.below(3), _ => random_slip())
+    stroke(tab, means, random_point_in(tab, target), slips)
+    twin.press(key)
+    expect cards_in(tab) == cards_in(twin)
+    if Random.below(5) == 0 {
+      for it in [tab, twin] { it.press("escape") }
+      expect cards_in(tab) == cards_in(twin)
+    }
+  }
+}
+
+test "a press that goes 13 px is a drag, even if it comes back" {
+  means = each(Means.all)
+  tab = open_deal_16(means)
+  place_by_keys(tab, "S4")
+  stroke(tab, means, middle_of(tab, card(2)), [(13.0, 0.0), (0.0, 0.0)])
+  expect cards_in(tab) == "- - - - -"
 }
