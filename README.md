@@ -11,7 +11,7 @@ It's written in Stet, whose pages are experimental, and it has only been tried i
 
 ## How to play
 
-- **Place four of your five cards.** A card sets the note, and you choose its beat by clicking or dragging, or with the keys A S D F G and 1 to 8. Escape puts a picked card back where it was. To take a note back, choose its card twice or drag it off the board. Record the four, and their singer repeats them from then on.
+- **Place four of your five cards.** A card sets the note, and you choose its beat by clicking or dragging, or with the keys A S D F G and 1 to 8. A press that moves no more than 12 px is a click on where it began. Escape puts a picked card back where it was. To take a note back, choose its card twice or drag it off the board. Record the four, and their singer repeats them from then on.
 - **Meet the request,** such as rising pairs or three in unison. Each combination scores, whoever sings it, and enough of them earn 50 more. Beat 8 leads back to beat 1.
 - **Mind the clashes.** Two notes a step apart on one beat can't be in any combination, and cost 10 in each round that they're heard. A round never scores below 0.
 - **Sing for later rounds.** The set list has a pattern for each round: 10-point ones in the first three, and dearer ones after. A later entry counts the combinations that are sung now, with your placed cards. Choose it to see its description and price, and its combinations on the board, until you choose it again, record or reload. Only the open request earns points.
@@ -39,6 +39,7 @@ A pattern is *in reach* if some four cards of the deck could meet an allowed goa
 - **A note that's due within 80 ms of an erasure may finish,** and isn't scored.
 - **A player can cheat by editing their own save.** It isn't checked that its cards came from its deal, that its past points were earned, or that it owns up to an easing.
 - **A crash can undo the last five seconds of play.** An older move outlasts it, since the game is copied to the browser's files after each change, and the page shows nothing until it has checked that copy. If the browser refuses the copy, or takes ten seconds to open it, the page says "This device may not keep your latest moves." If there had been a crash too, what you play meanwhile gives way to the copy once it can be read.
+- **A phone may start to scroll before a finger has gone 12 px.** A slip up or down on the board is then a scroll, and not a click.
 - **A song counts as saved once the browser has been given its file.** The page can't tell if you then cancel the download.
 
 ## The rules that it keeps
@@ -103,6 +104,7 @@ The rest is only tested, including dragging, Escape and the sound.
 - playthrough.tests plays six whole games on the page, with redraws, erasures, pauses and reloads. It compares every beat with a model, and each round's board and points with what was just heard.
 - site/test/loudspeaker.py opens the built site in Chromium, and checks the singer and pitch of each note that reaches Web Audio, even if that's slow to start. It also checks their timing on a slow device, and that the sound starts whether you begin with a finger, the mouse or a key.
 - crashing.tests plays random moves, takes the browser's text storage back to a random moment, and checks that the game reopens as it was left. site/test/crash.py kills Chromium five seconds after a move, and reopens it with files that are slow or refused too. No power cut has been tried.
+- dragging.tests checks that random presses within 12 px, by mouse and by finger, do just what the keys do. Its touch screen is emulated.
 - notice.tests checks at three screen sizes that a message is in view and covers nothing. It checks that a result is in a live region, but no real screen reader has been tried.
 - room.tests checks at those sizes that the request, the set list, the board and the cards' names are in view together, and that none covers another, with an eased request too. Screen readers get a count in its entry's name, and the warning in a live region. On a phone under 800 px high, the choir goes below the Record button to make room.
 - Other tests measure the pitch of every voice, and the notes in a saved song.
@@ -118,4 +120,4 @@ It's all in site/src.
 | State and input | session, backup, deals, dragging, keys, notice |
 | Views | app, welcome, playing, finale, board, threads, cards, request_card, entries, diagram, choir, singers, favors, help |
 
-It uses Stet's look, icons, dialogs, shortcuts, gestures and data table. It leaves out toasts, which float over the page and stack up, since a small phone has no corner that's free. It leaves out extra/sortable, which reorders lists, since a card here lands on a fixed beat and replaces the one that's there. It leaves out tabs for the set list, since one tab is always selected, and choosing an entry again has to end the look. It also leaves out the shortcuts' help sheet, which would take sixteen rows to say what two sentences do, and tooltips, since the terms of a redraw, an erasure or an easing should show on a phone too. The game isn't in storage's `:unsent` area, which also outlasts a crash, since a page can't tell when that has been put back, and a link has to wait for it.
+It uses Stet's look, icons, dialogs, shortcuts and data table. It leaves out extra/gestures, which has its own limit for how far a click may slip. It leaves out toasts, which float over the page and stack up, since a small phone has no corner that's free. It leaves out extra/sortable, which reorders lists, since a card here lands on a fixed beat and replaces the one that's there. It leaves out tabs for the set list, since one tab is always selected, and choosing an entry again has to end the look. It also leaves out the shortcuts' help sheet, which would take sixteen rows to say what two sentences do, and tooltips, since the terms of a redraw, an erasure or an easing should show on a phone too. The game isn't in storage's `:unsent` area, which also outlasts a crash, since a page can't tell when that has been put back, and a link has to wait for it.

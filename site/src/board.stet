@@ -32,7 +32,7 @@ pub view Board(
           on.click={if dragging.is_plain_click(event) { on.choose(beat) }}
           on.pointerdown={on.grab((beat, event))}
           on.pointermove={dragging.move(event)}
-          on.pointerup={dragging.drop(event)}
+          on.pointerup={if dragging.release(event) { on.choose(beat) }}
           on.pointercancel={dragging.cancel(event)}
         >
           for pitch in reverse 0..pitch_count {

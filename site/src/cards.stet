@@ -31,7 +31,7 @@ view NoteCard(card: Card, position: Int) {
     on.click={if dragging.is_plain_click(event) { session.pick(position) }}
     on.pointerdown={dragging.press(event, position)}
     on.pointermove={dragging.move(event)}
-    on.pointerup={dragging.drop(event)}
+    on.pointerup={if dragging.release(event) { session.pick(position) }}
     on.pointercancel={dragging.cancel(event)}
   >
     <svg viewBox="0 0 60 66" aria-hidden="true">

@@ -1,49 +1,60 @@
 // Carries a card from the hand to a beat, or from one beat to another.
 import page
-import extra/gestures
 import ./conductor
 import ./music { Beat, beat_count, syllable }
 import ./session
 
-// `at` is none until the press has become a drag.
-data Grip { pointer: Int, card: Int, at: (F64, F64)? = none }
+// A press that stays within this many pixels of where it began is a click.
+const slack = 12.0
 
-var pointers = gestures.Pointers.new()
+// A phone may send no click for a finger that goes further than this, or stays down longer.
+const sure_tap_pixels = 6.0
+const sure_tap_ms = 300.0
+
+// `card` is the card that was under the pointer, if there was one. `reach` is the furthest that the
+// press has gone, and `at` is none until it has become a drag.
+data Grip { start: PointerEvent, card: Int?, reach: F64 = 0.0, at: (F64, F64)? = none }
+
 var grip: Grip? = none
-var has_dragged = false
 
-// `card` is the card under the pointer, if there is one.
+// Whether the latest press has had its effect, so that the browser's click for it mustn't have one.
+var is_spent = false
+
 pub fn press(event: PointerEvent, card: Int?) {
-  is_second_finger = @grip is some(held) and held.pointer != event.id and @carried is not none
+  is_second_finger = @grip is some(held) and held.start.id != event.id and @carried is not none
   if event.button != 0 or is_second_finger { return }
-  @has_dragged = false
-  @grip = card.map(it => Grip { pointer: event.id, card: it })
-  @pointers = gestures.Pointers.new()
-  @pointers.press(event)
+  @is_spent = false
+  @grip = Grip { start: event, card }
 }
 
 pub fn move(event: PointerEvent) {
   held = grip_of(event) else return
-  if @pointers.move(event) is none { return }
-  if not @has_dragged and session.picked != held.card { session.pick(held.card, is_dragged: true) }
-  @has_dragged = true
-  @grip = Grip { ..held, at: (event.client_x, event.client_y) }
+  (across, down) = (event.client_x - held.start.client_x, event.client_y - held.start.client_y)
+  reach = max(held.reach, (across * across + down * down).sqrt())
+  @grip = Grip { ..held, reach }
+  if reach <= slack { return }
+  card = held.card else return
+  if held.at is none and session.picked != card { session.pick(card, is_dragged: true) }
+  @is_spent = true
+  @grip = Grip { ..held, reach, at: (event.client_x, event.client_y) }
 }
 
-// A card that's dropped off the board goes back to the hand.
-pub fn drop(event: PointerEvent) {
-  if grip_of(event) is none { return }
-  if @carried is some(held) {
-    if beat_under(event) is some(beat) {
-      session.place(held.card, beat)
-    } else {
-      session.put_down()
-    }
-
+// A card that's dropped off the board goes back to the hand. Returns true for a tap that the
+// browser may not count as one. The others are left to `on.click`, which ignores the second half of
+// a double tap on a control that has gone.
+pub fn release(event: PointerEvent) -> Bool {
+  held = grip_of(event) else return false
+  if @carried?.card is some(card) {
+    if beat_under(event) is some(beat) { session.place(card, beat) } else { session.put_down() }
     conductor.wake()
   }
 
   @grip = none
+  is_sure =
+    held.reach <= sure_tap_pixels and event.time_stamp - held.start.time_stamp <= sure_tap_ms
+  is_tap = (event.touch or event.pen) and held.reach <= slack and not is_sure
+  if is_tap { @is_spent = true }
+  is_tap
 }
 
 // A drag that's interrupted leaves the card where it was.
@@ -53,18 +64,21 @@ pub fn cancel(event: PointerEvent) {
   @grip = none
 }
 
-// A browser sends a click at the end of a drag too. One from the keyboard has no `click_count`.
-pub fn is_plain_click(event: PointerEvent) -> Bool { event.click_count == 0 or not @has_dragged }
+// A browser sends a click after a drag or a tap too. One from the keyboard has no `click_count`.
+pub fn is_plain_click(event: PointerEvent) -> Bool { event.click_count == 0 or not @is_spent }
 
 // A drag is over if its card has been put down in some other way.
-live carried = if @grip is some(held) and held.at is not none and session.picked == held.card {
+live carried = if @grip is some(held)
+    and held.at is not none
+    and held.card is some(card)
+    and session.picked == card {
   @grip
 } else {
   none
 }
 
 fn grip_of(event: PointerEvent) -> Grip? {
-  if @grip?.pointer == event.id { @grip } else { none }
+  if @grip?.start.id == event.id { @grip } else { none }
 }
 
 fn beat_under(event: PointerEvent) -> Beat? {

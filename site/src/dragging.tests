@@ -1,4 +1,4 @@
-import test_tabs { BrowserTab, css, open_blank_tab, open_tab }
+import test_tabs { BrowserTab, css, open_blank_tab, open_tab, wait }
 import ./scenes { Listener, beat, card, open_third_round, place, place_by_keys, text_of }
 import ./speaker { Speaker }
 
@@ -160,4 +160,17 @@ test "a press that goes 13 px is a drag, even if it comes back" {
   place_by_keys(tab, "S4")
   stroke(tab, means, middle_of(tab, card(2)), [(13.0, 0.0), (0.0, 0.0)])
   expect cards_in(tab) == "- - - - -"
+}
+
+test "a double tap on a dialog's button doesn't go on to the beat under it" {
+  tab = open_deal_16(:finger)
+  tab.press("s")
+  tab.tap("New game")
+  button = middle_of(tab, "Keep my choir")
+  tab.tap("Keep my choir")
+  stroke(tab, :finger, button, [])
+  expect cards_in(tab) == "- -* - - -"
+  wait(1s)
+  stroke(tab, :finger, button, [])
+  expect cards_in(tab) == "- 3 - - -"
 }
