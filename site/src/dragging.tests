@@ -174,3 +174,20 @@ test "a double tap on a dialog's button doesn't go on to the beat under it" {
   stroke(tab, :finger, button, [])
   expect cards_in(tab) == "- 3 - - -"
 }
+
+// The place for a note on a beat, where 1 is do and 6 is la. 0 is the beat's number, below them.
+fn place_for(number: Int, row: Int) -> Text { css(".beat-{number} > :nth-child({7 - row})") }
+
+fn scrolled(tab: BrowserTab) -> F64 { -tab.bounding_box(css("body")).y }
+
+test "a swipe up from an empty place in a note's column scrolls, and the picked card stays picked" {
+  set_time_limit(120s)
+  tab = open_deal_16(:finger)
+  place_by_keys(tab, "S4 A6")
+  (target, picked) = each((beat(4), "6 -* - - -"), (card(3), "6 4 -* - -"))
+  tab.tap(target)
+  stroke(tab, :finger, middle_of(tab, place_for(6, 2)), [(0.0, -150.0)])
+  expect scrolled(tab) > 0.0 and cards_in(tab) == picked
+  tab.press("escape")
+  expect cards_in(tab) == "6 4 - - -"
+}
