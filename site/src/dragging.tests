@@ -1,5 +1,7 @@
 import test_tabs { BrowserTab, css, open_blank_tab, open_tab, wait }
-import ./scenes { Listener, beat, card, open_third_round, place, place_by_keys, text_of }
+import ./scenes {
+  Listener, beat, card, open_third_round, place, place_by_keys, play_rounds, text_of,
+}
 import ./speaker { Speaker }
 
 with test_tabs, Speaker = Listener {}
@@ -190,4 +192,55 @@ test "a swipe up from an empty place in a note's column scrolls, and the picked 
   expect scrolled(tab) > 0.0 and cards_in(tab) == picked
   tab.press("escape")
   expect cards_in(tab) == "6 4 - - -"
+}
+
+// The whole game as it's saved, and which card is picked.
+fn state_of(tab: BrowserTab) -> (Text?, Text) { (tab.stored(:local, "choir"), cards_in(tab)) }
+
+// In round 2, Alba has do, re, mi and so on beats 1, 2, 3 and 7. Bruno's are on beats 2, 3 and 6.
+fn open_second_round() -> BrowserTab {
+  tab = open_deal_16(:finger)
+  play_rounds(tab, ["A7 S1 D3 F2"])
+  place_by_keys(tab, "A6 D3 F2")
+  tab
+}
+
+test "a swipe up or down from anywhere but a placed note scrolls, and does nothing else" {
+  set_time_limit(240s)
+  tab = open_second_round()
+  placed = state_of(tab)
+  for _ in 0..24 {
+    // Bruno has placed no do, mi or la.
+    target = place_for([1, 2, 3, 6][Random.below(4)], [0, 1, 3, 6][Random.below(4)])
+    tab.scroll_by(css(".board"), 0.0, 60.0 - scrolled(tab))
+    if Random.below(4) > 0 { tab.press(["a", "s", "d", "f", "g"][Random.below(5)]) }
+    (before, sounds) = (state_of(tab), Speaker.sing.calls.size)
+    down = [-150.0, -40.0, 40.0][Random.below(3)]
+    across = down * F64(Random.below(5) - 2) / 3.0
+    stroke(tab, :finger, middle_of(tab, target), [(across, down)])
+    expect (scrolled(tab) - 60.0) * down < 0.0
+    expect state_of(tab) == before and Speaker.sing.calls.size == sounds
+    tab.press("escape")
+    expect state_of(tab) == placed
+  }
+}
+
+test "a touch that the browser takes over at any point leaves every card as it was" {
+  set_time_limit(240s)
+  tab = open_second_round()
+  placed = state_of(tab)
+  for key in ["escape", "s", "a"] {
+    for target in [card(3), card(5), place_for(3, 5), place_for(3, 1), place_for(7, 5)] {
+      for across in [5.0, 60.0] {
+        tab.press(key)
+        before = state_of(tab)
+        tab.finger_down(target, 15.0, 12.0)
+        tab.finger_move(target, 15.0 - across, 12.0)
+        tab.cancel_touch()
+        expect state_of(tab) == before
+        tab.press("escape")
+        expect state_of(tab) == placed
+      }
+    }
+  }
 }
