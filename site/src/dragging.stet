@@ -13,18 +13,29 @@ const sure_tap_ms = 300.0
 
 // `card` is the card that was under the pointer, if there was one. `reach` is the furthest that the
 // press has gone, and `at` is none until it has become a drag.
-data Grip { start: PointerEvent, card: Int?, reach: F64 = 0.0, at: (F64, F64)? = none }
+data Grip {
+  start: PointerEvent,
+  card: Int?,
+  may_scroll: Bool,
+  reach: F64 = 0.0,
+  at: (F64, F64)? = none,
+}
 
 var grip: Grip? = none
 
 // Whether the latest press has had its effect, so that the browser's click for it mustn't have one.
 var is_spent = false
 
-pub fn press(event: PointerEvent, card: Int?) {
+// On the board, a finger that goes up or down scrolls the page.
+pub fn press_beat(event: PointerEvent, card: Int?) {
+  press(event, card, may_scroll: is_finger(event))
+}
+
+pub fn press(event: PointerEvent, card: Int?, may_scroll: Bool = false) {
   is_second_finger = @grip is some(held) and held.start.id != event.id and @carried is not none
   if event.button != 0 or is_second_finger { return }
   @is_spent = false
-  @grip = Grip { start: event, card }
+  @grip = Grip { start: event, card, may_scroll }
 }
 
 pub fn move(event: PointerEvent) {
@@ -34,7 +45,12 @@ pub fn move(event: PointerEvent) {
   @grip = Grip { ..held, reach }
   if reach <= slack { return }
   card = held.card else return
-  if held.at is none and session.picked != card { session.pick(card, is_dragged: true) }
+  if held.at is none {
+    // The page hears the start of a scroll too, before the browser takes it over.
+    if held.may_scroll and down.abs() >= across.abs() { return }
+    if session.picked != card { session.pick(card, is_dragged: true) }
+  }
+
   @is_spent = true
   @grip = Grip { ..held, reach, at: (event.client_x, event.client_y) }
 }
@@ -52,15 +68,15 @@ pub fn release(event: PointerEvent) -> Bool {
   @grip = none
   is_sure =
     held.reach <= sure_tap_pixels and event.time_stamp - held.start.time_stamp <= sure_tap_ms
-  is_tap = (event.touch or event.pen) and held.reach <= slack and not is_sure
+  is_tap = is_finger(event) and held.reach <= slack and not is_sure
   if is_tap { @is_spent = true }
   is_tap
 }
 
-// A drag that's interrupted leaves the card where it was.
+// A drag that's interrupted leaves every card as it was.
 pub fn cancel(event: PointerEvent) {
   if grip_of(event) is none { return }
-  if @carried is not none { session.put_back() }
+  if @carried is not none { session.call_off_drag() }
   @grip = none
 }
 
@@ -76,6 +92,9 @@ live carried = if @grip is some(held)
 } else {
   none
 }
+
+// A pen taps and scrolls as a finger does.
+fn is_finger(event: PointerEvent) -> Bool { event.touch or event.pen }
 
 fn grip_of(event: PointerEvent) -> Grip? {
   if @grip?.start.id == event.id { @grip } else { none }

@@ -215,7 +215,7 @@ test "a swipe up or down from anywhere but a placed note scrolls, and does nothi
     tab.scroll_by(css(".board"), 0.0, 60.0 - scrolled(tab))
     if Random.below(4) > 0 { tab.press(["a", "s", "d", "f", "g"][Random.below(5)]) }
     (before, sounds) = (state_of(tab), Speaker.sing.calls.size)
-    down = [-150.0, -40.0, 40.0][Random.below(3)]
+    down = [-60.0, -30.0, 40.0][Random.below(3)]
     across = down * F64(Random.below(5) - 2) / 3.0
     stroke(tab, :finger, middle_of(tab, target), [(across, down)])
     expect (scrolled(tab) - 60.0) * down < 0.0

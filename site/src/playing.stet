@@ -43,7 +43,7 @@ pub view Playing(game: Game, round: Round) {
         drafter={round.singer}
         picked={session.picked_pitch}
         on.choose={session.choose_beat(value)}
-        on.grab={dragging.press(value.1, round.hand.card_on(value.0))}
+        on.grab={dragging.press_beat(value.1, round.hand.card_on(value.0))}
       />
       <Cards round={round}/>
       <dragging.CarriedCard/>

@@ -99,6 +99,9 @@ data Pick { card: Int, home: Beat? }
 
 var held: Pick? = none
 
+// What was picked until a drag took up `held` in its place.
+var held_before_drag: Pick? = none
+
 pub live picked = @held?.card
 
 pub live picked_pitch = if @picked is some(card) {
@@ -141,6 +144,7 @@ pub fn pick(card: Int, is_dragged: Bool = false) {
   Card { pitch, beat: home } = open.hand.cards.get(card) else return
   if not is_dragged { conductor.wake() }
   conductor.audition(Voice { singer: open.singer, pitch })
+  @held_before_drag = if is_dragged { @held } else { none }
   play(:lift(card))
   @held = Pick { card, home }
 }
@@ -151,6 +155,12 @@ pub fn put_down() { @held = none }
 // The picked card goes back to where it was.
 pub fn put_back() {
   if @held is some(it) and it.home is some(beat) { place(it.card, beat) } else { put_down() }
+}
+
+// The dragged card goes back to where it was, and one that was picked before it is picked again.
+pub fn call_off_drag() {
+  put_back()
+  @held = @held_before_drag.take()
 }
 
 // Places the picked card on a beat. If there's none, this picks up the card that's there.
