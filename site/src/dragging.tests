@@ -244,3 +244,22 @@ test "a touch that the browser takes over at any point leaves every card as it w
     }
   }
 }
+
+test "a finger drags a note down or up off the board, or along it, and the page doesn't scroll" {
+  set_time_limit(120s)
+  tab = open_deal_16(:finger, phone: each((360, 640), (390, 800)))
+  place_by_keys(tab, "S4")
+  (note, board) = (middle_of(tab, css(".beat-4 .bead")), tab.bounding_box(css(".board")))
+  (below, above) = (middle_of(tab, card(2)).1 - note.1, board.y - 20.0 - note.1)
+  along = middle_of(tab, beat(7)).0 - note.0
+  for (path, cards) in [
+    ([(0.0, below)].list(), "- - - - -"),
+    ([(0.0, above)].list(), "- - - - -"),
+    ([(along, 0.0), (0.0, 0.0)].list(), "- 4 - - -"),
+    ([(along, 0.0)].list(), "- 7 - - -"),
+  ] {
+    place_by_keys(tab, "S4")
+    stroke(tab, :finger, note, path)
+    expect cards_in(tab) == cards and scrolled(tab) == 0.0
+  }
+}
