@@ -263,3 +263,36 @@ test "a finger drags a note down or up off the board, or along it, and the page 
     expect cards_in(tab) == cards and scrolled(tab) == 0.0
   }
 }
+
+test "a finger carries any placed note to where it's lifted, whichever way it sets off" {
+  set_time_limit(240s)
+  tab = open_deal_16(:finger)
+  play_rounds(tab, ["A7 S1 D3 F2"])
+  tab.scroll_by(css(".board"), 0.0, 60.0)
+  board = tab.bounding_box(css(".beats"))
+
+  // Bruno's re is by itself, and then shares Alba's place. His fa is just above her mi's clash
+  // mark.
+  for (keys, number, from, row) in [("A6", 1, 6, 2), ("A2", 1, 2, 2), ("F3", 4, 3, 4)] {
+    for _ in 0..8 {
+      place_by_keys(tab, keys)
+      box = tab.bounding_box(place_for(from, row))
+      start = (
+        box.x + box.width * F64(1 + Random.below(3)) / 4.0,
+        box.y + [3.0, box.height / 2.0, box.height - 3.0][Random.below(3)],
+      )
+      angle = F64(Random.below(12)) * 0.5236
+      to = 1 + Random.below(8)
+      (y, expected) = match Random.below(3) {
+        0 => (board.y - 20.0, "in hand")
+        1 => (board.y + board.height + 20.0, "in hand")
+        else => (board.y + 50.0, "on beat {to}")
+      }
+
+      end = (middle_of(tab, beat(to)).0 - start.0, y - start.1)
+      stroke(tab, :finger, start, [(40.0 * angle.cos(), 40.0 * angle.sin()), end])
+      expect tab.name_of(card(number)).ends_with(expected) and scrolled(tab) == 60.0
+      expect tab.count(css(".carried, .note-card[aria-pressed=true]")) == 0
+    }
+  }
+}
