@@ -11,7 +11,7 @@ It's written in Stet, whose pages are experimental, and it has only been tried i
 
 ## How to play
 
-- **Place four of your five cards.** A card sets the note, and you choose its beat by clicking or dragging, or with the keys A S D F G and 1 to 8. A press that moves no more than 12 px is a click on where it began. Escape puts a picked card back where it was. To take a note back, choose its card twice or drag it off the board. Record the four, and their singer repeats them from then on.
+- **Place four of your five cards.** A card sets the note, and you choose its beat by clicking or dragging, or with the keys A S D F G and 1 to 8. A press that moves no more than 12 px is a click on where it began. Escape puts a picked card back where it was. To take a note back, choose its card twice or drag it off the board. A finger that starts on a note that you've placed this round, or on the little space round it, carries it in any direction, and a swipe up or down from anywhere else on the board scrolls. Record the four, and their singer repeats them from then on.
 - **Meet the request,** such as rising pairs or three in unison. Each combination scores, whoever sings it, and enough of them earn 50 more. Beat 8 leads back to beat 1.
 - **Mind the clashes.** Two notes a step apart on one beat can't be in any combination, and cost 10 in each round that they're heard. A round never scores below 0.
 - **Sing for later rounds.** The set list has a pattern for each round: 10-point ones in the first three, and dearer ones after. A later entry counts the combinations that are sung now, with your placed cards. Choose it to see its description and price, and its combinations on the board, until you choose it again, record or reload. Only the open request earns points.
@@ -107,7 +107,7 @@ The rest is only tested, including dragging, Escape and the sound.
 - playthrough.tests plays six whole games on the page, with redraws, erasures, pauses and reloads. It compares every beat with a model, and each round's board and points with what was just heard.
 - site/test/loudspeaker.py opens the built site in Chromium, and checks the singer and pitch of each note that reaches Web Audio, even if that's slow to start. It also checks their timing on a slow device, and that the sound starts whether you begin with a finger, the mouse or a key.
 - crashing.tests plays random moves, takes the browser's text storage back to a random moment, and checks that the game reopens as it was left. site/test/crash.py kills Chromium five seconds after a move, and reopens it with files that are slow or refused too. No power cut has been tried.
-- dragging.tests checks that random presses within 12 px, by mouse and by finger, do just what the keys do. Its touch screen is emulated.
+- dragging.tests checks that random presses within 12 px, by mouse and by finger, do just what the keys do, and that a finger carries a note whichever way it sets off. Its touch screen is emulated.
 - notice.tests checks at three screen sizes that a message is in view and covers nothing. It checks that a result is in a live region, but no real screen reader has been tried.
 - room.tests checks at those sizes that the request, the set list, the board and the cards' names are in view together, and that none covers another, with an eased request too. Screen readers get a count in its entry's name, and the warning in a live region. On a phone under 800 px high, the choir goes below the Record button to make room.
 - Other tests measure the pitch of every voice, and the notes in a saved song.

@@ -51,6 +51,9 @@
   background: linear-gradient(var(--line), var(--line)) center / 100% 1px no-repeat;
 }
 
+/* A note is smaller than a fingertip, so its whole place takes hold of it. */
+.movable { touch-action: none; }
+
 .offer {
   position: absolute;
   inset: 4% 10%;
@@ -112,6 +115,7 @@
   color: var(--ink);
   font: 700 0.95rem / 1.1rem var(--font-sans);
   text-align: center;
+  pointer-events: none; /* It overlaps the note above, which a finger may want. */
   animation: pop 0.25s ease-out;
 }
 

@@ -61,7 +61,7 @@ view Threads(verdict: Verdict) {
 view Cell(note: Note, layers: [Layer], verdict: Verdict?, drafter: Singer?, is_offered: Bool) {
   live voices = voices_on(layers, note.beat).filter(voice => voice.pitch == note.pitch)
 
-  <span class="cell">
+  <span class="cell" class.movable={@voices.any(voice => voice.singer == drafter)}>
     if is_offered {
       // A card replaces the drafter's own note on its beat, so it can't clash with that one.
       recorded = layers.filter(layer => layer.singer != drafter)

@@ -1,4 +1,5 @@
 // Carries a card from the hand to a beat, or from one beat to another.
+import browser
 import page
 import ./conductor
 import ./music { Beat, beat_count, syllable }
@@ -26,9 +27,14 @@ var grip: Grip? = none
 // Whether the latest press has had its effect, so that the browser's click for it mustn't have one.
 var is_spent = false
 
-// On the board, a finger that goes up or down scrolls the page.
+// On the board, a finger that goes up or down scrolls the page, unless it began on a placed note.
 pub fn press_beat(event: PointerEvent, card: Int?) {
-  press(event, card, may_scroll: is_finger(event))
+  press(event, card, may_scroll: is_finger(event) and not is_on_placed_note(event))
+}
+
+// This asks which element was touched, since a browser may take a finger to mean one that's nearby.
+fn is_on_placed_note(event: PointerEvent) -> Bool {
+  browser.event_of(event.handle)?.target?.as<Element>()?.closest(".movable") is not none
 }
 
 pub fn press(event: PointerEvent, card: Int?, may_scroll: Bool = false) {
