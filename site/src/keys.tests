@@ -71,3 +71,11 @@ test "a note is still taken back by choosing its card again, or another, and Esc
   tab.press("escape")
   expect tab.count(css(".note-card.placed")) == 0
 }
+
+test "a Shift+R that records nothing leaves a note picked, so Escape puts it back" {
+  tab = open_tab("/?deal=16")
+  for key in ["s", "4", "4", "shift+r"] { tab.press(key) }
+  expect text_of(tab, "#round, .note-card[aria-pressed=true] strong") == "Round 1 of 6 | do"
+  tab.press("escape")
+  expect tab.name_of(card(2)) == "Card 2: do, on beat 4"
+}
