@@ -79,3 +79,37 @@ test "a Shift+R that records nothing leaves a note picked, so Escape puts it bac
   tab.press("escape")
   expect tab.name_of(card(2)) == "Card 2: do, on beat 4"
 }
+
+fn button_for(shortcut: Shortcut) -> Text? {
+  match shortcut {
+    :card(at) => card(at + 1)
+    :beat(at) => beat(at + 1)
+    :record => css("#record")
+    :listen => css("#play")
+    :put_back => none
+  }
+}
+
+test "a key whose button is disabled changes nothing, whatever is placed and picked" {
+  set_time_limit(120s)
+  tab = open_third_round()
+  place(tab, [(1, 8), (2, 1), (4, 6), (5, 3)][..each(0..=4)])
+  placed = text_of(tab, "main")
+  var tried = 0
+  for pick in card_keys {
+    tab.press(pick)
+    before = (tab.stored(:local, "choir"), tab.screen())
+    for command in commands() {
+      if button_for(command.id) is some(button) and tab.is_disabled(button) {
+        tab.press(command.keys)
+        expect (tab.stored(:local, "choir"), tab.screen()) == before
+        tried += 1
+      }
+    }
+
+    tab.press("escape")
+    expect text_of(tab, "main") == placed
+  }
+
+  expect tried >= 4
+}
