@@ -98,8 +98,8 @@ Three things are only tested, for every rule below: what the page draws, that a 
 - Proved: a round allows one redraw or one erasure, and never both. Until it has had either, you can redraw if fewer than four cards are placed, and erase any past singer if nobody has been erased.
 - Proved: a redraw leaves the placed cards on their beats, and swaps the rest for one fewer from the top of the deck. An erasure leaves your cards alone.
 
-**A scroll moves no card, and a picked card stays picked.**
-- Only tested: swipes from all over the board, and touches that the browser takes over halfway.
+**A scroll, or a key whose button is disabled, moves no card, and a picked card stays picked.**
+- Only tested: swipes from all over the board, touches that the browser takes over halfway, and every key with each card picked.
 
 **A saved game is checked each time that it's loaded.** It's set aside, and the first screen opens with no message, if a singer's layer is missing or doubled, a layer isn't four notes on four beats, the hand has the wrong number of cards or two on a beat, there's too little left to redraw from, the request is met already, it has eased a round that's still to come, a goal or a count is too large for the loop, or its set list isn't six long or has a repeat or a pattern that isn't due in a round to come. The best score is kept if it can still be read.
 

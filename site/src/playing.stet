@@ -61,7 +61,7 @@ pub view Playing(game: Game, round: Round) {
         id="record"
         class="primary"
         aria-describedby="warning"
-        disabled={not round.hand.is_ready()}
+        disabled={not session.can_record}
         on.click={session.record()}
       >
         "Record {name_of(round.singer)}'s layer"

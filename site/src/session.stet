@@ -90,6 +90,7 @@ task renew_backup {
 pub live current = @saved.value.game
 pub live round = @current?.round
 pub live is_over = @current is not none and @round is none
+pub live can_record = @round is some(open) and open.hand.is_ready()
 pub live has_unsaved_song = @saved.value.has_unsaved_song()
 pub live best_score = @saved.value.best_score
 pub live has_save_failed = @saved.has_failed
@@ -189,6 +190,7 @@ pub fn erase(singer: Singer) { play(:erase(singer)) }
 pub fn ease() { @saved.change(it => it.play(:ease)) }
 
 pub fn record() {
+  if not @can_record { return }
   singer = @round?.singer else return
   play(:record)
   tally = @current?.tallies.get(singer) else return
