@@ -296,3 +296,15 @@ test "a finger carries any placed note to where it's lifted, whichever way it se
     }
   }
 }
+
+test "a mouse whose card was dealt away from under it doesn't go on to drag with its button up" {
+  tab = open_deal_16(:mouse)
+  place_by_keys(tab, "A7 S1 D3 F2")
+  tab.hover(card(5))
+  tab.pointer_down()
+  tab.press("shift+r")
+  tab.point_at(css("h1"), 5.0, 5.0)
+  tab.pointer_up()
+  for target in [card(1), beat(4)] { tab.hover(target) }
+  expect cards_in(tab) == "- - - - -" and tab.count(css(".carried")) == 0
+}
