@@ -46,6 +46,10 @@ pub fn press(event: PointerEvent, card: Int?, may_scroll: Bool = false) {
 
 pub fn move(event: PointerEvent) {
   held = grip_of(event) else return
+
+  // A card that's removed while it's pressed never hears the release.
+  buttons = browser.event_of(event.handle)?.as<MouseEvent>()?.buttons
+  if not is_finger(event) and buttons == 0 { return cancel(event) }
   (across, down) = (event.client_x - held.start.client_x, event.client_y - held.start.client_y)
   reach = max(held.reach, (across * across + down * down).sqrt())
   @grip = Grip { ..held, reach }
