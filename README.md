@@ -41,6 +41,10 @@ A pattern is *in reach* if some four cards of the deck could meet an allowed goa
 - **A crash can undo the last five seconds of play.** An older move outlasts it, since the game is copied to the browser's files after each change, and the page shows nothing until it has checked that copy. If the browser refuses the copy, or takes ten seconds to open it, the page says "This device may not keep your latest moves." If there had been a crash too, what you play meanwhile gives way to the copy once it can be read.
 - **A phone may start to scroll before a finger has gone 12 px.** A slip up or down on the board is then a scroll, and not a click.
 - **A song counts as saved once the browser has been given its file.** The page can't tell if you then cancel the download.
+- **A request that's already met can still be eased.** That spends the easing without a question, and earns nothing more.
+- **"Start over?" discards whichever game is there when you agree,** even if another tab has changed games since it asked. Only a finished song that you haven't saved is kept.
+- **The keys assume an English layout.** With a Russian one the letters pick no card, and with a French one the digits need Shift.
+- **High contrast hides which beats would clash.** With forced colors, the places offered for a picked card all look alike, and your own notes differ from recorded ones only by their initial.
 
 ## The rules that it keeps
 
