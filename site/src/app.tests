@@ -1,5 +1,6 @@
 import test_tabs { css, open_tab }
-import ./scenes { open_finale, open_saved, open_third_round, text_of }
+import ./saves { open_saved, save_of }
+import ./scenes { open_finale, open_third_round, text_of }
 
 with test_tabs
 
@@ -17,7 +18,7 @@ test "the choir shows who has joined, and with how many points" {
 }
 
 test "a damaged save leads to the first screen" {
-  tab = open_saved(`{"deal":"what"}`)
+  tab = open_saved(save_of(`{"deal":"what"}`))
   tab.click("Begin")
   expect text_of(tab, "#round") == "Round 1 of 6"
 }

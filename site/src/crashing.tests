@@ -3,6 +3,8 @@
 import json
 import test_tabs { BrowserTab, becomes_true, css, open_blank_tab, open_tab, wait }
 import ./notation { deal_16, game_after }
+import ./older_saves { older_finale, older_third_round }
+import ./saves { open_saved, save_in, save_of, store_save }
 import ./scenes { Listener, place_by_keys, play_rounds, text_of }
 import ./speaker { Speaker }
 
@@ -27,7 +29,7 @@ fn crash(tab: BrowserTab, back_to: Texts) -> BrowserTab {
 // Deal 16, saved by a version that did nothing about crashes.
 fn open_after(rounds: Int) -> BrowserTab {
   tab = open_blank_tab()
-  tab.store(:local, "choir", json.fill(`{"game":?}`, game_after(16, deal_16[..rounds])))
+  store_save(tab, save_of(json.encode(game_after(16, deal_16[..rounds]))))
   tab
 }
 
@@ -57,9 +59,7 @@ fn take_step(tab: BrowserTab, step: Step) {
 }
 
 // All that the page shows of the game, and all that it has saved.
-fn state_of(tab: BrowserTab) -> (Text, Text?) {
-  (text_of(tab, ".standing, main"), tab.stored(:local, "choir"))
-}
+fn state_of(tab: BrowserTab) -> (Text, Text?) { (text_of(tab, ".standing, main"), save_in(tab)) }
 
 type Moment = Int where 0 <= it <= 6
 type Steps = List<Step> where it.size <= 6
@@ -124,53 +124,16 @@ test "a crash loses neither tab's moves, and nor does a second crash" {
   }
 }
 
-// What the last version without a backup saved in deal 16, before its third record and at its end.
-const listed = `"listed":["rising","thirds","leaps","cascades","unison","ladders"]`
-
-const two_layers = `{"singer":0,"notes":[{"beat":6,"pitch":4},{"beat":0,"pitch":0},{"beat":2,"pitch":2},{"beat":1,"pitch":1}]},`
-  + `{"singer":1,"notes":[{"beat":5,"pitch":1},{"beat":2,"pitch":4},{"beat":1,"pitch":3},{"beat":3,"pitch":3}]}`
-
-const six_layers = two_layers
-  + `,{"singer":2,"notes":[{"beat":2,"pitch":0},{"beat":6,"pitch":2},{"beat":4,"pitch":3},{"beat":7,"pitch":1}]},`
-  + `{"singer":3,"notes":[{"beat":0,"pitch":2},{"beat":5,"pitch":3},{"beat":7,"pitch":3},{"beat":3,"pitch":1}]},`
-  + `{"singer":4,"notes":[{"beat":4,"pitch":0},{"beat":0,"pitch":4},{"beat":2,"pitch":4},{"beat":1,"pitch":5}]},`
-  + `{"singer":5,"notes":[{"beat":0,"pitch":2},{"beat":5,"pitch":3},{"beat":2,"pitch":0},{"beat":6,"pitch":0}]}`
-
-const two_tallies = `{"request":{"pattern":"rising","goal":2},"combinations":2,"clashes":0},`
-  + `{"request":{"pattern":"thirds","goal":2},"combinations":2,"clashes":0}`
-
-const older_third_round =
-  "\{\"game\":\{\"deal\":16,\"layers\":[{two_layers}],\"tallies\":[{two_tallies}],"
-    + `"round":{"singer":2,"request":{"pattern":"leaps","goal":5},"hand":{"cards":[{"pitch":0,"beat":2},`
-    + `{"pitch":2,"beat":6},{"pitch":3,"beat":4},{"pitch":1,"beat":7},{"pitch":2}],`
-    + `"stock":[1,1,4,2,0,4,5,3,4,3,5,0,5]},"favor":"unused"},`
-    + listed
-    + `},"best_score":0,"saved_song":[]}`
-
-fn older_finale(saved_song: Str) -> Text {
-  "\{\"game\":\{\"deal\":16,\"layers\":[{six_layers}],\"tallies\":[{two_tallies},"
-    + `{"request":{"pattern":"leaps","goal":5},"combinations":4,"clashes":0},`
-    + `{"request":{"pattern":"cascades","goal":3},"combinations":6,"clashes":0},`
-    + `{"request":{"pattern":"arches","goal":10},"combinations":12,"clashes":0},`
-    + `{"request":{"pattern":"ladders","goal":9},"combinations":9,"clashes":0}],`
-    + listed
-    + `},"best_score":810,"saved_song":[`
-    + saved_song
-    + "]}"
-}
-
-// That version may have been left open in a tab, and played on after this one had made a backup.
+// An older version may have been left open in a tab, and played on after this one had made a
+// backup.
 fn open_older(save: Str, has_backup: Bool) -> BrowserTab {
   if has_backup { open_tab("/?deal=5").close() }
-  tab = open_blank_tab()
-  tab.store(:local, "choir", save)
-  tab.visit("/")
-  tab
+  open_saved(save)
 }
 
 test "an older version's song opens with its best score, and is asked about unless it was saved" {
   is_saved = each(false, true)
-  tab = open_older(older_finale(if is_saved { six_layers } else { "" }), each(false, true))
+  tab = open_older(older_finale(is_saved), each(false, true))
   expect text_of(tab, "#final-score, #best") == "810 | Your best is 810."
   tab.click("Play again")
   expect tab.count(css("dialog", showing: "Anthem for Six Wistful Hands"))

@@ -1,6 +1,8 @@
 import test_tabs { css, open_blank_tab, open_tab }
-import ./notation { deal_16, older_deal_16 }
-import ./scenes { Listener, open_finale, open_saved, open_third_round, place, play_rounds, text_of }
+import ./notation { deal_16 }
+import ./older_saves { older_deal_16 }
+import ./saves { open_saved, save_in, save_of }
+import ./scenes { Listener, open_finale, open_third_round, place, play_rounds, text_of }
 import ./speaker { Speaker }
 
 with test_tabs, Speaker = Listener {}
@@ -40,7 +42,7 @@ test "a challenge promises the same set list only if the link has it" {
   expect words.contains("Try the same cards and set list: ")
   expect text_of(open_tab("/?deal={link else ""}", browser: "friend"), ".entry b") == listed
   tab.close()
-  older = open_saved(older_deal_16)
+  older = open_saved(save_of(older_deal_16))
   play_rounds(older, deal_16[4..])
   older.click("Challenge a friend")
   expect older.copied() is some(text) and text.contains("Try the same cards, with a new set list: ")
@@ -79,11 +81,11 @@ test "starting over asks first" {
 test "a finished song isn't discarded without asking, and keeping it changes nothing" {
   tab = open_tab("/?deal=16")
   play_rounds(tab, deal_16)
-  (title, save) = (text_of(tab, "#song-title"), tab.stored(:local, "choir"))
+  (title, save) = (text_of(tab, "#song-title"), save_in(tab))
   outcome = text_of(tab, "#song-title, .outcome, #play")
   tab.click(each("Play again", "New game"))
   expect tab.count(css("dialog")) == 1 and tab.has_text(css("dialog"), title)
   if each(true, false) { tab.click("Keep my song") } else { tab.press("escape") }
   expect text_of(tab, "#song-title, .outcome, #play") == outcome
-  expect tab.count(css("dialog")) == 0 and tab.stored(:local, "choir") == save
+  expect tab.count(css("dialog")) == 0 and save_in(tab) == save
 }

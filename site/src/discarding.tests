@@ -2,6 +2,7 @@
 import json
 import test_tabs { BrowserTab, becomes_true, css, open_blank_tab, open_tab }
 import ./notation { deal_16, game_after }
+import ./saves { save_in, save_of, store_save }
 import ./scenes { Listener, open_finale, open_third_round, play_rounds, text_of }
 import ./speaker { Speaker }
 
@@ -23,8 +24,8 @@ fn has_song(tab: BrowserTab) -> Bool { tab.count(css("#song-title")) == 1 }
 
 // Another tab finishes deal 16.
 fn finish_elsewhere(tab: BrowserTab, is_heard: Bool) {
-  save = json.fill(`{"game":?}`, game_after(16, deal_16))
-  tab.store(:local, "choir", save, is_heard: is_heard)
+  save = save_of(json.encode(game_after(16, deal_16)))
+  store_save(tab, save, is_heard: is_heard)
 }
 
 fn expect_that_song(tab: BrowserTab) {
@@ -78,9 +79,9 @@ test "nothing asks about a song that's been saved, even after a reload, but the 
   play_rounds(tab, deal_16)
   tab.click("Save the song")
   expect becomes_true(60s, () => tab.downloads().size == 1)
-  save = tab.stored(:local, "choir")
+  save = save_in(tab)
   for way in Way.all {
-    tab.store(:local, "choir", save)
+    store_save(tab, save)
     tab.reload()
     expect has_song(tab)
     try_to_leave(tab, way)

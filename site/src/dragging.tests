@@ -1,4 +1,5 @@
 import test_tabs { BrowserTab, css, open_blank_tab, open_tab, wait }
+import ./saves { save_in }
 import ./scenes {
   Listener, beat, card, open_third_round, place, place_by_keys, play_rounds, text_of,
 }
@@ -195,7 +196,7 @@ test "a swipe up from an empty place in a note's column scrolls, and the picked 
 }
 
 // The whole game as it's saved, and which card is picked.
-fn state_of(tab: BrowserTab) -> (Text?, Text) { (tab.stored(:local, "choir"), cards_in(tab)) }
+fn state_of(tab: BrowserTab) -> (Text?, Text) { (save_in(tab), cards_in(tab)) }
 
 // In round 2, Alba has do, re, mi and so on beats 1, 2, 3 and 7. Bruno's are on beats 2, 3 and 6.
 fn open_second_round() -> BrowserTab {

@@ -1,9 +1,10 @@
 // Easing a request, on the page.
 import test_tabs { BrowserTab, css, open_tab }
 import ./judge { Request }
+import ./older_saves { older_third_round }
+import ./saves { open_saved }
 import ./scenes {
-  Listener, beat, card, open_round, open_saved, open_third_round, place_by_keys, play_rounds,
-  text_of,
+  Listener, beat, card, open_round, open_third_round, place_by_keys, play_rounds, text_of,
 }
 import ./speaker { Speaker }
 
@@ -109,19 +110,8 @@ test "a request can be eased after an erasure, which still rules out the redraw"
   expect tab.is_disabled("Gamble on a redraw")
 }
 
-// What the last version without easing saved after the moves of `open_one_short`.
-const older_one_short = `{"deal":16,"layers":[`
-  + `{"singer":0,"notes":[{"beat":6,"pitch":4},{"beat":0,"pitch":0},{"beat":2,"pitch":2},{"beat":1,"pitch":1}]},`
-  + `{"singer":1,"notes":[{"beat":5,"pitch":1},{"beat":2,"pitch":4},{"beat":1,"pitch":3},{"beat":3,"pitch":3}]}],`
-  + `"tallies":[{"request":{"pattern":"rising","goal":2},"combinations":2,"clashes":0},`
-  + `{"request":{"pattern":"thirds","goal":2},"combinations":2,"clashes":0}],`
-  + `"round":{"singer":2,"request":{"pattern":"leaps","goal":5},`
-  + `"hand":{"cards":[{"pitch":0,"beat":2},{"pitch":2,"beat":6},{"pitch":3,"beat":4},{"pitch":1,"beat":7},{"pitch":2}],`
-  + `"stock":[1,1,4,2,0,4,5,3,4,3,5,0,5]},"favor":"unused"},`
-  + `"listed":["rising","thirds","leaps","cascades","unison","ladders"]},"best_score":0,"saved_song":[]`
-
 test "a game that was saved before there was any easing has one" {
-  tab = open_saved(older_one_short)
+  tab = open_saved(older_third_round)
   expect figures(tab) == "4 sung, 5 asked for | 40"
   tab.click(ease)
   expect figures(tab) == "4 sung, 4 asked for | Eased | 90"

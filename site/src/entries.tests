@@ -1,10 +1,11 @@
 import test_tabs { BrowserTab, css, open_tab }
 import ./judge { Request }
-import ./notation { deal_16, older_deal_16 }
+import ./notation { deal_16 }
+import ./older_saves { older_deal_16 }
 import ./patterns { Pattern }
+import ./saves { open_saved, save_of }
 import ./scenes {
-  Listener, open_before_deadlock, open_before_unison, open_round, open_saved, place, play_rounds,
-  text_of,
+  Listener, open_before_deadlock, open_before_unison, open_round, place, play_rounds, text_of,
 }
 import ./speaker { Speaker }
 
@@ -80,7 +81,7 @@ test "a stand-in takes its round's entry, and leaves the later ones alone" {
 }
 
 test "an older save keeps its requests, and gets a list that a reload doesn't change" {
-  tab = open_saved(older_deal_16)
+  tab = open_saved(save_of(older_deal_16))
   expect text_of(tab, "#round, .request h2, #progress")
     == "Round 5 of 6 | Full chords | 0 sung, 1 asked for"
   listed = names(tab)

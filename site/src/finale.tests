@@ -1,7 +1,8 @@
 import json
 import test_tabs { css }
 import ./notation { deal_16, game_after }
-import ./scenes { Listener, open_finale, open_saved, place, text_of }
+import ./saves { open_saved, save_of }
+import ./scenes { Listener, open_finale, place, text_of }
 import ./speaker { Speaker }
 
 with test_tabs, Speaker = Listener {}
@@ -30,10 +31,10 @@ test "another game starts afresh, and a worse score leaves the best one alone" {
 }
 
 test "a game that was finished before there were set lists has no stand-ins" {
-  save = json.encode(game_after(16, deal_16))
-  tab = open_saved(save)
+  game = json.encode(game_after(16, deal_16))
+  tab = open_saved(save_of(game))
   expect tab.count(css("tbody small")) > 0
   tab.close()
-  older = open_saved(save.cut_text(`,"listed":`).0 + "}")
+  older = open_saved(save_of(game.cut_text(`,"listed":`).0 + "}"))
   expect older.count(css("tbody tr")) == 6 and older.count(css("tbody small")) == 0
 }

@@ -1,5 +1,6 @@
 import ./brute_force { three_of_each }
-import ./notation { deal_16, game_after, older_deal_16, play_round }
+import ./notation { deal_16, game_after, play_round }
+import ./older_saves { older_deal_16 }
 
 fn place_four(edit game: Game) {
   for card in 0..4 {

@@ -1,4 +1,5 @@
 import test_tabs { css, open_tab }
+import ./saves { save_in }
 import ./scenes { Listener, beat, card, open_third_round, place, text_of }
 import ./speaker { Speaker }
 
@@ -44,7 +45,7 @@ test "however any card is picked up, Escape leaves the game as it was" {
   tab = open_third_round()
   moves = [(1, 8), (2, 1), (4, 6), (5, 3)][..each(2, 4)]
   place(tab, moves)
-  before = (tab.stored(:local, "choir"), text_of(tab, "main"))
+  before = (save_in(tab), text_of(tab, "main"))
   for number in 1..=5 {
     home = moves.first_where(move => move.0 == number)?.1
     for way in 0..if home is none { 2 } else { 4 } {
@@ -58,7 +59,7 @@ test "however any card is picked up, Escape leaves the game as it was" {
       expect tab.attribute(card(number), "aria-pressed") == "true"
       for _ in 0..2 {
         tab.press("escape")
-        expect (tab.stored(:local, "choir"), text_of(tab, "main")) == before
+        expect (save_in(tab), text_of(tab, "main")) == before
       }
     }
   }
@@ -98,11 +99,11 @@ test "a key whose button is disabled changes nothing, whatever is placed and pic
   var tried = 0
   for pick in card_keys {
     tab.press(pick)
-    before = (tab.stored(:local, "choir"), tab.screen())
+    before = (save_in(tab), tab.screen())
     for command in commands() {
       if button_for(command.id) is some(button) and tab.is_disabled(button) {
         tab.press(command.keys)
-        expect (tab.stored(:local, "choir"), tab.screen()) == before
+        expect (save_in(tab), tab.screen()) == before
         tried += 1
       }
     }

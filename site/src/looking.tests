@@ -2,6 +2,7 @@
 import test_tabs { BrowserTab, css, open_blank_tab, open_tab, wait }
 import ./music { Voice }
 import ./notation { deal_16, moves_of }
+import ./saves { save_in }
 import ./scenes { Listener, entry, open_before_unison, place, play_rounds, text_of }
 import ./speaker { Speaker }
 
@@ -105,7 +106,7 @@ fn trace_of(is_curious: Bool) -> (List<Text?>, List<List<Voice>>) {
     for later in round + 1..6 {
       if is_curious { tab.click(entry(later + 1)) }
       wait(700ms)
-      seen.push(tab.stored(:local, "choir"))
+      seen.push(save_in(tab))
     }
 
     place(tab, moves_of(deal_16[round]))
@@ -115,7 +116,7 @@ fn trace_of(is_curious: Bool) -> (List<Text?>, List<List<Voice>>) {
     tab.click(css("#record"))
   }
 
-  seen.push(tab.stored(:local, "choir"))
+  seen.push(save_in(tab))
   tab.close()
   (seen, Speaker.sing.calls[first_call..].map(call => call.args.voices))
 }

@@ -42,17 +42,3 @@ pub const deal_16: List<Text> = [
 
 // Four layers that clash on every beat, so that only a do or a la can be in a combination.
 pub const mis_and_fas: List<Text> = ["mmff....", "ffmm....", "....mmff", "....ffmm"]
-
-// What the last version without set lists saved after the first four rounds of `deal_16`.
-pub const older_deal_16 = `{"deal":16,"layers":[`
-  + `{"singer":0,"notes":[{"beat":3,"pitch":0},{"beat":6,"pitch":2},{"beat":1,"pitch":1},{"beat":0,"pitch":2}]},`
-  + `{"singer":1,"notes":[{"beat":6,"pitch":1},{"beat":2,"pitch":4},{"beat":0,"pitch":3},{"beat":5,"pitch":3}]},`
-  + `{"singer":2,"notes":[{"beat":1,"pitch":0},{"beat":4,"pitch":2},{"beat":0,"pitch":3},{"beat":7,"pitch":1}]},`
-  + `{"singer":3,"notes":[{"beat":3,"pitch":2},{"beat":2,"pitch":3},{"beat":5,"pitch":3},{"beat":6,"pitch":4}]}],`
-  + `"tallies":[{"request":{"pattern":"rising","goal":2},"combinations":0,"clashes":0},`
-  + `{"request":{"pattern":"leaps","goal":2},"combinations":1,"clashes":2},`
-  + `{"request":{"pattern":"echoes","goal":3},"combinations":0,"clashes":3},`
-  + `{"request":{"pattern":"arches","goal":2},"combinations":0,"clashes":4}],`
-  + `"round":{"singer":4,"request":{"pattern":"chords","goal":1},`
-  + `"hand":{"cards":[{"pitch":0},{"pitch":1},{"pitch":4},{"pitch":4},{"pitch":5}],`
-  + `"stock":[0,1,1,3,4,2,3,3,2,5,0,5,2]},"favor":"unused"}}`

@@ -1,5 +1,6 @@
 import test_tabs { BrowserTab, css, open_blank_tab, open_tab, wait }
 import ./notation { deal_16 }
+import ./saves { store_save }
 import ./scenes { Listener, beat, place, play_rounds }
 import ./singers
 import ./speaker { Speaker }
@@ -88,7 +89,7 @@ test "a result is read out, and goes after a while or with its game" {
 
   match each(0..3) {
     0 => wait(6s)
-    1 => tab.store(:local, "choir", none)
+    1 => store_save(tab, none)
     else => {
       tab.click("Play again")
       tab.click(css("dialog .danger"))

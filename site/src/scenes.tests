@@ -1,11 +1,12 @@
 // Opens the page on a game that's laid out by hand, so that a test can work out its answers.
 import json
-import test_tabs { BrowserTab, css, open_blank_tab }
+import test_tabs { BrowserTab, css }
 import ./hand { Hand }
 import ./judge { Request, Tally }
 import ./music { Voice }
 import ./notation { layers_of, moves_of, notes_of }
 import ./patterns { Pattern }
+import ./saves { open_saved, save_of }
 import ./speaker { Speaker }
 
 // This takes the place of the loudspeaker, so that a test needs no real browser.
@@ -22,13 +23,6 @@ fn past_round(pattern: Pattern) -> Tally {
   Tally { request: Request { pattern, goal: 2 }, combinations: 2, clashes: 0 }
 }
 
-pub fn open_saved(game_json: Str) -> BrowserTab {
-  tab = open_blank_tab()
-  tab.store(:local, "choir", `{"game":` + game_json + "}")
-  tab.visit("/")
-  tab
-}
-
 // A redraw gives only fa. `listed` is the set list, which the past rounds have followed. Without
 // one, the game is saved as it was before there were any.
 pub fn open_round(
@@ -38,17 +32,16 @@ pub fn open_round(
   listed: List<Pattern>? = none,
 ) -> BrowserTab {
   hand = Hand((notes_of(cards) + notes_of("ffff")).map(note => note.pitch))
-  open_saved(
-    json.fill(
-      `{"deal":1,"listed":?,"layers":?,"tallies":?,"round":{"singer":?,"request":?,"hand":?,"favor":"unused"}}`,
-      listed,
-      layers_of(lines),
-      List.filled_by(lines.size, round => past_round(listed?.get(round) else :leaps)),
-      lines.size,
-      request,
-      hand,
-    )
+  game = json.fill(
+    `{"deal":1,"listed":?,"layers":?,"tallies":?,"round":{"singer":?,"request":?,"hand":?,"favor":"unused"}}`,
+    listed,
+    layers_of(lines),
+    List.filled_by(lines.size, round => past_round(listed?.get(round) else :leaps)),
+    lines.size,
+    request,
+    hand,
   )
+  open_saved(save_of(game))
 }
 
 // Round 4 is listed as Three in unison, and Alba and Bruno have no note in common.

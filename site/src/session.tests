@@ -1,7 +1,8 @@
 import test_tabs
 import ./hand { Card }
 import ./judge { Request }
-import ./scenes { Listener, open_round, open_saved, text_of }
+import ./saves { open_saved, save_in, save_of }
+import ./scenes { Listener, open_round, text_of }
 import ./speaker { Speaker }
 
 with test_tabs, Speaker = Listener {}
@@ -29,11 +30,11 @@ const third_round = `{"deal":1,"layers":[`
 fn is_refused(part: Str, replacement: Str) -> Bool {
   expect third_round.contains(part)
   game = third_round.replace(part, replacement)
-  tab = open_saved(game + `,"best_score":400`)
+  tab = open_saved(save_of(game, best_score: 400))
   is_set_aside = tab.is_visible("Begin")
   if is_set_aside {
     tab.click("Begin")
-    expect tab.stored(:local, "choir") is some(text) and text.contains(`"best_score":400`)
+    expect save_in(tab) is some(text) and text.contains(`"best_score":400`)
     expect tab.stored_keys(:local).any(key => tab.stored(:local, key)?.contains(game) else false)
   }
 
@@ -44,7 +45,7 @@ fn is_refused(part: Str, replacement: Str) -> Bool {
 fn cards_on(beats: [Beat?]) -> Text { json.encode(beats.map(beat => Card { pitch: 1, beat })) }
 
 test "a game that an earlier version saved can be played on" {
-  tab = open_saved(third_round)
+  tab = open_saved(save_of(third_round))
   expect text_of(tab, "#round, #score") == "Round 3 of 6 | Score 10"
   tab.click("Gamble on a redraw")
   expect text_of(tab, ".note-card strong") == "fa | mi | so | do"
@@ -103,9 +104,9 @@ test "a saved request isn't one that the layers meet, or would after an erasure"
 }
 
 test "the best score outlasts a game that's set aside" {
-  tab = open_saved(`{"deal":"what"},"best_score":400`)
+  tab = open_saved(save_of(`{"deal":"what"}`, best_score: 400))
   tab.click("Begin")
-  expect tab.stored(:local, "choir") is some(text) and text.contains(`"best_score":400`)
+  expect save_in(tab) is some(text) and text.contains(`"best_score":400`)
 }
 
 test "a saved set list has six patterns, and those to come repeat nothing" {

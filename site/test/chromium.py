@@ -1,6 +1,9 @@
 """Serves the built site, and drives Chromium for the scripts beside this file."""
 import functools, http.server, json, os, shutil, signal, subprocess, threading, time
 
+# Where the page keeps its game, as JavaScript.
+SAVE = "localStorage.choir"
+
 
 class Files(http.server.SimpleHTTPRequestHandler):
     def log_message(self, *_):

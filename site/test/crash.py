@@ -2,7 +2,7 @@
 """Kills Chromium five seconds after a move, and checks that the game reopens as it was left."""
 import contextlib, shutil, tempfile, time
 
-from chromium import Browser
+from chromium import SAVE, Browser
 
 # The keys of a whole game of deal 16, where "R" records.
 GAME = "a7s1d3f2R a6d3f2g4R a3s7d5f8R a1s6d8g4R a5d1f3g2R a1s6f3g7R".replace(" ", "")
@@ -75,10 +75,10 @@ with tempfile.TemporaryDirectory(ignore_cleanup_errors=True) as folder:
     # If it's only slow, no key or link gets at the round that the crash went back to.
     with open_until_killed(twin, "/?deal=60", HELD_FILES) as player:
         player.wait_for("window.areFilesHeld && document.readyState == 'complete'")
-        saved = player.run("localStorage.choir")
+        saved = player.run(SAVE)
         for key in "a1s2d3f4R":
             player.press(key)
-        assert player.run("localStorage.choir") == saved
+        assert player.run(SAVE) == saved
         assert player.run("document.querySelectorAll('button').length") == 0
         player.run("areFilesHeld = false")
         question = player.text_of("dialog")
@@ -99,4 +99,4 @@ with tempfile.TemporaryDirectory(ignore_cleanup_errors=True) as folder:
 
     with open_until_killed(profile, "/") as player:
         assert player.text_of("main") == new_game, player.text_of("main")
-        assert player.run("JSON.parse(localStorage.choir).best_score") == 810
+        assert player.run(f"JSON.parse({SAVE}).best_score") == 810

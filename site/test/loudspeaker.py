@@ -5,7 +5,7 @@ The page tests listen at the Speaker port, so this covers the stretch from there
 """
 import copy, json, tempfile, time
 
-from chromium import Browser
+from chromium import SAVE, Browser
 
 # Notes each sound that's started, as its singer (by where they stand) and its strongest pitch.
 # `leads` has how far ahead of the audio's clock the page put each one, and `onsets` when it sounds.
@@ -91,7 +91,7 @@ class Tab(Browser):
     def open(self, fakes="", game=GAME):
         """Opens the saved game in a new tab, which nobody has touched, in place of the last."""
         saved = json.dumps(json.dumps({"game": game}))
-        self.visit("/", f"{EAR} {fakes} localStorage.choir = {saved};")
+        self.visit("/", f"{EAR} {fakes} {SAVE} = {saved};")
         self.wait_for("document.querySelector('#play')")
 
     def middle_of(self, selector):
