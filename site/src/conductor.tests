@@ -1,6 +1,6 @@
 import test_tabs { css, open_tab, wait }
 import ./music { syllable }
-import ./scenes { Listener, card, open_finale, open_third_round, place, text_of }
+import ./scenes { Listener, card, erase, open_finale, open_third_round, place, text_of }
 import ./singers { name_of }
 
 with test_tabs, Speaker = Listener {}
@@ -30,8 +30,7 @@ test "every layer sings the same notes on the same beats, each time round" {
 test "a placed note is heard before it's recorded, and an erased layer isn't heard" {
   tab = open_third_round()
   place(tab, [(3, 3)])
-  tab.click("Erase a layer")
-  tab.click("Erase Alba for good")
+  erase(tab, "Alba")
   wait(7.75s)
   expect last_sung(8) == "Bruno so||Clio mi|Bruno do||Bruno la||Bruno la"
 }
@@ -69,8 +68,7 @@ test "what's placed or erased in another tab changes what this one sings" {
   other.click("Pause")
   tab.click("Listen")
   place(other, [(3, 3)])
-  other.click("Erase a layer")
-  other.click("Erase Alba for good")
+  erase(other, "Alba")
   wait(7.75s)
   expect last_sung(8) == "Bruno so||Clio mi|Bruno do||Bruno la||Bruno la"
 }

@@ -2,8 +2,8 @@
 // site/test/crash.py kills a real browser.
 import json
 import test_tabs { BrowserTab, becomes_true, css, open_blank_tab, open_tab, wait }
-import ./notation { deal_16, game_after }
-import ./older_saves { older_finale, older_third_round }
+import ./notation { game_after, nocturne }
+import ./older_saves { older_anthem_finale, older_anthem_round }
 import ./saves { open_saved, save_in, save_of, store_save }
 import ./scenes { Listener, place_by_keys, play_rounds, text_of }
 import ./speaker { Speaker }
@@ -29,7 +29,7 @@ fn crash(tab: BrowserTab, back_to: Texts) -> BrowserTab {
 // Deal 16, saved by a version that did nothing about crashes.
 fn open_after(rounds: Int) -> BrowserTab {
   tab = open_blank_tab()
-  store_save(tab, save_of(json.encode(game_after(16, deal_16[..rounds]))))
+  store_save(tab, save_of(json.encode(game_after(16, nocturne[..rounds]))))
   tab
 }
 
@@ -111,7 +111,7 @@ test "a crash loses neither tab's moves, and nor does a second crash" {
   (tab, other) = (open_tab("/?deal=16"), open_tab("/"))
   before = texts_in(tab)
   for round in 0..6 {
-    play_rounds(if round % 2 == 0 { tab } else { other }, [deal_16[round]])
+    play_rounds(if round % 2 == 0 { tab } else { other }, [nocturne[round]])
   }
 
   left = state_of(other)
@@ -133,7 +133,7 @@ fn open_older(save: Str, has_backup: Bool) -> BrowserTab {
 
 test "an older version's song opens with its best score, and is asked about unless it was saved" {
   is_saved = each(false, true)
-  tab = open_older(older_finale(is_saved), each(false, true))
+  tab = open_older(older_anthem_finale(is_saved), each(false, true))
   expect text_of(tab, "#final-score, #best") == "810 | Your best is 810."
   tab.click("Play again")
   expect tab.count(css("dialog", showing: "Anthem for Six Wistful Hands"))
@@ -142,7 +142,7 @@ test "an older version's song opens with its best score, and is asked about unle
 }
 
 test "an older version's round opens with its cards placed" {
-  tab = open_older(older_third_round, each(false, true))
+  tab = open_older(older_anthem_round, each(false, true))
   expect text_of(tab, "#round, #progress") == "Round 3 of 6 | 4 sung, 5 asked for"
   expect text_of(tab, ".note-card.placed small") == "on beat 3 | on beat 7 | on beat 5 | on beat 8"
 }
@@ -150,7 +150,7 @@ test "an older version's round opens with its cards placed" {
 test "a backup that there's no room to put back is kept until there is" {
   tab = open_tab("/?deal=16")
   before = texts_in(tab)
-  play_rounds(tab, deal_16)
+  play_rounds(tab, nocturne)
   left = state_of(tab)
   reopened = crash(tab, before)
   reopened.set_storage_full(true)

@@ -1,6 +1,6 @@
 import test_tabs { css, open_blank_tab, open_tab }
-import ./notation { deal_16 }
-import ./older_saves { older_deal_16 }
+import ./notation { nocturne }
+import ./older_saves { older_nocturne }
 import ./saves { open_saved, save_in, save_of }
 import ./scenes { Listener, open_finale, open_third_round, place, play_rounds, text_of }
 import ./speaker { Speaker }
@@ -36,14 +36,14 @@ test "a challenge has the score and the deal" {
 test "a challenge promises the same set list only if the link has it" {
   tab = open_tab("/?deal=16")
   listed = text_of(tab, ".entry b")
-  play_rounds(tab, deal_16)
+  play_rounds(tab, nocturne)
   tab.click("Challenge a friend")
   (words, link) = (tab.copied() else "").cut_text("?deal=")
   expect words.contains("Try the same cards and set list: ")
   expect text_of(open_tab("/?deal={link else ""}", browser: "friend"), ".entry b") == listed
   tab.close()
-  older = open_saved(save_of(older_deal_16))
-  play_rounds(older, deal_16[4..])
+  older = open_saved(save_of(older_nocturne))
+  play_rounds(older, nocturne[4..])
   older.click("Challenge a friend")
   expect older.copied() is some(text) and text.contains("Try the same cards, with a new set list: ")
 }
@@ -80,7 +80,7 @@ test "starting over asks first" {
 
 test "a finished song isn't discarded without asking, and keeping it changes nothing" {
   tab = open_tab("/?deal=16")
-  play_rounds(tab, deal_16)
+  play_rounds(tab, nocturne)
   (title, save) = (text_of(tab, "#song-title"), save_in(tab))
   outcome = text_of(tab, "#song-title, .outcome, #play")
   tab.click(each("Play again", "New game"))

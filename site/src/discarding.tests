@@ -1,7 +1,7 @@
 // A song that hasn't been saved is never discarded unless the player agrees to lose that song.
 import json
 import test_tabs { BrowserTab, becomes_true, css, open_blank_tab, open_tab }
-import ./notation { deal_16, game_after }
+import ./notation { game_after, nocturne }
 import ./saves { save_in, save_of, store_save }
 import ./scenes { Listener, open_finale, open_third_round, play_rounds, text_of }
 import ./speaker { Speaker }
@@ -24,7 +24,7 @@ fn has_song(tab: BrowserTab) -> Bool { tab.count(css("#song-title")) == 1 }
 
 // Another tab finishes deal 16.
 fn finish_elsewhere(tab: BrowserTab, is_heard: Bool) {
-  save = save_of(json.encode(game_after(16, deal_16)))
+  save = save_of(json.encode(game_after(16, nocturne)))
   store_save(tab, save, is_heard: is_heard)
 }
 
@@ -76,7 +76,7 @@ test "a first screen that's out of date doesn't lose another tab's song" {
 test "nothing asks about a song that's been saved, even after a reload, but the next one asks" {
   set_time_limit(180s)
   tab = open_tab("/?deal=16")
-  play_rounds(tab, deal_16)
+  play_rounds(tab, nocturne)
   tab.click("Save the song")
   expect becomes_true(60s, () => tab.downloads().size == 1)
   save = save_in(tab)
@@ -88,7 +88,7 @@ test "nothing asks about a song that's been saved, even after a reload, but the 
     expect not has_song(tab) and not is_asking(tab)
   }
 
-  play_rounds(tab, deal_16)
+  play_rounds(tab, nocturne)
   tab.click("Play again")
   expect has_song(tab) and is_asking(tab)
 }
@@ -96,7 +96,7 @@ test "nothing asks about a song that's been saved, even after a reload, but the 
 test "a song that the browser couldn't store is asked about too" {
   tab = open_tab("/?deal=16")
   tab.set_storage_full(true)
-  play_rounds(tab, deal_16)
+  play_rounds(tab, nocturne)
   tab.click("Play again")
   expect is_asking(tab)
   agree(tab)

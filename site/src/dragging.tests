@@ -1,4 +1,5 @@
 import test_tabs { BrowserTab, css, open_blank_tab, open_tab, wait }
+import ./notation { anthem }
 import ./saves { save_in }
 import ./scenes {
   Listener, beat, card, open_third_round, place, place_by_keys, play_rounds, text_of,
@@ -201,7 +202,7 @@ fn state_of(tab: BrowserTab) -> (Text?, Text) { (save_in(tab), cards_in(tab)) }
 // In round 2, Alba has do, re, mi and so on beats 1, 2, 3 and 7. Bruno's are on beats 2, 3 and 6.
 fn open_second_round() -> BrowserTab {
   tab = open_deal_16(:finger)
-  play_rounds(tab, ["A7 S1 D3 F2"])
+  play_rounds(tab, anthem[..1])
   place_by_keys(tab, "A6 D3 F2")
   tab
 }
@@ -268,7 +269,7 @@ test "a finger drags a note down or up off the board, or along it, and the page 
 test "a finger carries any placed note to where it's lifted, whichever way it sets off" {
   set_time_limit(240s)
   tab = open_deal_16(:finger)
-  play_rounds(tab, ["A7 S1 D3 F2"])
+  play_rounds(tab, anthem[..1])
   tab.scroll_by(css(".board"), 0.0, 60.0)
   board = tab.bounding_box(css(".beats"))
 
@@ -300,7 +301,7 @@ test "a finger carries any placed note to where it's lifted, whichever way it se
 
 test "a mouse whose card was dealt away from under it doesn't go on to drag with its button up" {
   tab = open_deal_16(:mouse)
-  place_by_keys(tab, "A7 S1 D3 F2")
+  place_by_keys(tab, anthem[0])
   tab.hover(card(5))
   tab.pointer_down()
   tab.press("shift+r")

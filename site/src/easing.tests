@@ -1,10 +1,11 @@
 // Easing a request, on the page.
 import test_tabs { BrowserTab, css, open_tab }
 import ./judge { Request }
-import ./older_saves { older_third_round }
+import ./notation { anthem }
+import ./older_saves { older_anthem_round }
 import ./saves { open_saved }
 import ./scenes {
-  Listener, beat, card, open_round, open_third_round, place_by_keys, play_rounds, text_of,
+  Listener, beat, card, erase, open_round, open_third_round, place_by_keys, play_rounds, text_of,
 }
 import ./speaker { Speaker }
 
@@ -23,8 +24,8 @@ fn expect_refusal(tab: BrowserTab, reason: Str) {
 // Round 3 of deal 16, with four cards placed that are one combination short.
 fn open_one_short() -> BrowserTab {
   tab = open_tab("/?deal=16")
-  play_rounds(tab, ["A7 S1 D3 F2", "A6 D3 F2 G4"])
-  place_by_keys(tab, "A3 S7 D5 F8")
+  play_rounds(tab, anthem[..2])
+  place_by_keys(tab, anthem[2])
   tab
 }
 
@@ -33,12 +34,6 @@ fn open_falling_pairs() -> BrowserTab {
   play_rounds(tab, ["A4 S5 F3 G7", "A2 S7 D3 G8"])
   expect text_of(tab, ".request h2, #progress") == "Falling pairs | 0 sung, 4 asked for"
   tab
-}
-
-fn erase(tab: BrowserTab, name: Str) {
-  tab.click("Erase a layer")
-  tab.click(name)
-  tab.click("Erase {name} for good")
 }
 
 test "an eased request asks for one fewer and earns the full 50, once a game" {
@@ -81,7 +76,7 @@ test "the final results mark the eased request, and the next game has its own ea
   )
   if is_eased { tab.click(ease) }
   tab.click(css("#record"))
-  play_rounds(tab, ["A1 S6 D8 G4", "A5 D1 F3 G2", "A1 S6 F3 G7"])
+  play_rounds(tab, anthem[3..])
   tab.reload()
   expect text_of(tab, "#final-score") == "{score}"
   expect tab.has_text(css("#praise"), "You met {met} of 6 requests.")
@@ -111,7 +106,7 @@ test "a request can be eased after an erasure, which still rules out the redraw"
 }
 
 test "a game that was saved before there was any easing has one" {
-  tab = open_saved(older_third_round)
+  tab = open_saved(older_anthem_round)
   expect figures(tab) == "4 sung, 5 asked for | 40"
   tab.click(ease)
   expect figures(tab) == "4 sung, 4 asked for | Eased | 90"

@@ -1,11 +1,12 @@
 import test_tabs { BrowserTab, css, open_tab }
 import ./judge { Request }
-import ./notation { deal_16 }
-import ./older_saves { older_deal_16 }
+import ./notation { nocturne }
+import ./older_saves { older_nocturne }
 import ./patterns { Pattern }
 import ./saves { open_saved, save_of }
 import ./scenes {
-  Listener, open_before_deadlock, open_before_unison, open_round, place, play_rounds, text_of,
+  Listener, erase, open_before_deadlock, open_before_unison, open_round, place, play_rounds,
+  text_of,
 }
 import ./speaker { Speaker }
 
@@ -29,12 +30,9 @@ test "a deal's entries stay the same until their rounds open, however it's playe
     expect tab.texts(css("[aria-current=step] b")) == tab.texts(css(".request h2"))
     expect names(tab)[round] == listed[round] or tab.is_visible("In place of {listed[round]}")
     if is_gambler and round == 1 { tab.click("Gamble on a redraw") }
-    if is_gambler and round == 3 {
-      tab.click("Erase a layer")
-      tab.click("Erase Alba for good")
-    }
+    if is_gambler and round == 3 { erase(tab, "Alba") }
 
-    play_rounds(tab, [if is_gambler { "A1 S3 D5 F8" } else { deal_16[round] }])
+    play_rounds(tab, [if is_gambler { "A1 S3 D5 F8" } else { nocturne[round] }])
   }
 
   expect tab.count(css("#song-title")) == 1
@@ -67,9 +65,7 @@ test "a count leaves out what clashes, and follows an erasure" {
   request = Request { pattern: :echoes, goal: 5 }
   tab = open_round(["drm....l", "..f.sfm."], request, listed: listed)
   expect counts(tab) == "done | done | now | 0 sung | 1 sung | 0 sung"
-  tab.click("Erase a layer")
-  tab.click("Bruno")
-  tab.click("Erase Bruno for good")
+  erase(tab, "Bruno")
   expect counts(tab) == "done | done | now | 1 sung | 0 sung | 0 sung"
 }
 
@@ -81,7 +77,7 @@ test "a stand-in takes its round's entry, and leaves the later ones alone" {
 }
 
 test "an older save keeps its requests, and gets a list that a reload doesn't change" {
-  tab = open_saved(save_of(older_deal_16))
+  tab = open_saved(save_of(older_nocturne))
   expect text_of(tab, "#round, .request h2, #progress")
     == "Round 5 of 6 | Full chords | 0 sung, 1 asked for"
   listed = names(tab)
@@ -118,8 +114,7 @@ test "an erasure can bring the warning" {
   tab = open_before_unison()
   place(tab, [(1, 3), (2, 2), (3, 1), (5, 7)])
   expect not tab.is_visible(warning)
-  tab.click("Erase a layer")
-  tab.click("Erase Alba for good")
+  erase(tab, "Alba")
   expect tab.is_visible(warning)
 }
 

@@ -32,6 +32,13 @@ test "erasing a layer does what its preview showed" {
   expect tab.is_disabled("Gamble on a redraw") and tab.is_disabled("Erase a layer")
 }
 
+test "the first singer is chosen to begin with" {
+  tab = open_third_round()
+  tab.click("Erase a layer")
+  tab.click("Erase Alba for good")
+  expect text_of(tab, ".bead, .choir .erased p") == "Alba erased | B | B | B | B"
+}
+
 test "thinking better of an erasure costs nothing" {
   tab = open_third_round()
   tab.click("Erase a layer")

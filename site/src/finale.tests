@@ -1,6 +1,6 @@
 import json
 import test_tabs { css }
-import ./notation { deal_16, game_after }
+import ./notation { game_after, nocturne }
 import ./saves { open_saved, save_of }
 import ./scenes { Listener, open_finale, place, text_of }
 import ./speaker { Speaker }
@@ -31,7 +31,7 @@ test "another game starts afresh, and a worse score leaves the best one alone" {
 }
 
 test "a game that was finished before there were set lists has no stand-ins" {
-  game = json.encode(game_after(16, deal_16))
+  game = json.encode(game_after(16, nocturne))
   tab = open_saved(save_of(game))
   expect tab.count(css("tbody small")) > 0
   tab.close()

@@ -1,6 +1,6 @@
 import ./brute_force { three_of_each }
-import ./notation { deal_16, game_after, play_round }
-import ./older_saves { older_deal_16 }
+import ./notation { game_after, nocturne, play_round }
+import ./older_saves { older_nocturne }
 
 fn place_four(edit game: Game) {
   for card in 0..4 {
@@ -79,11 +79,11 @@ test "a deal has the set list that it first had" {
 
 test "an older save gets a list for its last round, and a request that some cards can meet" {
   set_time_limit(120s)
-  var game = json.decode<Game>(older_deal_16)
+  var game = json.decode<Game>(older_nocturne)
   listed = game.set_list()
   expect listed[..5] == [:rising, :leaps, :echoes, :arches, :chords]
   expect listed[5] is :ladders | :cascades | :unison
-  play_round(edit game, deal_16[4])
+  play_round(edit game, nocturne[4])
   expect json.decode<Game>(json.encode(game)).set_list() == listed
   request = game.round?.request else panic("round 6 is open")
   expect brute_force.can_meet(request, game.layers, three_of_each)

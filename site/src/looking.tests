@@ -1,7 +1,7 @@
 // Looking ahead changes what the board draws, and nothing that's heard, saved or scored.
 import test_tabs { BrowserTab, css, open_blank_tab, open_tab, wait }
 import ./music { Voice }
-import ./notation { deal_16, moves_of }
+import ./notation { moves_of, nocturne }
 import ./saves { save_in }
 import ./scenes { Listener, entry, open_before_unison, place, play_rounds, text_of }
 import ./speaker { Speaker }
@@ -85,7 +85,7 @@ test "only later entries can be chosen, and the keyboard can choose them" {
 test "the last round doesn't offer a later one" {
   tab = open_tab("/?deal=16")
   expect tab.has_text(css(".look"), "Choose a later round")
-  play_rounds(tab, deal_16[..5])
+  play_rounds(tab, nocturne[..5])
   expect text_of(tab, ".look") == "" and tab.count(css(".set-list button")) == 0
 }
 
@@ -109,7 +109,7 @@ fn trace_of(is_curious: Bool) -> (List<Text?>, List<List<Voice>>) {
       seen.push(save_in(tab))
     }
 
-    place(tab, moves_of(deal_16[round]))
+    place(tab, moves_of(nocturne[round]))
     wait(4s)
     expect is_looking(tab) == (is_curious and round < 5)
     seen.push(text_of(tab, ".request, .reckoning, .entry"))

@@ -35,8 +35,14 @@ pub fn game_after(deal: Int, rounds: [Text]) -> Game {
   game
 }
 
-// A game of deal 16 whose last round has few patterns left in reach.
-pub const deal_16: List<Text> = [
+// Two whole games of deal 16, each named for the song that it ends with. The anthem scores 810, and
+// misses only round 3's request, by one.
+pub const anthem: List<Text> = [
+  "A7 S1 D3 F2", "A6 D3 F2 G4", "A3 S7 D5 F8", "A1 S6 D8 G4", "A5 D1 F3 G2", "A1 S6 F3 G7",
+]
+
+// The nocturne's last round has few patterns left in reach.
+pub const nocturne: List<Text> = [
   "S4 D7 F2 G1", "A7 D3 F1 G6", "A2 S5 D1 F8", "A4 S3 D6 F7", "A5 S2 D8 F4", "A1 S2 D3 F4",
 ]
 

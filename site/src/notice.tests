@@ -1,5 +1,5 @@
 import test_tabs { BrowserTab, css, open_blank_tab, open_tab, wait }
-import ./notation { deal_16 }
+import ./notation { nocturne }
 import ./saves { store_save }
 import ./scenes { Listener, beat, place, play_rounds }
 import ./singers
@@ -31,7 +31,7 @@ test "in quick play, only the latest result shows, and it covers nothing" {
   set_time_limit(180s)
   tab = open_at(each(screens), "/?deal=16")
   for round in 0..6 {
-    play_rounds(tab, deal_16[round..round + 1])
+    play_rounds(tab, nocturne[round..round + 1])
     expect_message(tab, "{singers.name_of(round)} joins the choir")
   }
 }
@@ -60,7 +60,7 @@ test "every other message covers nothing either, is in view, and doesn't move th
   tab.click(beat(8))
   expect_message(tab, "Pick a card first")
   expect_in_view(tab, screen.1)
-  play_rounds(tab, deal_16[1..])
+  play_rounds(tab, nocturne[1..])
   expect_in_view(tab, screen.1)
   tab.click("Challenge a friend")
   expect_message(tab, "Copied your score")
@@ -83,7 +83,7 @@ test "a browser that can't save says so, and covers nothing" {
 test "a result is read out, and goes after a while or with its game" {
   tab = open_tab("/?deal=16")
   for round in 0..6 {
-    play_rounds(tab, deal_16[round..round + 1])
+    play_rounds(tab, nocturne[round..round + 1])
     expect tab.texts(css(".notice[role=status] p")).size == 1
   }
 

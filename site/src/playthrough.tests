@@ -104,9 +104,7 @@ fn Player.move_card(edit self, number: Int, beat: Beat) {
 fn Player.placed(self) -> Int { @grid[@round].count(pitch => pitch is not none) }
 
 fn Player.erase(edit self, singer: Int) {
-  @tab.click("Erase a layer")
-  @tab.click(name_of(singer))
-  @tab.click("Erase {name_of(singer)} for good")
+  scenes.erase(@tab, name_of(singer))
   @erased = singer
 }
 

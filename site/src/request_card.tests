@@ -1,9 +1,10 @@
 import test_tabs { css, open_tab }
 import ./judge { Request }
 import ./patterns { Pattern }
-import ./notation { deal_16 }
+import ./notation { nocturne }
 import ./scenes {
-  Listener, open_before_deadlock, open_before_unison, open_round, place, play_rounds, text_of,
+  Listener, erase, open_before_deadlock, open_before_unison, open_round, place, play_rounds,
+  text_of,
 }
 import ./speaker { Speaker }
 
@@ -15,7 +16,7 @@ test "none of deal 16's requests has the warning" {
   tab = open_tab("/?deal=16")
   for round in 0..6 {
     expect text_of(tab, "#round") == "Round {round + 1} of 6" and not tab.is_visible(warning)
-    play_rounds(tab, deal_16[round..round + 1])
+    play_rounds(tab, nocturne[round..round + 1])
   }
 }
 
@@ -37,16 +38,14 @@ test "an erasure clears the warning if it makes the request singable, and not ot
   (goal, is_cleared) = each((2, true), (9, false))
   tab = open_round(lines, Request { pattern: :rising, goal })
   expect tab.is_visible(warning)
-  tab.click("Erase a layer")
-  tab.click("Erase Alba for good")
+  erase(tab, "Alba")
   expect tab.is_visible(warning) == not is_cleared
 }
 
 test "erasing a singer whom the request needs brings the warning" {
   tab = open_round(["d.m.s.l."], Request { pattern: :thirds, goal: 2 })
   expect not tab.is_visible(warning)
-  tab.click("Erase a layer")
-  tab.click("Erase Alba for good")
+  erase(tab, "Alba")
   expect tab.is_visible(warning)
 }
 

@@ -1,6 +1,7 @@
 // The request, the set list, the board and the cards' names have to be in view together.
 import test_tabs { BrowserTab, css, open_blank_tab, open_tab }
 import ./judge { Request }
+import ./notation { anthem }
 import ./patterns { Pattern }
 import ./scenes { Listener, entry, open_round, place_by_keys, play_rounds, text_of }
 import ./speaker { Speaker }
@@ -87,8 +88,8 @@ test "a finger or a key eases the request, and that moves nothing out of view" {
   tab.add_touch_screen()
   tab.visit("/?deal=16")
   fit(tab, screen)
-  play_rounds(tab, ["A7 S1 D3 F2", "A6 D3 F2 G4"])
-  place_by_keys(tab, "A3 S7 D5 F8")
+  play_rounds(tab, anthem[..2])
+  place_by_keys(tab, anthem[2])
   before = tab.bounding_boxes(css(".request, .set-list, .board, .cards, #record"))
   if means == "finger" {
     tab.tap("Ease the request")

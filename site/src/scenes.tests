@@ -67,9 +67,7 @@ pub fn open_third_round() -> BrowserTab {
 pub fn open_finale() -> BrowserTab {
   lines = ["d.m.s.m.", "l.l.l.l.", "d..r.f.s", ".r..s.sm", "s.d..l.d"]
   tab = open_round(lines, Request { pattern: :unison, goal: 2 })
-  tab.click("Erase a layer")
-  tab.click("Bruno")
-  tab.click("Erase Bruno for good")
+  erase(tab, "Bruno")
   place(tab, [(5, 2), (3, 3), (2, 4), (4, 5)])
   tab.click("Record Finn's layer")
   tab
@@ -100,6 +98,12 @@ pub fn play_rounds(tab: BrowserTab, rounds: [Text]) {
     place_by_keys(tab, keys)
     tab.press("shift+r")
   }
+}
+
+pub fn erase(tab: BrowserTab, singer: Str) {
+  tab.click("Erase a layer")
+  tab.click(singer)
+  tab.click("Erase {singer} for good")
 }
 
 pub fn text_of(tab: BrowserTab, selector: Str) -> Text { tab.texts(css(selector)).join(" | ") }

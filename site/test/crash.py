@@ -4,7 +4,7 @@ import contextlib, shutil, tempfile, time
 
 from chromium import SAVE, Browser
 
-# The keys of a whole game of deal 16, where "R" records.
+# The keys of `anthem` in notation.tests, which is a whole game of deal 16. "R" records.
 GAME = "a7s1d3f2R a6d3f2g4R a3s7d5f8R a1s6d8g4R a5d1f3g2R a1s6f3g7R".replace(" ", "")
 SONG = "Anthem for Six Wistful Hands"
 AT_RISK = "This device may not keep your latest moves."
