@@ -1,9 +1,10 @@
-import test_tabs { BrowserTab, css, open_blank_tab, open_tab, wait }
+import test_tabs { BrowserTab, css, open_tab, wait }
 import ./notation { anthem }
 import ./saves { save_in }
 import ./scenes {
   Listener, beat, card, open_third_round, place, place_by_keys, play_rounds, text_of,
 }
+import ./screens { laptop, open_on, phone, small_phone }
 import ./speaker { Speaker }
 
 with test_tabs, Speaker = Listener {}
@@ -57,16 +58,12 @@ test "a drag that's called off puts its note back, even if the note was picked u
 type Means = mouse | finger
 
 // Deal 16's first hand is so, do, mi, re, mi.
-fn open_deal_16(means: Means, phone: (Int, Int) = (360, 640)) -> BrowserTab {
-  tab = open_blank_tab()
-  if means == :finger {
-    tab.add_touch_screen()
-    tab.resize(phone.0, phone.1)
-  }
-
-  tab.set_reduced_motion(true)
-  tab.visit("/?deal=16")
-  tab
+fn open_for(means: Means) -> BrowserTab {
+  open_on(
+    if means == :finger { small_phone } else { laptop },
+    "/?deal=16",
+    has_touch: means == :finger,
+  )
 }
 
 // A point is in pixels from the window's top left corner.
@@ -108,7 +105,7 @@ fn cards_in(tab: BrowserTab) -> Text {
 test "a click that slips picks a card, picks up a note and replaces one" {
   set_time_limit(120s)
   (means, slip) = each((Means.mouse, 5.0), (Means.finger, 11.0))
-  tab = open_deal_16(means)
+  tab = open_for(means)
   stroke(tab, means, middle_of(tab, card(2)), [(slip, 0.0)])
   expect cards_in(tab) == "- -* - - -"
   tab.press("4")
@@ -138,7 +135,7 @@ fn random_slip() -> Point {
 test "any press that stays within 12 px does just what the key does for where it began" {
   set_time_limit(240s)
   means = each(Means.all)
-  (tab, twin) = (open_deal_16(means), open_tab("/?deal=16", browser: "keyboard"))
+  (tab, twin) = (open_for(means), open_tab("/?deal=16", browser: "keyboard"))
   for _ in 0..50 {
     (at, number) = (Random.below(5), 1 + Random.below(8))
     (target, key) = if Random.below(2) == 0 {
@@ -160,14 +157,14 @@ test "any press that stays within 12 px does just what the key does for where it
 
 test "a press that goes 13 px is a drag, even if it comes back" {
   means = each(Means.all)
-  tab = open_deal_16(means)
+  tab = open_for(means)
   place_by_keys(tab, "S4")
   stroke(tab, means, middle_of(tab, card(2)), [(13.0, 0.0), (0.0, 0.0)])
   expect cards_in(tab) == "- - - - -"
 }
 
 test "a double tap on a dialog's button doesn't go on to the beat under it" {
-  tab = open_deal_16(:finger)
+  tab = open_for(:finger)
   tab.press("s")
   tab.tap("New game")
   button = middle_of(tab, "Keep my choir")
@@ -186,7 +183,7 @@ fn scrolled(tab: BrowserTab) -> F64 { -tab.bounding_box(css("body")).y }
 
 test "a swipe up from an empty place in a note's column scrolls, and the picked card stays picked" {
   set_time_limit(120s)
-  tab = open_deal_16(:finger)
+  tab = open_for(:finger)
   place_by_keys(tab, "S4 A6")
   (target, picked) = each((beat(4), "6 -* - - -"), (card(3), "6 4 -* - -"))
   tab.tap(target)
@@ -201,7 +198,7 @@ fn state_of(tab: BrowserTab) -> (Text?, Text) { (save_in(tab), cards_in(tab)) }
 
 // In round 2, Alba has do, re, mi and so on beats 1, 2, 3 and 7. Bruno's are on beats 2, 3 and 6.
 fn open_second_round() -> BrowserTab {
-  tab = open_deal_16(:finger)
+  tab = open_for(:finger)
   play_rounds(tab, anthem[..1])
   place_by_keys(tab, "A6 D3 F2")
   tab
@@ -249,7 +246,7 @@ test "a touch that the browser takes over at any point leaves every card as it w
 
 test "a finger drags a note down or up off the board, or along it, and the page doesn't scroll" {
   set_time_limit(120s)
-  tab = open_deal_16(:finger, phone: each((360, 640), (390, 800)))
+  tab = open_on(each(small_phone, phone), "/?deal=16", has_touch: true)
   place_by_keys(tab, "S4")
   (note, board) = (middle_of(tab, css(".beat-4 .bead")), tab.bounding_box(css(".board")))
   (below, above) = (middle_of(tab, card(2)).1 - note.1, board.y - 20.0 - note.1)
@@ -268,7 +265,7 @@ test "a finger drags a note down or up off the board, or along it, and the page 
 
 test "a finger carries any placed note to where it's lifted, whichever way it sets off" {
   set_time_limit(240s)
-  tab = open_deal_16(:finger)
+  tab = open_for(:finger)
   play_rounds(tab, anthem[..1])
   tab.scroll_by(css(".board"), 0.0, 60.0)
   board = tab.bounding_box(css(".beats"))
@@ -300,7 +297,7 @@ test "a finger carries any placed note to where it's lifted, whichever way it se
 }
 
 test "a mouse whose card was dealt away from under it doesn't go on to drag with its button up" {
-  tab = open_deal_16(:mouse)
+  tab = open_for(:mouse)
   place_by_keys(tab, anthem[0])
   tab.hover(card(5))
   tab.pointer_down()

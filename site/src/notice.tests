@@ -1,22 +1,14 @@
-import test_tabs { BrowserTab, css, open_blank_tab, open_tab, wait }
+import test_tabs { BrowserTab, css, open_tab, wait }
 import ./notation { nocturne }
 import ./saves { store_save }
 import ./scenes { Listener, beat, place, play_rounds }
+import ./screens { Screen, open_on, screens }
 import ./singers
 import ./speaker { Speaker }
 
 with test_tabs, Speaker = Listener {}
 
 const message = ".notice p"
-const screens = [(360, 640), (390, 800), (1280, 800)]
-
-fn open_at(screen: (Int, Int), address: Str) -> BrowserTab {
-  tab = open_blank_tab()
-  tab.resize(screen.0, screen.1)
-  tab.set_reduced_motion(true)
-  tab.visit(address)
-  tab
-}
 
 // Expects just one message, which has these words and covers nothing.
 fn expect_message(tab: BrowserTab, words: Str) {
@@ -29,7 +21,7 @@ fn expect_message(tab: BrowserTab, words: Str) {
 
 test "in quick play, only the latest result shows, and it covers nothing" {
   set_time_limit(180s)
-  tab = open_at(each(screens), "/?deal=16")
+  tab = open_on(each(screens), "/?deal=16")
   for round in 0..6 {
     play_rounds(tab, nocturne[round..round + 1])
     expect_message(tab, "{singers.name_of(round)} joins the choir")
@@ -44,37 +36,37 @@ fn depth_of_cards(tab: BrowserTab) -> F64 {
 test "every other message covers nothing either, is in view, and doesn't move the cards" {
   set_time_limit(180s)
   screen = each(screens)
-  tab = open_at(screen, "/?deal=soon")
+  tab = open_on(screen, "/?deal=soon")
   expect_message(tab, "That link doesn't name a deal.")
-  expect_in_view(tab, screen.1)
+  expect_in_view(tab, screen)
   tab.visit("/?deal=16")
   depth = depth_of_cards(tab)
   place(tab, [(2, 4), (3, 7), (4, 2), (5, 1), (1, 8)])
   expect_message(tab, "A layer has four notes.")
-  expect_in_view(tab, screen.1)
+  expect_in_view(tab, screen)
   expect depth_of_cards(tab) == depth
   tab.click(css("#record"))
   expect_message(tab, "Alba joins the choir")
-  expect_in_view(tab, screen.1)
+  expect_in_view(tab, screen)
   expect depth_of_cards(tab) == depth
   tab.click(beat(8))
   expect_message(tab, "Pick a card first")
-  expect_in_view(tab, screen.1)
+  expect_in_view(tab, screen)
   play_rounds(tab, nocturne[1..])
-  expect_in_view(tab, screen.1)
+  expect_in_view(tab, screen)
   tab.click("Challenge a friend")
   expect_message(tab, "Copied your score")
-  expect_in_view(tab, screen.1)
+  expect_in_view(tab, screen)
 }
 
-fn expect_in_view(tab: BrowserTab, height: Int) {
+fn expect_in_view(tab: BrowserTab, screen: Screen) {
   box = tab.bounding_box(css(message))
-  expect 0.0 <= box.y and box.y + box.height <= F64(height)
+  expect 0.0 <= box.y and box.y + box.height <= F64(screen.height)
 }
 
 test "a browser that can't save says so, and covers nothing" {
   set_time_limit(120s)
-  tab = open_at(each(screens), "/?deal=16")
+  tab = open_on(each(screens), "/?deal=16")
   tab.set_storage_full(true)
   place(tab, [(1, 1)])
   expect_message(tab, "couldn't be saved on this device")

@@ -1,6 +1,7 @@
 import test_tabs { css, open_tab }
 import ./judge { Request }
 import ./scenes { Listener, beat, card, open_round, open_third_round, place, text_of }
+import ./screens { laptop, open_on }
 import ./speaker { Speaker }
 
 with test_tabs, Speaker = Listener {}
@@ -111,9 +112,8 @@ test "there's no warning of a clash with the note that a card would replace" {
 
 test "a card stays lifted while the mouse is on its lower edge" {
   set_time_limit(120s)
-  tab = open_third_round()
-  tab.resize(1280, 800)
-  tab.set_reduced_motion(true)
+  open_third_round().close()
+  tab = open_on(laptop, "/")
   box = tab.bounding_box(card(2))
   tab.point_at(card(2), 30.0, box.height - 1.0)
   expect tab.bounding_box(card(2)).y < box.y

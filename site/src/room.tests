@@ -1,25 +1,24 @@
 // The request, the set list, the board and the cards' names have to be in view together.
-import test_tabs { BrowserTab, css, open_blank_tab, open_tab }
+import test_tabs { BrowserTab, css }
 import ./judge { Request }
 import ./notation { anthem }
 import ./patterns { Pattern }
 import ./scenes { Listener, entry, open_round, place_by_keys, play_rounds, text_of }
+import ./screens { Screen, laptop, open_on, phone, screens, small_phone }
 import ./speaker { Speaker }
 
 with test_tabs, Speaker = Listener {}
-
-const screens = [(360, 640), (390, 800), (1280, 800)]
 
 const parts =
   ".top, .request, .entry, #warning strong, .look, .board, .notice p, #prompt, .note-card strong"
 
 // Each part is within the screen, and no two overlap. Nor does an entry's text spill out of it.
-fn expect_room(tab: BrowserTab, screen: (Int, Int)) {
+fn expect_room(tab: BrowserTab, screen: Screen) {
   boxes = tab.bounding_boxes(css(parts))
   expect boxes.size >= 16 and not tab.overflows_horizontally(css("html"))
   for at, box in boxes {
-    expect 0.0 <= box.x and box.x + box.width <= F64(screen.0)
-    expect 0.0 <= box.y and box.y + box.height <= F64(screen.1)
+    expect 0.0 <= box.x and box.x + box.width <= F64(screen.width)
+    expect 0.0 <= box.y and box.y + box.height <= F64(screen.height)
     expect boxes[..at].filter(other => other.overlaps(box)) == []
   }
 
@@ -31,19 +30,13 @@ fn press_all(tab: BrowserTab, keys: Str) {
   for key in keys.words() { tab.press(key) }
 }
 
-fn fit(tab: BrowserTab, screen: (Int, Int)) {
-  tab.resize(screen.0, screen.1)
-  tab.set_reduced_motion(true)
-}
-
 // On a phone, the button that eases a request is below the fold.
 fn scroll_to_top(tab: BrowserTab) { tab.scroll_by(css("#record"), 0.0, -2000.0) }
 
 test "there's room in every round of a game, whichever entry is chosen" {
   set_time_limit(180s)
   screen = each(screens)
-  tab = open_tab("/?deal=16")
-  fit(tab, screen)
+  tab = open_on(screen, "/?deal=16")
   for round in 1..=6 {
     expect_room(tab, screen)
     board = tab.bounding_box(css(".board"))
@@ -63,8 +56,8 @@ test "there's room for a stand-in that no cards can meet, a warning, a look and 
   screen = each(screens)
   listed: List<Pattern> = [:leaps, :held, :echoes, :unison, :ladders, :chords]
   lines = ["mmff....", "ffmm....", "....mmff"]
-  tab = open_round(lines, Request { pattern: :arches, goal: 12 }, cards: "ffmml", listed: listed)
-  fit(tab, screen)
+  open_round(lines, Request { pattern: :arches, goal: 12 }, cards: "ffmml", listed: listed).close()
+  tab = open_on(screen, "/")
   cards = tab.bounding_box(css(".cards"))
   tab.click(entry(6))
   press_all(tab, "a 5 s 6 d 7 f 8 g 1")
@@ -82,12 +75,9 @@ test "there's room for a stand-in that no cards can meet, a warning, a look and 
 
 test "a finger or a key eases the request, and that moves nothing out of view" {
   set_time_limit(180s)
-  (size, means) = each((0, "finger"), (0, "enter"), (1, "finger"), (2, "space"))
-  screen = screens[size]
-  tab = open_blank_tab()
-  tab.add_touch_screen()
-  tab.visit("/?deal=16")
-  fit(tab, screen)
+  (screen, means) =
+    each((small_phone, "finger"), (small_phone, "enter"), (phone, "finger"), (laptop, "space"))
+  tab = open_on(screen, "/?deal=16", has_touch: true)
   play_rounds(tab, anthem[..2])
   place_by_keys(tab, anthem[2])
   before = tab.bounding_boxes(css(".request, .set-list, .board, .cards, #record"))
