@@ -68,6 +68,16 @@ test "a link asks before it replaces a game, and a broken one changes nothing" {
   expect text_of(tab, "#round") == "Round 1 of 6"
 }
 
+test "the lowest and highest deals have links" {
+  tab = open_tab(each("/?deal=0", "/?deal=99999999"))
+  expect text_of(tab, "#round") == "Round 1 of 6" and tab.count(css(".notice p")) == 0
+}
+
+test "a link to a number just beyond those opens the first screen, and says why" {
+  tab = open_tab(each("/?deal=-1", "/?deal=100000000"))
+  expect tab.is_visible("Begin") and text_of(tab, ".notice p") == "That link doesn't name a deal."
+}
+
 test "starting over asks first" {
   tab = open_third_round()
   tab.click("New game")

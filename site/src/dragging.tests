@@ -102,6 +102,17 @@ fn cards_in(tab: BrowserTab) -> Text {
     .join(" ")
 }
 
+test "a fifth card that's dragged to an empty beat is refused, and replaces a note on another" {
+  tab = open_for(:mouse)
+  place_by_keys(tab, anthem[0])
+  tab.drag(card(5), beat(5))
+  expect cards_in(tab) == "7 1 3 2 -"
+  expect text_of(tab, ".notice p")
+    == "A layer has four notes. To use this card, put it on a beat that has one of them."
+  tab.drag(card(5), beat(7))
+  expect cards_in(tab) == "- 1 3 2 7" and tab.name_of(beat(7)) == "Beat 7: Alba mi"
+}
+
 test "a click that slips picks a card, picks up a note and replaces one" {
   set_time_limit(120s)
   (means, slip) = each((Means.mouse, 5.0), (Means.finger, 11.0))
@@ -191,6 +202,14 @@ test "a swipe up from an empty place in a note's column scrolls, and the picked 
   expect scrolled(tab) > 0.0 and cards_in(tab) == picked
   tab.press("escape")
   expect cards_in(tab) == "6 4 - - -"
+}
+
+test "a finger that goes sideways from an empty place in a note's column carries the note" {
+  tab = open_for(:finger)
+  place_by_keys(tab, "S7")
+  start = middle_of(tab, place_for(7, 5))
+  stroke(tab, :finger, start, [(middle_of(tab, beat(2)).0 - start.0, 0.0)])
+  expect cards_in(tab) == "- 2 - - -" and scrolled(tab) == 0.0
 }
 
 // The whole game as it's saved, and which card is picked.

@@ -1,5 +1,6 @@
-import test_tabs { css }
-import ./scenes { Listener, beat, card, open_third_round, place, text_of }
+import test_tabs { BrowserTab, css, open_tab }
+import ./notation { anthem }
+import ./scenes { Listener, beat, card, erase, open_third_round, place, play_rounds, text_of }
 import ./speaker { Speaker }
 
 with test_tabs, Speaker = Listener {}
@@ -52,4 +53,33 @@ test "an erasure's preview counts the notes being placed" {
   place(tab, [(4, 7)])
   tab.click("Erase a layer")
   expect text_of(tab, "#erase-effect b") == "1 combination and 0 clashes"
+}
+
+// The terms under the redraw's button and the erasure's, each marked if its button is disabled.
+fn terms(tab: BrowserTab) -> List<Text> {
+  [("Gamble on a redraw", "#redraw-terms"), ("Erase a layer", "#erase-terms")].map(
+    ((button, small)) => {
+      "{if tab.is_disabled(button) { "(disabled) " } else { "" }}{text_of(tab, small)}"
+    }
+  )
+}
+
+test "after a redraw, both buttons say why they're disabled" {
+  tab = open_tab("/?deal=16")
+  play_rounds(tab, anthem[..1])
+  tab.click("Gamble on a redraw")
+  expect terms(tab)
+    == ["(disabled) You've had this round's redraw.", "(disabled) Not in a round when you redraw."]
+}
+
+test "after an erasure they say why too, and the next round brings back only the redraw" {
+  tab = open_tab("/?deal=16")
+  play_rounds(tab, anthem[..1])
+  erase(tab, "Alba")
+  expect terms(tab) == ["(disabled) Not in a round when you erase.", "(disabled) You erased Alba."]
+  play_rounds(tab, anthem[1..2])
+  expect terms(tab) == [
+    "Swap your 5 unplaced cards for 4 that you must sing. Once a round.",
+    "(disabled) You erased Alba.",
+  ]
 }

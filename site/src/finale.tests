@@ -1,8 +1,8 @@
 import json
-import test_tabs { css }
-import ./notation { game_after, nocturne }
+import test_tabs { css, open_tab }
+import ./notation { anthem, game_after, nocturne }
 import ./saves { open_saved, save_of }
-import ./scenes { Listener, open_finale, place, text_of }
+import ./scenes { Listener, open_finale, place, play_rounds, text_of }
 import ./speaker { Speaker }
 
 with test_tabs, Speaker = Listener {}
@@ -14,6 +14,12 @@ test "the finale adds up the six rounds, and names the song" {
   expect tab.texts(css("tbody tr"))[4..]
     == ["Leaps of faith 2 of 2 ✓ 70", "Three in unison 1 of 2 25"]
   expect tab.has_text(css("#song-title"), "for Five Shining Hands")
+}
+
+test "the results praise five requests of six" {
+  tab = open_tab("/?deal=16")
+  play_rounds(tab, anthem)
+  expect text_of(tab, "#praise") == "You met 5 of 6 requests. There wasn't a dry eye in the nave."
 }
 
 test "another game starts afresh, and a worse score leaves the best one alone" {

@@ -1,6 +1,8 @@
 import test_tabs { css, open_tab }
 import ./judge { Request }
-import ./scenes { Listener, beat, card, open_round, open_third_round, place, text_of }
+import ./scenes {
+  Listener, beat, card, open_round, open_third_round, place, place_by_keys, text_of,
+}
 import ./screens { laptop, open_on }
 import ./speaker { Speaker }
 
@@ -117,4 +119,19 @@ test "a card stays lifted while the mouse is on its lower edge" {
   box = tab.bounding_box(card(2))
   tab.point_at(card(2), 30.0, box.height - 1.0)
   expect tab.bounding_box(card(2)).y < box.y
+}
+
+test "the prompt and the favors' terms lead a new player through the first round" {
+  tab = open_tab("/?deal=16")
+  expect text_of(tab, "#prompt") == "Give Alba four notes to sing. Pick a card, and then a beat."
+  expect tab.is_disabled("Erase a layer")
+    and text_of(tab, "#erase-terms") == "Nothing is recorded yet."
+  tab.press("a")
+  expect text_of(tab, "#prompt") == "Choose a beat for so. Notes a step apart on one beat clash."
+  tab.press("7")
+  place_by_keys(tab, "S1 D3 F2")
+  expect text_of(tab, "#prompt")
+    == "Move the notes if you like. Once recorded, Alba sings them in every round."
+  expect tab.is_disabled("Gamble on a redraw")
+  expect text_of(tab, "#redraw-terms") == "Take back a note to redraw it."
 }

@@ -1,10 +1,10 @@
 import test_tabs { css, open_tab }
 import ./judge { Request }
 import ./patterns { Pattern }
-import ./notation { nocturne }
+import ./notation { anthem, nocturne }
 import ./scenes {
-  Listener, erase, open_before_deadlock, open_before_unison, open_round, place, play_rounds,
-  text_of,
+  Listener, erase, open_before_deadlock, open_before_unison, open_round, place, place_by_keys,
+  play_rounds, text_of,
 }
 import ./speaker { Speaker }
 
@@ -80,4 +80,14 @@ test "prepared combinations raise the goal, and score in full" {
   // Each of these doubles a note that's sung already.
   play_rounds(tab, ["A3 S5 D1 F8"])
   expect tab.is_visible("Request missed. Dario joins the choir with 40 points.")
+}
+
+test "the reckoning says that a round is never below 0 only while it would be" {
+  tab = open_tab("/?deal=16")
+  play_rounds(tab, anthem[..1])
+  place_by_keys(tab, "A1")
+  expect text_of(tab, ".lost dt, .sum > *") == "1 clash × −10 | This round (never below 0) | 0"
+  place_by_keys(tab, "D3")
+  expect text_of(tab, "#progress, .lost dt, .sum > *")
+    == "1 sung, 2 asked for | 1 clash × −10 | This round | 0"
 }
