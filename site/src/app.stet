@@ -1,5 +1,6 @@
 import icons { Icon }
 import widgets/dialog
+import ./backup
 import ./conductor
 import ./deals
 import ./finale { Finale }
@@ -43,13 +44,13 @@ claim before session.note_saved_song(_) { Files.download called }
 
 view Page() {
   task follow_link {
-    run while not session.is_loading
+    run while not backup.is_loading
 
     await deals.accept_challenge()
   }
 
   // Nothing is shown or played until what a crash took has been put back.
-  if session.is_loading { return }
+  if backup.is_loading { return }
 
   <div class="dark chapel" on.keydown={keys.press(event)}>
     if session.current is some(game) {
@@ -59,7 +60,7 @@ view Page() {
         <Tools/>
       </header>
     }
-    <Notice has_save_failed={session.has_save_failed} is_at_risk={session.is_at_risk}/>
+    <Notice has_save_failed={session.has_save_failed} is_at_risk={backup.is_at_risk}/>
     if session.current is some(game) {
       if game.round is some(round) {
         <Playing game={game} round={round}/>

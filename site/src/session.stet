@@ -1,7 +1,7 @@
-// The game that's being played. It's kept in the browser, so it survives a reload or a crash.
+// The game that's being played. It's kept in the browser, so it survives a reload, and
+// backup.stet sees it through a crash.
 import json { Json }
 import storage
-import ./backup
 import ./conductor
 import ./game { Deal, Game, Move }
 import ./hand { Card }
@@ -10,7 +10,7 @@ import ./notice
 import ./singers { name_of }
 
 // `saved_song` has the layers that were saved as a sound file since this game began, if any were.
-data Saved is Json { game: Game? = none, best_score: Int = 0, saved_song: List<Layer> = [] }
+pub data Saved is Json { game: Game? = none, best_score: Int = 0, saved_song: List<Layer> = [] }
 
 fn Saved.has_unsaved_song(self) -> Bool {
   @game is some(game) and game.round is none and game.layers != @saved_song
@@ -43,57 +43,27 @@ fn read_saved(text: Str) -> Saved? {
   json.try_decode<BestScore>(text).map(it => Saved { best_score: it.best_score })
 }
 
-const saved_key = "choir"
+pub const storage_key = "choir"
 
-live saved = storage.slot(
-  saved_key,
+live slot = storage.slot(
+  storage_key,
   Saved {},
   from_text: read_saved,
   shows_notice: false,
   on.outside_change: forget_last_move(),
 )
 
-// Until the backup has been checked, what's saved may be a game that a crash went back to.
-type Backup = unchecked | checked | out_of_reach
-
-var backup_state = Backup.unchecked
-var has_backup_failed = false
-
-pub live is_loading = @backup_state == :unchecked
-pub live is_at_risk = @backup_state == :out_of_reach or @has_backup_failed
-
-task check_backup {
-  run while @is_loading
-
-  is_checked = await backup.recover(saved_key)
-
-  // The slot would hear of it by itself, but only after a link had been followed.
-  @saved.read_again()
-  @backup_state = if is_checked { :checked } else { :out_of_reach }
-}
-
-// A browser that never answers mustn't keep the page blank.
-task give_up_on_backup {
-  run while @is_loading
-
-  await sleep(10s)
-  @backup_state = :out_of_reach
-}
-
-task renew_backup {
-  run while @backup_state == :checked
-  restart on @saved.value
-
-  @has_backup_failed = not await backup.renew(saved_key)
-}
-
-pub live current = @saved.value.game
+pub live saved = @slot.value
+pub live current = @saved.game
 pub live round = @current?.round
 pub live is_over = @current is not none and @round is none
 pub live can_record = @round is some(open) and open.hand.is_ready()
-pub live has_unsaved_song = @saved.value.has_unsaved_song()
-pub live best_score = @saved.value.best_score
-pub live has_save_failed = @saved.has_failed
+pub live has_unsaved_song = @saved.has_unsaved_song()
+pub live best_score = @saved.best_score
+pub live has_save_failed = @slot.has_failed
+
+// Takes up a save that has been stored from outside this file.
+pub fn read_again() { @slot.read_again() }
 
 // The card that the player has picked up, by its position in the hand, and the beat that it was on.
 data Pick { card: Int, home: Beat? }
@@ -122,7 +92,7 @@ fn forget_last_move() {
 pub fn replace(seen: Game?, deal: Deal?) -> Bool {
   forget_last_move()
   next = deal.map(it => Game(it))
-  is_replaced = @saved.change(it => it.replace(next, seen))
+  is_replaced = @slot.change(it => it.replace(next, seen))
   if not is_replaced {
     notice.show("This song was finished in another tab, so it's been kept.")
   }
@@ -130,11 +100,11 @@ pub fn replace(seen: Game?, deal: Deal?) -> Bool {
   is_replaced
 }
 
-pub fn note_saved_song(layers: [Layer]) { @saved.change(it => it.saved_song = layers) }
+pub fn note_saved_song(layers: [Layer]) { @slot.change(it => it.saved_song = layers) }
 
 fn play(move: Move) {
   @held = none
-  @saved.change(it => it.play(move))
+  @slot.change(it => it.play(move))
 }
 
 // Picks a card up from the hand or the board, or puts it down if it's picked already.
@@ -187,7 +157,7 @@ pub fn redraw() { play(:redraw) }
 pub fn erase(singer: Singer) { play(:erase(singer)) }
 
 // This changes no card, so one that's picked up stays picked.
-pub fn ease() { @saved.change(it => it.play(:ease)) }
+pub fn ease() { @slot.change(it => it.play(:ease)) }
 
 pub fn record() {
   if not @can_record { return }
