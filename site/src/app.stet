@@ -11,6 +11,7 @@ import ./keepsake
 import ./keys
 import ./music { round_count }
 import ./notice { Notice }
+import ./picking
 import ./playing { Playing }
 import ./session
 import ./speaker { BrowserSpeaker, Speaker }
@@ -20,7 +21,7 @@ with Speaker = BrowserSpeaker {}
 
 // Nothing reaches the speaker but the choir's cues, and a card that's picked up.
 claim never uses BrowserSpeaker.sing except [conductor.conduct, conductor.audition]
-claim never uses conductor.audition except [session.pick]
+claim never uses conductor.audition except [picking.pick, picking.begin_drag]
 claim never uses hall.Hall.sing except [BrowserSpeaker.sing, keepsake.save_song]
 
 // A game is thrown away only by "New game", by starting one, or by a link, which all ask alike.

@@ -3,12 +3,12 @@ import ./dragging
 import ./game { Round }
 import ./hand { Card, notes_per_layer }
 import ./music { Pitch, pitch_count, syllable }
-import ./session
+import ./picking
 import ./singers { name_of }
 
 pub view Cards(round: Round) {
   <section class="hand" aria-label="Your hand">
-    <p id="prompt" role="status">{prompt(round, session.picked_pitch)}</p>
+    <p id="prompt" role="status">{prompt(round, picking.picked_pitch)}</p>
     // A new key deals the cards in afresh.
     <div class="cards" key={(round.singer, round.hand.cards.size)}>
       for position, card in round.hand.cards key position {
@@ -27,11 +27,11 @@ view NoteCard(card: Card, position: Int) {
     class.placed={card.beat is not none}
     style.animation-delay="{position * 70}ms"
     aria-label="Card {position + 1}: {syllable(card.pitch)}, {@place else "in hand"}"
-    aria-pressed={session.picked == position}
-    on.click={if dragging.is_plain_click(event) { session.pick(position) }}
+    aria-pressed={picking.picked == position}
+    on.click={if dragging.is_plain_click(event) { picking.pick(position) }}
     on.pointerdown={dragging.press(event, position)}
     on.pointermove={dragging.move(event)}
-    on.pointerup={if dragging.release(event) { session.pick(position) }}
+    on.pointerup={if dragging.release(event) { picking.pick(position) }}
     on.pointercancel={dragging.cancel(event)}
   >
     <svg viewBox="0 0 60 66" aria-hidden="true">

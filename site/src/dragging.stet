@@ -3,7 +3,7 @@ import browser
 import page
 import ./conductor
 import ./music { Beat, beat_count, syllable }
-import ./session
+import ./picking
 
 // A press that stays within this many pixels of where it began is a click.
 const slack = 12.0
@@ -58,7 +58,7 @@ pub fn move(event: PointerEvent) {
   if held.at is none {
     // The page hears the start of a scroll too, before the browser takes it over.
     if held.may_scroll and down.abs() >= across.abs() { return }
-    if session.picked != card { session.pick(card, is_dragged: true) }
+    picking.begin_drag(card)
   }
 
   @is_spent = true
@@ -71,7 +71,7 @@ pub fn move(event: PointerEvent) {
 pub fn release(event: PointerEvent) -> Bool {
   held = grip_of(event) else return false
   if @carried?.card is some(card) {
-    if beat_under(event) is some(beat) { session.place(card, beat) } else { session.put_down() }
+    if beat_under(event) is some(beat) { picking.place(card, beat) } else { picking.put_down() }
     conductor.wake()
   }
 
@@ -86,7 +86,7 @@ pub fn release(event: PointerEvent) -> Bool {
 // A drag that's interrupted leaves every card as it was.
 pub fn cancel(event: PointerEvent) {
   if grip_of(event) is none { return }
-  if @carried is not none { session.call_off_drag() }
+  if @carried is not none { picking.call_off_drag() }
   @grip = none
 }
 
@@ -97,7 +97,7 @@ pub fn is_plain_click(event: PointerEvent) -> Bool { event.click_count == 0 or n
 live carried = if @grip is some(held)
     and held.at is not none
     and held.card is some(card)
-    and session.picked == card {
+    and picking.picked == card {
   @grip
 } else {
   none
@@ -118,7 +118,7 @@ fn beat_under(event: PointerEvent) -> Beat? {
 
 pub view CarriedCard() {
   (x, y) = @carried?.at else return
-  pitch = session.picked_pitch else return
+  pitch = picking.picked_pitch else return
 
   <div class="carried" aria-hidden="true" style.left="{x}px" style.top="{y}px">
     {syllable(pitch)}

@@ -4,8 +4,8 @@ import widgets/dialog
 import ./board { Board }
 import ./game { Game, Round }
 import ./judge { Tally, is_met }
+import ./moves
 import ./music { Singer, without }
-import ./session
 import ./singers { color_of, name_of }
 
 pub view Favors(game: Game, round: Round) {
@@ -16,7 +16,7 @@ pub view Favors(game: Game, round: Round) {
       <button
         disabled={not game.can_redraw()}
         aria-describedby="redraw-terms"
-        on.click={session.redraw()}
+        on.click={moves.redraw()}
       >
         <Icon name={icons.dices}/>"Gamble on a redraw"
       </button>
@@ -33,11 +33,7 @@ pub view Favors(game: Game, round: Round) {
       <small id="erase-terms">{erase_terms(game, round)}</small>
     </div>
     <div>
-      <button
-        disabled={not game.can_ease()}
-        aria-describedby="ease-terms"
-        on.click={session.ease()}
-      >
+      <button disabled={not game.can_ease()} aria-describedby="ease-terms" on.click={moves.ease()}>
         <Icon name={icons.feather}/>"Ease the request"
       </button>
       <small id="ease-terms">{ease_terms(game, round)}</small>
@@ -105,7 +101,7 @@ view EraseDialog(game: Game, round: Round, on.close) {
     </p>
     <footer class="row">
       <button autofocus on.click={on.close()}>"Keep everyone"</button>
-      <button class="danger" on.click={session.erase(@chosen)}>
+      <button class="danger" on.click={moves.erase(@chosen)}>
         "Erase {name_of(@chosen)} for good"
       </button>
     </footer>

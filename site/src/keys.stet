@@ -2,8 +2,9 @@
 import widgets/shortcuts { Command }
 import ./conductor
 import ./hand { hand_size }
+import ./moves
 import ./music { Beat, beat_count }
-import ./session
+import ./picking
 
 type Shortcut = card(Int) | beat(Beat) | put_back | record | listen
 
@@ -34,10 +35,10 @@ pub fn press(event: KeyEvent) {
   // Most of these undo themselves when they're pressed again.
   if event.repeat { return }
   match shortcut {
-    :card(card) => session.pick(card)
-    :beat(beat) => session.choose_beat(beat)
-    :put_back => session.put_back()
-    :record => session.record()
+    :card(card) => picking.pick(card)
+    :beat(beat) => picking.choose_beat(beat)
+    :put_back => picking.put_back()
+    :record => moves.record()
     :listen => conductor.toggle()
   }
 }

@@ -8,7 +8,9 @@ import ./entries { SetList }
 import ./favors { Favors }
 import ./game { Game, Round }
 import ./judge { Request }
+import ./moves
 import ./music { Singer }
+import ./picking
 import ./request_card { Reckoning, RequestCard }
 import ./session
 import ./singers { color_of, name_of }
@@ -41,8 +43,8 @@ pub view Playing(game: Game, round: Round) {
         verdict={@preview else judged}
         now={conductor.beat}
         drafter={round.singer}
-        picked={session.picked_pitch}
-        on.choose={session.choose_beat(value)}
+        picked={picking.picked_pitch}
+        on.choose={picking.choose_beat(value)}
         on.grab={dragging.press_beat(value.1, round.hand.card_on(value.0))}
       />
       <Cards round={round}/>
@@ -62,7 +64,7 @@ pub view Playing(game: Game, round: Round) {
         class="primary"
         aria-describedby="warning"
         disabled={not session.can_record}
-        on.click={session.record()}
+        on.click={moves.record()}
       >
         "Record {name_of(round.singer)}'s layer"
       </button>

@@ -1,6 +1,7 @@
 import test_tabs
 import ./hand { Card }
 import ./judge { Request }
+import ./music { Beat }
 import ./saves { open_saved, save_in, save_of }
 import ./scenes { Listener, open_round, text_of }
 import ./speaker { Speaker }
