@@ -1,19 +1,19 @@
 // The loop: a column for each beat, with every note that's heard and what the judge makes of it.
-import ./dragging
+import ./dragging { Pressable }
+import ./game { Round }
 import ./judge { Verdict, is_sour }
 import ./music { Beat, Layer, Note, Pitch, Singer, beat_count, pitch_count, syllable, voices_on }
 import ./singers { color_of, name_of }
 import ./threads { thread }
 
-// `drafter` is the singer whose notes can still be moved, and `picked` is the pitch being placed.
+// `round` is the one whose notes can still be moved, and `picked` is the pitch being placed.
 pub view Board(
   layers: [Layer],
   verdict: Verdict? = none,
   now: Beat? = none,
-  drafter: Singer? = none,
+  round: read Round? = none,
   picked: Pitch? = none,
   on.choose: Beat,
-  on.grab: (Beat, PointerEvent),
 ) {
   <div class="board">
     <div class="scale" aria-hidden="true">
@@ -24,28 +24,26 @@ pub view Board(
     <div class="beats" role="group" aria-label="The loop">
       if verdict is some(judged) { <Threads verdict={judged}/> }
       for beat in 0..beat_count {
-        <button
+        <Pressable
           class="plain beat beat-{beat + 1}"
           class.now={now == beat}
           aria-label={describe(layers, beat)}
-          disabled={drafter is none}
-          on.click={if dragging.is_plain_click(event) { on.choose(beat) }}
-          on.pointerdown={on.grab((beat, event))}
-          on.pointermove={dragging.move(event)}
-          on.pointerup={if dragging.release(event) { on.choose(beat) }}
-          on.pointercancel={dragging.cancel(event)}
+          disabled={round is none}
+          card={round?.hand.card_on(beat)}
+          is_on_board
+          on.choose={on.choose(beat)}
         >
           for pitch in reverse 0..pitch_count {
             <Cell
               note={Note { beat, pitch }}
               layers={layers}
               verdict={verdict}
-              drafter={drafter}
+              drafter={round?.singer}
               is_offered={picked == pitch}
             />
           }
           <span class="count">"{beat + 1}"</span>
-        </button>
+        </Pressable>
       }
     </div>
   </div>

@@ -1,5 +1,5 @@
 // The player's hand.
-import ./dragging
+import ./dragging { Pressable }
 import ./game { Round }
 import ./hand { Card, notes_per_layer }
 import ./music { Pitch, pitch_count, syllable }
@@ -21,18 +21,15 @@ pub view Cards(round: Round) {
 view NoteCard(card: Card, position: Int) {
   live place = card.beat.map(beat => "on beat {beat + 1}")
 
-  <button
+  <Pressable
     id="card-{position + 1}"
     class="plain note-card"
     class.placed={card.beat is not none}
     style.animation-delay="{position * 70}ms"
     aria-label="Card {position + 1}: {syllable(card.pitch)}, {@place else "in hand"}"
     aria-pressed={picking.picked == position}
-    on.click={if dragging.is_plain_click(event) { picking.pick(position) }}
-    on.pointerdown={dragging.press(event, position)}
-    on.pointermove={dragging.move(event)}
-    on.pointerup={if dragging.release(event) { picking.pick(position) }}
-    on.pointercancel={dragging.cancel(event)}
+    card={position}
+    on.choose={picking.pick(position)}
   >
     <svg viewBox="0 0 60 66" aria-hidden="true">
       for line in 0..pitch_count { <path d="M4 {line * 10 + 8} H56"/> }
@@ -40,7 +37,7 @@ view NoteCard(card: Card, position: Int) {
     </svg>
     <strong>{syllable(card.pitch)}</strong>
     <small>{@place else ""}</small>
-  </button>
+  </Pressable>
 }
 
 fn prompt(round: Round, picked: Pitch?) -> Text {

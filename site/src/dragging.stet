@@ -1,35 +1,81 @@
-// Carries a card from the hand to a beat, or from one beat to another.
+// Follows a pointer that's pressed on a card or a beat. A click chooses that button, and a drag
+// carries a card from the hand to a beat, or from one beat to another.
 import browser
 import page
 import ./conductor
 import ./music { Beat, beat_count, syllable }
 import ./picking
+import ./press { Press, is_finger }
 
-// A press that stays within this many pixels of where it began is a click.
-const slack = 12.0
+data Drag { pointer: Int, card: Int, x: F64, y: F64 }
 
-// A phone may send no click for a finger that goes further than this, or stays down longer.
-const sure_tap_pixels = 6.0
-const sure_tap_ms = 300.0
+// A press begins `down`, and may go on to `dragging`. It ends as `handled` if it has had its
+// effect, so that the browser's click for it mustn't have another, and otherwise as `up`.
+type Phase = up | down(Press) | dragging(Drag) | handled
 
-// `card` is the card that was under the pointer, if there was one. `reach` is the furthest that the
-// press has gone, and `at` is none until it has become a drag.
-data Grip {
-  start: PointerEvent,
-  card: Int?,
-  may_scroll: Bool,
-  reach: F64 = 0.0,
-  at: (F64, F64)? = none,
+var phase = Phase.up
+
+// The one pointer that's being followed.
+live pointer: Int? = match @phase {
+  :down(it) => it.start.id
+  :dragging(drag) => drag.pointer
+  :up | :handled => none
 }
 
-var grip: Grip? = none
+// A drag carries nothing if its card has been put down in some other way.
+live carried: Drag? = if @phase is :dragging(drag) and picking.picked == drag.card {
+  drag
+} else {
+  none
+}
 
-// Whether the latest press has had its effect, so that the browser's click for it mustn't have one.
-var is_spent = false
+// A card or a beat. `card` is the card that a drag from here would carry.
+pub view Pressable(
+  card: Int?,
+  is_on_board: Bool = false,
+  disabled: Bool = false,
+  on.choose,
+  children: view(),
+  ...button,
+) {
+  // Most taps are left to the browser's click, which ignores the second half of a double tap on a
+  // control that has gone. The page sees only to those that the browser might miss.
+  fn release(event: PointerEvent) {
+    match @phase {
+      :dragging(_) => drop(event)
+      :down(it) if it.is_unsure_tap(event) => {
+        @phase = :handled
+        on.choose()
+      }
+      else => @phase = :up
+    }
+  }
 
-// On the board, a finger that goes up or down scrolls the page, unless it began on a placed note.
-pub fn press_beat(event: PointerEvent, card: Int?) {
-  press(event, card, may_scroll: is_finger(event) and not is_on_placed_note(event))
+  // A click from the keyboard has no `click_count`, and belongs to no press.
+  fn click(event: PointerEvent) {
+    if event.click_count == 0 or @phase is :up | :down(_) { on.choose() }
+  }
+
+  <button
+    ...
+    disabled={disabled}
+    on.pointerdown={if not disabled { begin(event, card, is_on_board) }}
+    on.pointermove={if event.id == @pointer { move(event) }}
+    on.pointerup={if event.id == @pointer { release(event) }}
+    on.pointercancel={if event.id == @pointer { cancel() }}
+    on.click={click(event)}
+  >
+    children()
+  </button>
+}
+
+fn begin(event: PointerEvent, card: Int?, is_on_board: Bool) {
+  is_second_finger = @carried is some(drag) and drag.pointer != event.id
+  if event.button != 0 or is_second_finger { return }
+
+  // On the board, a finger that goes up or down scrolls the page, unless it began on a placed note.
+  may_scroll = is_on_board and is_finger(event) and not is_on_placed_note(event)
+  @phase = :down(Press { start: event, card, may_scroll })
 }
 
 // This asks which element was touched, since a browser may take a finger to mean one that's nearby.
@@ -37,77 +83,47 @@ fn is_on_placed_note(event: PointerEvent) -> Bool {
   browser.event_of(event.handle)?.target?.as<Element>()?.closest(".movable") is not none
 }
 
-pub fn press(event: PointerEvent, card: Int?, may_scroll: Bool = false) {
-  is_second_finger = @grip is some(held) and held.start.id != event.id and @carried is not none
-  if event.button != 0 or is_second_finger { return }
-  @is_spent = false
-  @grip = Grip { start: event, card, may_scroll }
-}
-
-pub fn move(event: PointerEvent) {
-  held = grip_of(event) else return
-
-  // A card that's removed while it's pressed never hears the release.
-  buttons = browser.event_of(event.handle)?.as<MouseEvent>()?.buttons
-  if not is_finger(event) and buttons == 0 { return cancel(event) }
-  (across, down) = (event.client_x - held.start.client_x, event.client_y - held.start.client_y)
-  reach = max(held.reach, (across * across + down * down).sqrt())
-  @grip = Grip { ..held, reach }
-  if reach <= slack { return }
-  card = held.card else return
-  if held.at is none {
-    // The page hears the start of a scroll too, before the browser takes it over.
-    if held.may_scroll and down.abs() >= across.abs() { return }
-    picking.begin_drag(card)
+fn move(event: PointerEvent) {
+  match @phase {
+    _ if has_missed_release(event) => cancel()
+    :down(it) => watch_for_drag(it.moved_to(event), event)
+    :dragging(drag) => carry(drag.card, event)
+    :up | :handled => {}
   }
-
-  @is_spent = true
-  @grip = Grip { ..held, reach, at: (event.client_x, event.client_y) }
 }
 
-// A card that's dropped off the board goes back to the hand. Returns true for a tap that the
-// browser may not count as one. The others are left to `on.click`, which ignores the second half of
-// a double tap on a control that has gone.
-pub fn release(event: PointerEvent) -> Bool {
-  held = grip_of(event) else return false
+// A card that's removed while it's pressed never hears the release.
+fn has_missed_release(event: PointerEvent) -> Bool {
+  not is_finger(event) and browser.event_of(event.handle)?.as<MouseEvent>()?.buttons == 0
+}
+
+fn watch_for_drag(moved: Press, event: PointerEvent) {
+  if moved.card_to_drag(event) is some(card) {
+    picking.begin_drag(card)
+    carry(card, event)
+  } else {
+    @phase = :down(moved)
+  }
+}
+
+fn carry(card: Int, event: PointerEvent) {
+  @phase = :dragging(Drag { pointer: event.id, card, x: event.client_x, y: event.client_y })
+}
+
+// A card that's dropped off the board goes back to the hand.
+fn drop(event: PointerEvent) {
   if @carried?.card is some(card) {
     if beat_under(event) is some(beat) { picking.place(card, beat) } else { picking.put_down() }
     conductor.wake()
   }
 
-  @grip = none
-  is_sure =
-    held.reach <= sure_tap_pixels and event.time_stamp - held.start.time_stamp <= sure_tap_ms
-  is_tap = is_finger(event) and held.reach <= slack and not is_sure
-  if is_tap { @is_spent = true }
-  is_tap
+  @phase = :handled
 }
 
-// A drag that's interrupted leaves every card as it was.
-pub fn cancel(event: PointerEvent) {
-  if grip_of(event) is none { return }
+// A press that's interrupted leaves every card as it was.
+fn cancel() {
   if @carried is not none { picking.call_off_drag() }
-  @grip = none
-}
-
-// A browser sends a click after a drag or a tap too. One from the keyboard has no `click_count`.
-pub fn is_plain_click(event: PointerEvent) -> Bool { event.click_count == 0 or not @is_spent }
-
-// A drag is over if its card has been put down in some other way.
-live carried = if @grip is some(held)
-    and held.at is not none
-    and held.card is some(card)
-    and picking.picked == card {
-  @grip
-} else {
-  none
-}
-
-// A pen taps and scrolls as a finger does.
-fn is_finger(event: PointerEvent) -> Bool { event.touch or event.pen }
-
-fn grip_of(event: PointerEvent) -> Grip? {
-  if @grip?.start.id == event.id { @grip } else { none }
+  @phase = if @phase is :dragging(_) { :handled } else { :up }
 }
 
 fn beat_under(event: PointerEvent) -> Beat? {
@@ -117,10 +133,10 @@ fn beat_under(event: PointerEvent) -> Beat? {
 }
 
 pub view CarriedCard() {
-  (x, y) = @carried?.at else return
+  drag = @carried else return
   pitch = picking.picked_pitch else return
 
-  <div class="carried" aria-hidden="true" style.left="{x}px" style.top="{y}px">
+  <div class="carried" aria-hidden="true" style.left="{drag.x}px" style.top="{drag.y}px">
     {syllable(pitch)}
   </div>
 }

@@ -42,10 +42,9 @@ pub view Playing(game: Game, round: Round) {
         layers={game.heard()}
         verdict={@preview else judged}
         now={conductor.beat}
-        drafter={round.singer}
+        round={round}
         picked={picking.picked_pitch}
         on.choose={picking.choose_beat(value)}
-        on.grab={dragging.press_beat(value.1, round.hand.card_on(value.0))}
       />
       <Cards round={round}/>
       <dragging.CarriedCard/>
