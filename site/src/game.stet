@@ -1,7 +1,7 @@
 // A whole game. Other files can only change one through `Game.play`, so its claims cover every
 // handler on the page.
 import json { Json }
-import random
+import random { Rng }
 import ./dealer { is_in_reach, is_no_opening_singable, needs_new_notes, stays_unmet }
 import ./hand { Card, Hand, hand_size, shuffled_deck }
 import ./judge { Request, Tally, Verdict, combinations, is_met, most_clashes }
@@ -9,6 +9,8 @@ import ./music { Beat, Layer, Note, Pitch, Singer, are_on_different_beats, round
 import ./patterns { Pattern, places }
 import ./reach { is_singable }
 import ./set_list { draw_up, is_list_for }
+
+part dealing
 
 // A deal's number fixes the set list, and the cards of all six rounds.
 pub type Deal = Int where 0 <= it <= 99_999_999
@@ -131,18 +133,9 @@ pub fn Game.new(deal: Deal) -> Game {
       and if at < 3 { listed[at].points == 10 } else { listed[at].points > 10 }
   }
 
-  var rng = random.stream(deal, 0)
-  deck = shuffled_deck(edit rng)
-  request = dealer.choose_opening(deck[..hand_size], edit rng)
-  round = Round { singer: 0, request, hand: Hand(deck), favor: :unused }
-  Game {
-    deal,
-    layers: [],
-    tallies: [],
-    erased: none,
-    round,
-    listed: draw_up(deal, [request.pattern]),
-  }
+  round = deal_opening(deal)
+  listed = draw_up(deal, [round.request.pattern])
+  Game { deal, layers: [], tallies: [], erased: none, round, listed }
 }
 
 // The pattern that's listed for each round, even if it has had a stand-in.
@@ -164,68 +157,6 @@ pub fn Game.pattern_of(self, singer: Singer) -> Pattern {
 pub fn Game.replaced_in(self, singer: Singer) -> Pattern? {
   listed = @set_list()[singer]
   if @pattern_of(singer) == listed { none } else { listed }
-}
-
-// The round's cards depend only on the deal and the singer, and nothing has been done with them.
-spec fn Round.is_freshly_dealt(self, deal: Deal) -> Bool {
-  var rng = random.stream(deal, @singer)
-  deck = shuffled_deck(edit rng)
-  @hand == Hand(deck) and @favor == :unused
-}
-
-spec fn Round.is_fair(
-  self,
-  listed: [Pattern],
-  layers: [Layer],
-  tallies: [Tally],
-  can_erase: Bool,
-) -> Bool {
-  taken = listed + tallies.map(tally => tally.request.pattern)
-  dealer.is_fair(@request, @singer, layers, @hand.pitches(), listed[@singer], taken, can_erase)
-}
-
-// Returns none if every round has been played.
-fn deal_round(
-  deal: Deal,
-  listed: [Pattern],
-  layers: [Layer],
-  tallies: [Tally],
-  can_erase: Bool,
-) -> Round? {
-  proved require is_list_for(listed, asked_in(tallies, none))
-  claim never panics
-  claim is_list_for(listed, asked_in(tallies, result))
-  claim if result is some(round) { round.is_fair(listed, layers, tallies, can_erase) }
-  claim if result is some(round) { stays_unmet(round.request, layers, can_erase) }
-  claim if result is some(round) { round.is_freshly_dealt(deal) }
-  claim if result is some(round) { round.hand.pitches() == cards_of(deal, round.singer) }
-  claim if result is some(round) {
-    round.request.pattern.first_round <= round.singer
-      and not asked_in(tallies, none).has(round.request.pattern)
-  }
-
-  singer = try Singer.of(tallies.size)
-  var rng = random.stream(deal, singer)
-  deck = shuffled_deck(edit rng)
-  (cards, taken) = (deck[..hand_size], listed + asked_in(tallies, none))
-  request = dealer.choose_request(singer, layers, cards, listed[singer], taken, can_erase, edit rng)
-  Round { singer, request, hand: Hand(deck), favor: :unused }
-}
-
-// A round is dealt alike whatever the past rounds' goals and scores were, so easing one of them
-// makes no difference to it.
-pub proof fn dealing_ignores_past_goals(
-  deal: Deal,
-  listed: [Pattern],
-  layers: [Layer],
-  tallies: [Tally],
-  others: [Tally],
-  can_erase: Bool,
-) {
-  require is_list_for(listed, asked_in(tallies, none))
-  require asked_in(others, none) == asked_in(tallies, none)
-  claim deal_round(deal, listed, layers, tallies, can_erase)
-    == deal_round(deal, listed, layers, others, can_erase)
 }
 
 // The layers that are sung, drawn and scored: the recorded ones, and the one being placed.
@@ -272,12 +203,6 @@ pub fn Game.has_warning(self) -> Bool {
       cards_of(@deal, next),
       @erased is none,
     )
-}
-
-// The hand that a round is dealt.
-fn cards_of(deal: Deal, singer: Singer) -> List<Pitch> {
-  var rng = random.stream(deal, singer)
-  shuffled_deck(edit rng)[..hand_size]
 }
 
 pub fn Game.score(self) -> Int {
