@@ -45,6 +45,8 @@ fn deal_round(
   can_erase: Bool,
 ) -> Round? {
   proved require is_list_for(listed, asked_in(tallies, none))
+
+  // These are steps in the proof of `Game.play`, which has the rules that they repeat.
   claim never panics
   claim is_list_for(listed, asked_in(tallies, result))
   claim if result is some(round) { round.is_fair(listed, layers, tallies, can_erase) }

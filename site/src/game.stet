@@ -257,6 +257,7 @@ pub fn Game.can_ease(self) -> Bool {
   if @can_erase() { needs_new_notes(eased, @layers) } else { not is_met(eased, @layers) }
 }
 
+// What a move does to the hand and the favor, in a round that it leaves open.
 spec fn Round.follows(self, was: Round, move: Move) -> Bool {
   match move {
     :place(card, beat) => @hand.has_moved(was.hand, card, beat) and @favor == was.favor
@@ -268,10 +269,29 @@ spec fn Round.follows(self, was: Round, move: Move) -> Bool {
   }
 }
 
-// Returns false if the rules don't allow the move.
+// Returns false if the rules don't allow the move. The claims are in four groups.
 pub fn Game.play(edit self, move: Move) -> Bool {
+  // 1. When a move is accepted: exactly when it's allowed. One that's refused changes nothing.
   claim never panics
   claim result or identical(self, old self)
+  claim if move is :place(card, beat) {
+    result == (old @round is some(round) and round.hand.has_room_for(card, beat))
+  }
+
+  claim if move is :lift(card) {
+    result == (old @round is some(round) and 0 <= card < round.hand.cards.size)
+  }
+
+  claim if move is :redraw { result == old @allows_redraw() }
+  claim if move is :erase(singer) { result == old @allows_erasing(singer) }
+  claim if move is :ease { result == old @allows_easing() }
+  claim if move is :record {
+    result == (old @round is some(round) and round.draft().notes.size == 4)
+  }
+
+  // 2. What lasts all game. No move changes the deal or the set list.
+  claim @deal == old @deal
+  claim @set_list() == old @set_list()
 
   // The recorded layers stay just as they are, unless one is added or erased.
   claim if result {
@@ -282,24 +302,17 @@ pub fn Game.play(edit self, move: Move) -> Bool {
     }
   }
 
-  // A layer can be recorded exactly when it has its four notes.
-  claim if move is :record {
-    result == (old @round is some(round) and round.draft().notes.size == 4)
+  // Only one layer is ever erased, and only when the player asks.
+  claim if old @erased is not none or move is not :erase(_) { @erased == old @erased }
+
+  // Only one request is ever eased, and only when the player asks.
+  claim if result and move is :ease {
+    old @eased is none and @round is some(round) and @eased == round.singer
+  } else {
+    @eased == old @eased
   }
 
-  // Every other move is accepted exactly when it's allowed, too.
-  claim if move is :redraw { result == old @allows_redraw() }
-  claim if move is :erase(singer) { result == old @allows_erasing(singer) }
-  claim if move is :ease { result == old @allows_easing() }
-  claim if move is :place(card, beat) {
-    result == (old @round is some(round) and round.hand.has_room_for(card, beat))
-  }
-
-  claim if move is :lift(card) {
-    result == (old @round is some(round) and 0 <= card < round.hand.cards.size)
-  }
-
-  // Until it's recorded, a round keeps its singer and its pattern, and its goal and its cards
+  // 3. Within a round. It keeps its singer and its pattern, and its goal, its cards and its favor
   // change only as the move says.
   claim if result and move is not :record and old @round is some(was) {
     @round is some(now)
@@ -309,58 +322,14 @@ pub fn Game.play(edit self, move: Move) -> Bool {
       and now.follows(was, move)
   }
 
-  // A round has one favor, which a redraw or an erasure spends, and no move gets it back.
-  claim if result and move is :redraw | :erase(_) {
-    not old @has_spent_favor() and @has_spent_favor()
-  }
-
+  // Only a new round brings back a favor that's been spent.
   claim if old @has_spent_favor() { @has_spent_favor() or (result and move is :record) }
-
-  // The next round has the deal's own cards, however this one was played.
-  claim @deal == old @deal
-  claim if result and move is :record and @round is some(next) { next.is_freshly_dealt(@deal) }
-
-  // The next round is dealt from these alone. An easing affects only a goal in the tallies.
-  claim if result and move is :record {
-    @round == deal_round(@deal, @set_list(), @layers, @tallies, @erased is none)
-  }
-
-  // No move changes the set list.
-  claim @set_list() == old @set_list()
-
-  // The next round asks for its listed pattern if that's in reach, and else for a stand-in.
-  claim if result and move is :record and @round is some(next) {
-    next.is_fair(@set_list(), @layers, @tallies, @erased is none)
-  }
-
-  // Nobody loses a listed pattern without a warning, and no warning is a false alarm.
-  claim if result and move is :record and @round is some(next) {
-    listed = @set_list()[next.singer]
-    (next.request.pattern == listed or old @has_warning())
-      and old @has_warning()
-        == not is_in_reach(listed, next.singer, @layers, next.hand.pitches(), @erased is none)
-  }
-
-  // No pattern is asked for twice, or before it's due.
-  claim if result and move is :record and @round is some(next) {
-    next.request.pattern.first_round <= next.singer
-      and every tally in @tallies { tally.request.pattern != next.request.pattern }
-  }
 
   // A redraw or an easing changes nothing that's heard.
   claim if move is :redraw | :ease { @heard() == old @heard() }
 
-  // Only one request is ever eased, and only when the player asks.
-  claim if result and move is :ease {
-    old @eased is none and @round is some(round) and @eased == round.singer
-  } else {
-    @eased == old @eased
-  }
-
-  // Only one layer is ever erased, and only when the player asks.
-  claim if old @erased is not none or move is not :erase(_) { @erased == old @erased }
-
-  // A round is scored on exactly the layers that were heard, and past scores never change.
+  // 4. Recording. The round is scored on exactly the layers that were heard, and past scores never
+  // change.
   claim if result and move is :record and old @round is some(round) {
     @tallies == old @tallies + [judge.judge(round.request, old @heard()).tally()]
   } else {
@@ -371,6 +340,33 @@ pub fn Game.play(edit self, move: Move) -> Bool {
   claim @score()
     == old @score()
       + if result and move is :record { @tallies[@tallies.size - 1].points() } else { 0 }
+
+  // The next round is dealt from these alone. An easing affects only a goal in the tallies.
+  claim if result and move is :record {
+    @round == deal_round(@deal, @set_list(), @layers, @tallies, @erased is none)
+  }
+
+  // It has the deal's own cards, however this one was played.
+  claim if result and move is :record and @round is some(next) { next.is_freshly_dealt(@deal) }
+
+  // It asks for its listed pattern if that's in reach, and else for a stand-in.
+  claim if result and move is :record and @round is some(next) {
+    next.is_fair(@set_list(), @layers, @tallies, @erased is none)
+  }
+
+  // No pattern is asked for twice, or before it's due.
+  claim if result and move is :record and @round is some(next) {
+    next.request.pattern.first_round <= next.singer
+      and every tally in @tallies { tally.request.pattern != next.request.pattern }
+  }
+
+  // Nobody loses a listed pattern without a warning, and no warning is a false alarm.
+  claim if result and move is :record and @round is some(next) {
+    listed = @set_list()[next.singer]
+    (next.request.pattern == listed or old @has_warning())
+      and old @has_warning()
+        == not is_in_reach(listed, next.singer, @layers, next.hand.pitches(), @erased is none)
+  }
 
   match move {
     :place(card, beat) => @place(card, beat)
@@ -401,6 +397,7 @@ fn Game.redraw(edit self) -> Bool {
 }
 
 fn Game.erase(edit self, singer: Singer) -> Bool {
+  // This is a step in the proof of `Game.play`.
   claim result == old @allows_erasing(singer)
 
   if not @can_erase() or not @layers.any(layer => layer.singer == singer) { return false }
@@ -427,6 +424,7 @@ fn Game.ease(edit self) -> Bool {
 }
 
 fn Game.record(edit self) -> Bool {
+  // These are steps in the proof of `Game.play`, which has the rules that they repeat.
   claim if result {
     @round == deal_round(@deal, @set_list(), @layers, @tallies, @erased is none)
   }
