@@ -2,14 +2,15 @@
 import icons { Icon }
 import widgets/dialog
 import ./board { Board }
-import ./game { Game, Round }
-import ./judge { Tally, is_met }
+import ./game { EasingRefusal, Game, Round }
+import ./judge { Tally }
 import ./moves
 import ./music { Singer, without }
 import ./singers { color_of, name_of }
 
 pub view Favors(game: Game, round: Round) {
   var is_erasing = false
+  live easing_refusal = game.easing_refusal()
 
   <div class="favors">
     <div>
@@ -33,10 +34,14 @@ pub view Favors(game: Game, round: Round) {
       <small id="erase-terms">{erase_terms(game, round)}</small>
     </div>
     <div>
-      <button disabled={not game.can_ease()} aria-describedby="ease-terms" on.click={moves.ease()}>
+      <button
+        disabled={@easing_refusal is not none}
+        aria-describedby="ease-terms"
+        on.click={moves.ease()}
+      >
         <Icon name={icons.feather}/>"Ease the request"
       </button>
-      <small id="ease-terms">{ease_terms(game, round)}</small>
+      <small id="ease-terms">{ease_terms(@easing_refusal)}</small>
     </div>
   </div>
   if @is_erasing and game.can_erase() {
@@ -62,15 +67,15 @@ fn erase_terms(game: Game, round: Round) -> Text {
   "Silence one singer for good, in place of this round's redraw. Once a game."
 }
 
-fn ease_terms(game: Game, round: Round) -> Text {
-  if game.eased is some(singer) { return "You eased round {singer + 1}." }
-  if game.can_ease() { return "Ask for one fewer. Once a game." }
-  if round.request.goal == 1 { return "It can't ask for fewer than one." }
-  if is_met(round.request.eased(), game.layers) {
-    return "The recorded layers would meet it on their own."
+fn ease_terms(refusal: EasingRefusal?) -> Text {
+  reason = refusal else return "Ask for one fewer. Once a game."
+  match reason {
+    :spent(singer) => "You eased round {singer + 1}."
+    :goal_of_one => "It can't ask for fewer than one."
+    :met_already => "The recorded layers would meet it on their own."
+    :met_after_erasure => "After an erasure, the other layers could meet it on their own."
+    :game_over => panic("the button is drawn only during a round")
   }
-
-  "After an erasure, the other layers could meet it on their own."
 }
 
 // Shows the loop as it would be, since there's no going back.

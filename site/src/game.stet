@@ -247,14 +247,26 @@ pub fn Game.can_erase(self) -> Bool {
   @round is some(round) and round.favor == :unused and @erased is none and not @layers.is_empty()
 }
 
-// The game's one easing is refused if the request could then be met without a new note.
+pub type EasingRefusal = spent(Singer) | game_over | goal_of_one | met_already | met_after_erasure
+
+// Why the request can't be eased, or none if it can. A game has one easing, and it's refused if the
+// request could then be met without a new note.
+pub fn Game.easing_refusal(self) -> EasingRefusal? {
+  claim (result is none) == @allows_easing()
+
+  if @eased is some(singer) { return :spent(singer) }
+  round = @round else return :game_over
+  if round.request.goal == 1 { return :goal_of_one }
+  eased = round.request.eased()
+  if is_met(eased, @layers) { return :met_already }
+  if @can_erase() and not needs_new_notes(eased, @layers) { return :met_after_erasure }
+  none
+}
+
 pub fn Game.can_ease(self) -> Bool {
   claim result == @allows_easing()
 
-  round = @round else return false
-  if @eased is not none { return false }
-  eased = round.request.eased()
-  if @can_erase() { needs_new_notes(eased, @layers) } else { not is_met(eased, @layers) }
+  @easing_refusal() is none
 }
 
 // What a move does to the hand and the favor, in a round that it leaves open.
