@@ -85,17 +85,28 @@ pub fn choose_opening(cards: [Pitch], edit rng: Rng) -> Request {
   claim result.pattern.first_round == 0 or (result.pattern == :held and cannot_open(cards, []))
   claim result.goal <= patterns.places(result.pattern).size + 1
 
+  // Most hands get the first pattern that a rehearsal finds a goal for.
   choices = patterns_for(0, [], edit rng)
   for pattern in choices {
     request = rehearsed_request(pattern, [], [copy cards], edit rng) else continue
     if can_be_sung(request, []) { return request }
   }
 
-  // Five cards that really can't rise, fall or leap have two of a kind, so they can hold a note.
-  request = easiest(cards, choices, [], true)
+  // A rehearsal can miss a hand's only combination, which the exact search then finds. Five cards
+  // that really can't rise, fall or leap have two of a kind, so they can hold a note.
+  request = easiest_opening(cards, choices)
     else make_request(:held, [], rehearse(:held, [], cards, edit rng))
   if can_be_sung(request, []) { return request }
-  easiest(full_deck(), choices, [], true) else make_request(choices[0], [], 0)
+
+  // No real hand gets here, since its own cards meet that request. This line and the two checks of
+  // `can_be_sung` are for the proof, which knows nothing of the cards or of how a rehearsal goes.
+  easiest_opening(full_deck(), choices) else make_request(choices[0], [], 0)
+}
+
+// The game's erasure hasn't been spent as it opens, though there's no layer to erase yet.
+fn easiest_opening(cards: [Pitch], choices: [Pattern]) -> Request? {
+  can_erase = true
+  easiest(cards, choices, [], can_erase)
 }
 
 // A later round's request, for its `listed` pattern if that's in reach.
@@ -209,7 +220,7 @@ spec fn suits(request: Request, cards: [Pitch], layers: [Layer], can_erase: Bool
   stays_unmet(request, layers, can_erase) and could_meet(cards, request, layers)
 }
 
-// The patterns that are due and aren't taken, with the three-note ones first once they're allowed.
+// The patterns that are due and aren't taken, in a random order but with the dearer ones first.
 fn patterns_for(round: Singer, taken: [Pattern], edit rng: Rng) -> List<Pattern> {
   claim every pattern in result { not taken.has(pattern) and pattern.first_round <= round }
   claim every pattern: Pattern {
@@ -220,7 +231,7 @@ fn patterns_for(round: Singer, taken: [Pattern], edit rng: Rng) -> List<Pattern>
 
   var choices = Pattern.all.filter(it => it.first_round <= round and not taken.has(it))
   rng.shuffle(edit choices)
-  choices.sort_by(pattern => pattern.first_round < gentle_rounds)
+  choices.sort_by(pattern => not pattern.is_dear())
   choices
 }
 

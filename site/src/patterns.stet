@@ -20,6 +20,9 @@ pub table Pattern | title: Str        | points: Int | voices: Int | first_round:
 
 pub Pattern is Json
 
+// Whether it's one of the dearer patterns, which the set list keeps for its later rounds.
+pub fn Pattern.is_dear(self) -> Bool { @points > 10 }
+
 pub table explain(pattern: Pattern) -> Str {
   :rising   => "A note, and on the next beat the note one step higher."
   :falling  => "A note, and on the next beat the note one step lower."

@@ -5,7 +5,6 @@ import ./patterns { Pattern }
 
 // Rounds before this one list 10-point patterns, and the others list dearer ones.
 const first_dear_round = 3
-const plain_price = 10
 
 // Whether each round after those that have been `asked` has a pattern that's due by then, and that
 // no earlier round lists or has asked for.
@@ -57,7 +56,7 @@ fn next_for(listed: [Pattern], order: [Pattern]) -> Pattern {
   // There are six 10-point patterns, so one is always left.
   prove any it: Pattern { it.points == 10 and not listed.has(it) }
 
-  is_dear = listed.size >= first_dear_round
+  wants_dear = listed.size >= first_dear_round
   left = order.filter(pattern => not listed.has(pattern))
-  left.first_where(pattern => (pattern.points > plain_price) == is_dear) else left[0]
+  left.first_where(pattern => pattern.is_dear() == wants_dear) else left[0]
 }
