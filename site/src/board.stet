@@ -89,8 +89,8 @@ view Cell(note: Note, layers: [Layer], verdict: Verdict?, drafter: Singer?, is_o
 
 fn describe(layers: [Layer], beat: Beat) -> Text {
   sung = voices_on(layers, beat).map(voice => {
-    warning = if is_sour(layers, Note { beat, pitch: voice.pitch }) { " clashing" } else { "" }
-    "{name_of(voice.singer)} {syllable(voice.pitch)}{warning}"
+    clashing = if is_sour(layers, Note { beat, pitch: voice.pitch }) { " clashing" } else { "" }
+    "{name_of(voice.singer)} {syllable(voice.pitch)}{clashing}"
   })
 
   "Beat {beat + 1}: {if sung.is_empty() { "silent" } else { sung.join(", ") }}"

@@ -1,4 +1,4 @@
-// A slow model of what some cards can sing, which shares no code with the search in reach.stet.
+// A slow model of what some cards can sing, which shares no code with search.stet.
 import ./judge { Request, is_met }
 import ./music { Layer, Note, Pitch }
 

@@ -5,7 +5,7 @@ import ./hand { full_deck, hand_size, notes_per_layer, shuffled_deck }
 import ./judge { Request, combinations, is_met }
 import ./music { Beat, Layer, Note, Pitch, Singer, beat_count, round_count, without }
 import ./patterns { Pattern }
-import ./reach { can_be_sung, can_meet, could_meet, is_singable, lower_goals_are_easier }
+import ./search { can_be_sung, can_meet, could_meet, is_singable, lower_goals_are_easier }
 
 // In these first rounds, the goal is fitted to the player's own cards.
 const gentle_rounds = 2
@@ -172,13 +172,13 @@ fn rehearsed_request(
       and request.goal <= patterns.places(pattern).size
   }
 
-  var reach = patterns.places(pattern).size
+  var rehearsed = patterns.places(pattern).size
   for trial in trial_hands {
-    reach = min(reach, rehearse(pattern, layers, trial, edit rng))
+    rehearsed = min(rehearsed, rehearse(pattern, layers, trial, edit rng))
   }
 
-  request = make_request(pattern, layers, reach)
-  if request.goal <= reach { request } else { none }
+  request = make_request(pattern, layers, rehearsed)
+  if request.goal <= rehearsed { request } else { none }
 }
 
 // Once the erasure is spent, the goal needn't allow for one.
@@ -235,18 +235,19 @@ fn patterns_for(round: Singer, taken: [Pattern], edit rng: Rng) -> List<Pattern>
   choices
 }
 
-// The goal is about three quarters of the way from what's sung already to `reach`.
-fn make_request(pattern: Pattern, layers: [Layer], reach: Size) -> Request {
+// The goal is about three quarters of the way from what's sung already to the count that was
+// `rehearsed`.
+fn make_request(pattern: Pattern, layers: [Layer], rehearsed: Size) -> Request {
   claim needs_new_notes(result, layers) and result.pattern == pattern
-  claim result.goal <= max(reach, patterns.places(pattern).size + 1)
+  claim result.goal <= max(rehearsed, patterns.places(pattern).size + 1)
 
-  // With no reach, no lower goal would do.
-  claim if reach == 0 {
+  // With nothing rehearsed, no lower goal would do.
+  claim if rehearsed == 0 {
     not needs_new_notes(Request { pattern, goal: result.goal - 1 }, layers)
   }
 
   sung = combinations(pattern, layers).size
-  var goal = max(sung + 1, reach - (reach - sung) / 4)
+  var goal = max(sung + 1, rehearsed - (rehearsed - sung) / 4)
   for at, layer in layers {
     invariant goal > sung
 

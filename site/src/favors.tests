@@ -1,3 +1,4 @@
+// The redraw and the erasure, on the page.
 import test_tabs { BrowserTab, css, open_tab }
 import ./notation { anthem }
 import ./scenes { Listener, beat, card, erase, open_third_round, place, play_rounds, text_of }

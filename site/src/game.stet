@@ -7,7 +7,7 @@ import ./hand { Card, Hand, hand_size, shuffled_deck }
 import ./judge { Request, Tally, Verdict, combinations, is_met, most_clashes }
 import ./music { Beat, Layer, Note, Pitch, Singer, are_on_different_beats, round_count, without }
 import ./patterns { Pattern, places }
-import ./reach { is_singable }
+import ./search { is_singable }
 import ./set_list { draw_up, is_list_for }
 
 part dealing
@@ -23,7 +23,7 @@ pub type Move =
   | ease
   | record
 
-// A round allows a redraw or an erasure, but not both.
+// A round has one favor, which is a redraw or an erasure. An easing isn't one.
 pub type Favor = unused | redrew | erased
 
 pub Favor is Json

@@ -103,7 +103,7 @@ fn lowest_allowed(pattern: Pattern, game: Game) -> Request {
 }
 
 fn could_sing(request: Request, game: Game, round: Round) -> Bool {
-  if round.singer > 1 { return reach.can_be_sung(request, game.layers) }
+  if round.singer > 1 { return search.can_be_sung(request, game.layers) }
   brute_force.can_meet(request, game.layers, round.hand.cards.map(card => card.pitch))
 }
 

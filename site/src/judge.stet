@@ -27,7 +27,7 @@ spec fn is_clash(layers: [Layer], lower: Note) -> Bool {
   is_sung(layers, lower.beat, lower.pitch) and is_sung(layers, lower.beat, lower.pitch + 1)
 }
 
-fn voices_at(layers: [Layer], note: Note) -> Int { layers.count(layer => layer.notes.has(note)) }
+fn singer_count(layers: [Layer], note: Note) -> Int { layers.count(layer => layer.notes.has(note)) }
 
 // Whether a note here clashes, or would if it were sung.
 pub fn is_sour(layers: [Layer], note: Note) -> Bool {
@@ -48,7 +48,7 @@ fn is_complete(layers: [Layer], place: Combination, pattern: Pattern) -> Bool {
     }
   }
 
-  place.notes.all(note => voices_at(layers, note) >= pattern.voices)
+  place.notes.all(note => singer_count(layers, note) >= pattern.voices)
 }
 
 fn is_spoiled(layers: [Layer], place: Combination) -> Bool {
@@ -73,7 +73,7 @@ fn clashes(layers: [Layer]) -> List<Note> {
       }
 
       (lower, upper) = (Note { beat, pitch }, Note { beat, pitch: pitch + 1 })
-      if voices_at(layers, lower) > 0 and voices_at(layers, upper) > 0 { found.push(lower) }
+      if singer_count(layers, lower) > 0 and singer_count(layers, upper) > 0 { found.push(lower) }
     }
   }
 
@@ -135,7 +135,7 @@ pub fn combinations(pattern: Pattern, layers: [Layer]) -> List<Combination> {
 
 // How many more singers a note needs, to be part of this pattern.
 pub fn lacks(pattern: Pattern, layers: [Layer], note: Note) -> Int {
-  pattern.voices - voices_at(layers, note)
+  pattern.voices - singer_count(layers, note)
 }
 
 // Whether no note of the place clashes, or lacks more than this many singers.

@@ -5,12 +5,12 @@ import ./choir { Choir }
 import ./conductor
 import ./dragging
 import ./entries { SetList }
-import ./favors { Favors }
 import ./game { Game, Round }
 import ./judge { Request }
 import ./moves
 import ./music { Singer }
 import ./picking
+import ./remedies { Remedies }
 import ./request_card { Reckoning, RequestCard }
 import ./session
 import ./singers { color_of, name_of }
@@ -67,7 +67,7 @@ pub view Playing(game: Game, round: Round) {
       >
         "Record {name_of(round.singer)}'s layer"
       </button>
-      <Favors key={round.singer} game={game} round={round}/>
+      <Remedies key={round.singer} game={game} round={round}/>
     </div>
   </main>
 }

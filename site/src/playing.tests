@@ -37,7 +37,7 @@ test "recording scores what was shown, and the layer stays in the next round" {
   expect tab.name_of(beat(2)) == "Beat 2: Alba re, Clio la"
 }
 
-test "a new note can spoil an old combination, and the board warns of it first" {
+test "a new note can spoil an old combination, and the board marks that place first" {
   tab = open_third_round()
   tab.click(card(3))
   expect text_of(tab, ".beat:has(.offer.sour) .count") == "2 | 5"
@@ -105,7 +105,7 @@ test "the request's picture, its diamonds and the cards are drawn from the round
   expect tab.attribute(css("#card-5 circle"), "cy") == "8"
 }
 
-test "there's no warning of a clash with the note that a card would replace" {
+test "no place is marked as a clash with the note that a card would replace" {
   tab = open_third_round()
   place(tab, [(2, 7)])
   tab.click(card(3))

@@ -4,7 +4,7 @@ import ./diagram { Diagram }
 import ./judge { Tally, clash_cost, request_bonus }
 import ./music { Layer }
 import ./patterns { Pattern, explain }
-import ./reach { can_be_sung }
+import ./search { can_be_sung }
 
 // `replaced` is the listed pattern, if the request is a stand-in for it.
 pub view RequestCard(tally: Tally, recorded: [Layer], replaced: Pattern?, is_eased: Bool) {

@@ -10,49 +10,49 @@ import ./speaker { Speaker }
 
 with test_tabs, Speaker = Listener {}
 
-const warning = "No cards can meet this as the choir stands."
+const unsingable = "No cards can meet this as the choir stands."
 
-test "none of deal 16's requests has the warning" {
+test "none of the nocturne's requests is called unsingable" {
   tab = open_tab("/?deal=16")
   for round in 0..6 {
-    expect text_of(tab, "#round") == "Round {round + 1} of 6" and not tab.is_visible(warning)
+    expect text_of(tab, "#round") == "Round {round + 1} of 6" and not tab.is_visible(unsingable)
     play_rounds(tab, nocturne[round..round + 1])
   }
 }
 
 test "a round with nothing singable says so, and is played as usual" {
   tab = open_before_deadlock()
-  expect not tab.is_visible(warning)
+  expect not tab.is_visible(unsingable)
   play_rounds(tab, ["A5 S6 D7 F8"])
-  expect text_of(tab, "#round") == "Round 5 of 6" and tab.has_text(css(".request"), warning)
+  expect text_of(tab, "#round") == "Round 5 of 6" and tab.has_text(css(".request"), unsingable)
   expect text_of(tab, ".request :is(h2, .stand-in)") == "Ladders"
   tab.reload()
   place(tab, [(1, 1), (2, 2), (3, 3), (4, 4)])
-  expect tab.is_visible(warning)
+  expect tab.is_visible(unsingable)
   tab.click("Record Edda's layer")
   expect text_of(tab, "#round") == "Round 6 of 6"
 }
 
-test "an erasure clears the warning if it makes the request singable, and not otherwise" {
+test "an erasure clears that line if it makes the request singable, and not otherwise" {
   lines = ["mmff....", "ffmm....", "....mmff", "....ffmm"]
   (goal, is_cleared) = each((2, true), (9, false))
   tab = open_round(lines, Request { pattern: :rising, goal })
-  expect tab.is_visible(warning)
+  expect tab.is_visible(unsingable)
   erase(tab, "Alba")
-  expect tab.is_visible(warning) == not is_cleared
+  expect tab.is_visible(unsingable) == not is_cleared
 }
 
-test "erasing a singer whom the request needs brings the warning" {
+test "erasing a singer whom the request needs brings that line" {
   tab = open_round(["d.m.s.l."], Request { pattern: :thirds, goal: 2 })
-  expect not tab.is_visible(warning)
+  expect not tab.is_visible(unsingable)
   erase(tab, "Alba")
-  expect tab.is_visible(warning)
+  expect tab.is_visible(unsingable)
 }
 
-test "the warning is about the deck, and not the player's own cards or where they've put them" {
+test "that line is about the deck, and not the player's own cards or where they've put them" {
   tab = open_round(["d.m.s.l."], Request { pattern: :held, goal: 4 }, cards: "rrfff")
   place(tab, [(1, 1), (2, 3), (3, 5), (4, 7)])
-  expect text_of(tab, "#progress") == "0 sung, 4 asked for" and not tab.is_visible(warning)
+  expect text_of(tab, "#progress") == "0 sung, 4 asked for" and not tab.is_visible(unsingable)
 }
 
 test "a stand-in says what it replaces, on its card and in the final results" {

@@ -1,4 +1,5 @@
-// The three ways out of a bad round: the redraw, erasing a layer, and easing the request.
+// The three ways out of a bad round: the redraw, erasing a layer, and easing the request. Only the
+// first two are favors.
 import icons { Icon }
 import widgets/dialog
 import ./board { Board }
@@ -8,11 +9,11 @@ import ./moves
 import ./music { Singer, without }
 import ./singers { color_of, name_of }
 
-pub view Favors(game: Game, round: Round) {
+pub view Remedies(game: Game, round: Round) {
   var is_erasing = false
   live easing_refusal = game.easing_refusal()
 
-  <div class="favors">
+  <div class="remedies">
     <div>
       <button
         disabled={not game.can_redraw()}

@@ -1,5 +1,5 @@
 // Works out exactly whether any four of some cards could meet a request. It tries the notes in the
-// order of their beats, and drops a sketch as soon as too few combinations are left in its reach.
+// order of their beats, and drops a sketch as soon as it could make too few combinations.
 import ./hand { full_deck, notes_per_layer }
 import ./judge { Request, combinations, is_met, is_sour, is_within, lacks }
 import ./music { Layer, Note, Pitch, are_on_different_beats, beat_count, pitch_count, round_count }
@@ -206,7 +206,7 @@ fn Sketch.continuations(self, cards: [Pitch], goal: Int) -> List<Sketch> {
   found
 }
 
-// Returns none if no layer that goes on with this note could reach the goal.
+// Returns none if no layer that goes on with this note could meet the goal.
 fn Sketch.adding(self, note: Note, cards: [Pitch], goal: Int) -> Sketch? {
   proved require @is_sound(cards) and @notes.size < 4
   claim if result is some(next) { next.is_sound(cards) }
