@@ -1,130 +1,182 @@
 # A Choir of Past Hands
 
-A solo card game where every hand you play keeps singing. Over six rounds you build a choir on a loop of eight beats, and you end with a score and a song. The page synthesizes its own voices.
+This is a solo card game in which every hand that you play keeps singing. Over six rounds you build a choir on a loop of eight beats, and its old notes help or spoil your new ones. You end with a score and a song. It's a web page with no server, and it synthesizes its own voices.
 
-It's written in Stet, whose pages are experimental, and it has only been tried in Chromium.
+## Start it
 
-    stet run --watch                  # serves it at http://127.0.0.1:8080
-    stet prove --thorough
-    stet test --thorough --scripts    # needs Chromium and Python
-    stet release                      # writes the site to site/dist
+    stet run --watch
+
+Open http://127.0.0.1:8080, turn your sound on, and choose "Begin" or "Today's deal". The game and your best score are kept in the browser.
+
+## A first game
+
+Open http://127.0.0.1:8080/?deal=16. Your cards are so, do, mi, re and mi, and the request is for two rising pairs.
+
+The keys A, S, D, F and G pick a card, and 1 to 8 choose its beat. Type `a7 s1 d3 f2` without the spaces. That puts do, re and mi on the first three beats, which makes two rising pairs. Press Shift+R to record, and the page says "Request met. Alba joins the choir with 70 points."
+
+Here's the whole game. Press Shift+R after each row's keys.
+
+| Round | Request | Keys | Score afterward |
+|-|-|-|-|
+| 1 | Rising pairs | `a7 s1 d3 f2` | 70 |
+| 2 | Sweet thirds | `a6 d3 f2 g4` | 140 |
+| 3 | Leaps of faith | `a3 s7 d5 f8` | 180 |
+| 4 | Cascades | `a1 s6 d8 g4` | 350 |
+| 5 | Arches | `a5 d1 f3 g2` | 580 |
+| 6 | Ladders | `a1 s6 f3 g7` | 810 |
+
+Your song is "Anthem for Six Wistful Hands".
 
 ## How to play
 
-- **Place four of your five cards.** A card sets the note, and you choose its beat by clicking or dragging, or with the keys A S D F G and 1 to 8. A press that moves no more than 12 px is a click on where it began. Escape puts a picked card back where it was. To take a note back, choose its card twice or drag it off the board. A finger that starts on a note that you've placed this round, or on the little space round it, carries it in any direction, and a swipe up or down from anywhere else on the board scrolls. Record the four, and their singer repeats them from then on.
-- **Meet the request,** such as rising pairs or three in unison. Each combination scores, whoever sings it, and enough of them earn 50 more. Beat 8 leads back to beat 1.
-- **Mind the clashes.** Two notes a step apart on one beat can't be in any combination, and cost 10 in each round that they're heard. A round never scores below 0.
-- **Sing for later rounds.** The set list has a pattern for each round: 10-point ones in the first three, and dearer ones after. A later entry counts the combinations that are sung now, with your placed cards. Choose it to see its description and price, and its combinations on the board, until you choose it again, record or reload. Only the open request earns points.
-- **Gamble or erase.** From round 3 the dealer doesn't look at your cards, so they may not be enough. Once a round you can swap your unplaced cards for one fewer. Or instead, once a game, you can erase a layer for good. You keep its past points.
-- **Ease a request.** Once a game you can lower the open request's goal by one, before or after placing cards. It can't be undone, and it leaves you the round's redraw or erasure. An eased request that's met earns the full 50. Its card and its line in the final results say "Eased", and later rounds ask for just what they would have anyway.
+### A round
 
-At the end you can save the song as a WAV file, or send a friend a link to the same cards and set list. Their goals and stand-ins may differ, since those depend on what they play. There's a daily deal too. The game and your best score are kept in the browser.
+Each round deals five cards from a deck with three of each note, from do up to la. Put four of them on four different beats, and record them as a *layer*. Its singer repeats those notes on those beats until you erase it.
 
-The page shows one message at a time, such as the latest round's result, on a line of its own.
+The round's *request* names a pattern and a goal. Each place where the choir sings that pattern is a *combination*, whoever sings its notes, and beat 8 leads back to beat 1. Two notes a step apart on one beat *clash*, and can't be in any combination.
+
+A round scores the pattern's price for each combination, and 50 more if there are enough to meet the goal. It loses 10 for each clash, old or new, but never scores below 0. Just the layers that you hear count, including the one that you're placing.
+
+| Pattern | What to sing | Price | Due from round |
+|-|-|-|-|
+| Rising pairs | A note, and on the next beat one step higher | 10 | 1 |
+| Falling pairs | A note, and on the next beat one step lower | 10 | 1 |
+| Leaps of faith | A note, and on the next beat three or more steps higher | 10 | 1 |
+| Held breaths | The same note on two beats in a row | 10 | 2 |
+| Echoes | A note, and the same again two beats later | 10 | 2 |
+| Sweet thirds | Two notes on one beat, two steps apart | 10 | 2 |
+| Arches | Three beats in a row: a note, up one or two steps, and back | 15 | 4 |
+| Ladders | Three beats in a row, each one step higher | 20 | 4 |
+| Cascades | Three beats in a row, each one step lower | 20 | 4 |
+| Full chords | Three different notes on one beat, no two a step apart | 25 | 4 |
+| Three in unison | Three singers on the same note and beat | 25 | 4 |
+
+### When your cards aren't enough
+
+From round 3 the dealer doesn't look at your cards, so you have three remedies. A round allows a redraw or an erasure, but not both, and an easing leaves you that choice.
+
+- **Redraw.** While fewer than four cards are placed, you can swap the rest for one fewer from the top of the deck.
+- **Erase.** Once a game, you can silence a recorded layer for good. You keep its past points.
+- **Ease.** Once a game, before or after placing cards, you can lower the open request's goal by one. That can't be undone. The request still earns its 50, and is marked "Eased" on its card and in the results. Later rounds ask for just what they would have anyway. If the lower goal isn't allowed (see "Goals and stand-ins"), the button says why, and you keep the easing.
+
+### The set list
+
+The set list has a different pattern for each round, with 10-point ones in the first three and dearer ones after. A later entry counts the combinations that are sung now, with your placed cards. They earn nothing until its round opens, and then score in full.
+
+Choose a later entry to see its description and price, and its combinations on the board. That changes nothing that's heard, saved or scored, and ends when you choose it again, record or reload.
+
+### The end
+
+You can save the song as a WAV file. You can also send a friend a link to your deal, which has the same cards, set list and first request. Their later goals and stand-ins depend on what they play.
+
+"Play again", "New game" and a link ask before discarding an unfinished game or an unsaved song, and name the song. They don't ask about a song that you've saved.
+
+### Controls
+
+Click a card and then a beat, drag it there, or use the keys. It replaces any card of yours on that beat, and a fifth note is refused. To take a note back, choose its card twice or drag it off the board. Escape puts a picked card back where it was, and P plays or pauses. The page shows one message at a time, on a line of its own.
+
+A press that moves no more than 12 px is a click on where it began. A finger that starts on or just beside a note that you've placed this round carries it in any direction, and a swipe up or down from anywhere else on the board scrolls. A scroll, an easing or a key whose button is disabled moves no card, and leaves a picked one picked.
 
 ### Goals and stand-ins
 
-A goal is set when its round opens. It's fitted to what trial hands could add, and if they fall short, it's the lowest that's allowed. A goal is *allowed* if the recorded layers fall short of it, even after an erasure that can still happen. Combinations that you prepared score in full.
+A request always needs a new note. So a goal is *allowed* only if the recorded layers fall short of it, even after any erasure that can still happen in that round. A goal is set when its round opens, to suit what trial hands could add. If they fall short, it's the lowest that's allowed. Your own cards can always meet the first.
 
-An eased goal has to be allowed too, so a request always needs a new note. A goal of 1 can't be eased, and nor can one that's just one above what the recorded layers sing, or would sing after an erasure that can still happen in this round. The button then says why, and you keep the easing. Once you've redrawn or erased, only the layers as they stand count.
+No pattern is asked for twice, or before it's due, except that a first hand that can't rise, fall or leap gets Held breaths.
 
-A pattern is *due* once the dealer may ask for it: Rising pairs, Falling pairs and Leaps of faith from round 1, the other 10-point patterns from round 2, and the dearer ones from round 4.
+A pattern is *in reach* if some four cards of the deck could meet an allowed goal. In round 2 they have to be from your own hand. A round asks for its listed pattern whenever that's in reach, with a goal that such cards could meet. If recording your four placed cards would leave the next pattern out of reach, its entry warns "Out of reach if you record this".
 
-A pattern is *in reach* if some four cards of the deck could meet an allowed goal. In round 2 they have to be from your own hand. With four cards placed, the next entry says "Out of reach if you record this" if its pattern wouldn't be. If you record anyway, that round takes a stand-in that's due, in reach, and neither listed nor asked for already. Its entry then shows the stand-in, and its card and the final results say what it replaced. If there's no such stand-in, the round keeps its listed pattern.
+If you record anyway, that round takes a *stand-in* that's due, in reach, and neither listed nor asked for already. Its entry shows the stand-in, and its card and the results say what it replaced. If there's no such pattern, the round keeps its listed one, out of reach though it is.
+
+A request's card says "No cards can meet this as the choir stands" whenever no four cards of the deck could. An easing or an erasure can clear that line, and an erasure can also bring it on.
 
 ## Limits
 
-- **A request can be out of reach of any cards,** but only if no stand-in is in reach. Its card then says "No cards can meet this as the choir stands." An easing or an erasure can clear that line, and an erasure can bring it on by removing notes that the request needed. A round that an earlier version dealt keeps its request, and shows the line if it's true.
-- **A game that was saved before there were set lists** keeps its past and open requests. Its other rounds get a list that repeats none of them, so that may not be the deal's usual list. Its challenge then says that the link has a new one.
-- **A note that's due within 80 ms of an erasure may finish,** and isn't scored.
-- **A player can cheat by editing their own save.** It isn't checked that its cards came from its deal, that its past points were earned, or that it owns up to an easing.
-- **A crash can undo the last five seconds of play.** An older move outlasts it, since the game is copied to the browser's files after each change, and the page shows nothing until it has checked that copy. If the browser refuses the copy, or takes ten seconds to open it, the page says "This device may not keep your latest moves." If there had been a crash too, what you play meanwhile gives way to the copy once it can be read.
-- **A phone may start to scroll before a finger has gone 12 px.** A slip up or down on the board is then a scroll, and not a click.
-- **A song counts as saved once the browser has been given its file.** The page can't tell if you then cancel the download.
-- **A request that's already met can still be eased.** That spends the easing without a question, and earns nothing more.
-- **"Start over?" discards whichever game is there when you agree,** even if another tab has changed games since it asked. Only a finished song that you haven't saved is kept.
-- **The keys assume an English layout.** With a Russian one the letters pick no card, and with a French one the digits need Shift.
-- **High contrast hides which beats would clash.** With forced colors, the places offered for a picked card all look alike, and your own notes differ from recorded ones only by their initial.
+Stet's pages are experimental, and this one has been tried only in Chromium, with emulated touch. No real phone, screen reader or power cut has been tried.
 
-## The rules that it keeps
+**Saving**
+- A crash can undo the last five seconds of play. Older moves outlast it, since the game is copied to the browser's files after each change, and the page shows nothing until it has checked that copy.
+- If the browser refuses the copy, or takes ten seconds to open it, the page says "This device may not keep your latest moves." After a crash, what you play meanwhile gives way to the copy once that can be read.
+- If the browser can't store the game at all, the page says so, and a reload loses it.
+- A song counts as saved once the browser has been given its file, even if you cancel the download.
+- "Start over?" discards whichever game is there when you agree, even if another tab has changed games since it asked. Only an unsaved song is kept.
+- A game from an earlier version keeps its past and open requests, even one that no cards can meet. If it had no set list, it gets one that repeats none of them. Its challenge says so if the link's list would differ. If it's from before easing, it has an easing.
+- A damaged save is set aside, and the first screen opens with no message. The best score is kept if it can be read. A save is damaged if:
+  - a singer's layer is missing, doubled or not four notes on four beats;
+  - its hand has the wrong number of cards, two on a beat or too little to redraw from;
+  - its request is met already, a goal or a count is too large for the loop, or it has eased a round that's still to come; or
+  - its set list isn't six long, or a round to come has a repeat or a pattern that isn't due.
+- A player can cheat by editing a save, since nothing checks that its cards came from its deal, that its points were earned or that it owns up to an easing.
 
-It's proved that starting a game, making a move and working out a beat's notes never crash. The other proofs assume that the code finishes, and those about the speaker and about discarding a song rest on Stet's experimental model of a page.
+**Sound**
+- Notes are sent 80 ms early, so a move or a pause doesn't affect a beat that's due sooner. An erased note may still finish, and isn't scored.
+- After a pause or a reload, the loop starts from beat 1. Browsers keep it silent after a reload until you pick or drag a card, or press Listen.
+- A note is synthesized when it's first needed, so on a slow device the first turn can drag.
 
-Three things are only tested, for every rule below: what the page draws, that a control makes the move that it names, and that a reload brings back the game as it was.
+**Controls**
+- A request that's already met can still be eased. That spends the easing without a question, and earns nothing more.
+- A phone may start to scroll before a finger has gone 12 px, so a slip up or down on the board can be a scroll.
+- On a phone under 800 px high, the choir goes below the Record button to make room.
+- The keys assume an English layout. With a Russian one the letters pick no card, and with a French one the digits need Shift.
+- With forced colors, the places offered for a picked card don't show which would clash, and your own notes differ from recorded ones only by their initial.
 
-**A recorded layer repeats the same notes on the same beats until it's erased.**
-- Proved: a recorded layer has exactly four notes on four different beats, and they're the cards that you placed. Each past singer who isn't erased has exactly one layer.
-- Proved: no move changes the recorded layers, except to add the one that you placed or remove the one that you erase. Only one is ever erased, and it's never sung again.
-- Proved: on every turn of the loop, the notes sent to the speaker for a beat are just those that the current game's layers have on it, each once, and no beat is skipped or repeated. The final song brings in one layer each turn.
-- Only tested: the tempo, when the loop starts and stops, that the speaker turns those notes into sound, and that a beat's notes sound together.
-- Notes are sent 80 ms early, so a move or a pause doesn't affect a beat that's due sooner than that. After a pause or a reload, the loop starts from beat 1. Browsers don't let it start by itself, so after a reload it's silent until you pick or drag a card, or press Listen. A note is synthesized when it's first needed, so on a slow device the first turn can drag.
+## What's proved and what's only tested
 
-**A song that you haven't saved is never discarded without your agreeing.** "Play again", "New game" and a friend's link ask first, and name it. Once it's been saved they don't, even after a reload or a crash. If the browser can't store the game, the page says so, and a reload then loses the song.
-- Proved: if the page knows that the song is unsaved, those three go on only after a yes. "Save the song" marks it as saved only once a download has begun.
-- The compiler checks that nothing else on the page can ask for a game to be discarded, or a song to be marked as saved.
-- Only tested: that the page knows whether a song is unsaved, that storing a game never loses a song or marks it as saved, and that a song is kept if another tab finished it while you were being asked.
-- Only tested: that the song, the best score and any other game outlast a crash, even if the browser reopens at a link.
-- Only tested: the question's words, that it's the downloaded song that's marked, and that an unfinished game is asked about too.
+    stet prove --thorough
+    stet test --thorough --scripts    # needs Chromium and Python
 
-**Scoring uses exactly the layers you hear.**
-- Proved: a round is judged on the layers that the loop sings, which are the recorded ones and the one being placed. Every note of a counted combination is sung and doesn't clash. Every complete combination without a clash is counted once, and so is every clash.
-- Proved: a round scores its combinations at the pattern's price, plus 50 if the request is met, less 10 for each clash, and never below 0. Another combination never lowers that, and another clash never raises it. The score rises by just those points, and past rounds' results never change.
-- Only tested: each pattern's price, and that its combinations are the ones that the page describes, including those that run from beat 8 to beat 1.
+It's proved that starting a game, making a move and working out a beat's notes never crash. The other proofs assume that the code finishes, and those on the speaker and on discarding a song rest on Stet's experimental model of a page.
 
-**The dealer never offers a request that the existing layers already satisfy on their own.**
-- Proved: at every point in a game, the recorded layers fall short of the open request, even after you ease it, or erase one that was spoiling the others. Unless you ease it, a request stays the same throughout its round, and no pattern is asked for twice.
+**Moves and layers**
+- It's proved that a move is accepted exactly when the rules allow it, and changes the cards and the goal just as they say. A round's cards depend only on the deal's number and the round. Each past singer who isn't erased has one layer, made of the cards that you placed, and only recording and the one erasure change the layers.
+- It's only tested that a control makes the move that it names, that the page draws the game as it is, and that a reload or a crash brings it back, even if the browser reopens at a link.
 
-**At most one request in a game is eased, by exactly one, and only when you ask.**
-- Proved: an easing is accepted exactly when a round is open, the game hasn't had one, and the recorded layers would fall short of the lower goal, even after any erasure that's still allowed. It lowers that goal by one. No other move changes an open request, and none gives the easing back. A new game has one.
-- Proved: it changes no card, no layer, no past result and nothing on the set list, and it leaves the redraw and the erasure as they were. The round is scored against the lower goal.
-- Proved: later rounds are dealt just as they would have been, since no past goal affects them.
-- Only tested: that a picked card stays picked, and that an older save has an easing.
+**Sound**
+- It's proved that each beat sends the speaker just the current layers' notes, each once, and that no beat is skipped or repeated. The song brings in one layer each turn.
+- It's only tested that the loop starts, stops and keeps time, that a beat's notes sound together, and that the voices and the saved song have the right pitches.
 
-**The set list is a promise.** A deal always begins with the same list, and a round asks for its listed pattern unless you were warned before recording that it would be out of reach.
-- Proved: a new game's list has six different patterns. It begins with round 1's request, has 10-point patterns in rounds 2 and 3, and dearer ones after that. No move changes it.
-- Proved: a round asks for its listed pattern whenever that's in reach. Otherwise it takes a stand-in that's due, in reach, and neither listed nor asked for already, and keeps its listed pattern only if there's none.
-- Proved: the game has a warning exactly when four cards are placed and recording them would put the next listed pattern out of reach.
-- Proved: an older save's list begins with its past and open requests, and the rest of it repeats none of them.
-- Only tested: that a deal always has the same list and first request, so that a friend's link gets yours.
-- Only tested: that lists vary, and that an older save's later rounds have the usual prices.
+**Scoring**
+- It's proved that the layers that are sung are the ones that are scored, by the sum above, with every combination and clash counted once. Another combination never lowers a round's points, and another clash never raises them. The score rises by just those points, and past results never change.
+- It's only tested that each pattern has the price and the shape in its table, and that looking ahead changes nothing.
 
-**Looking ahead changes nothing that's heard, saved or scored.**
-- Only tested: a whole game with looking ahead has the same notes, saves and figures as one without.
+**Goals**
+- It's proved that the recorded layers always fall short of the open request, that a game has one easing, and that later rounds are dealt alike with or without it. Some cards of the deck can meet round 1's request, if they can meet any that it may make. The search behind "No cards can meet this" is exact.
+- It's only tested how high the goals are, that the first is chosen for your own hand and can be met by it, and that a refused easing gives the right reason.
 
-**You're never asked for something that no cards could sing, unless no stand-in is left and the page says so.** A request is *singable* if some four cards of the deck, added to the recorded layers, would meet it.
-- Proved: round 1 opens with a singable request, if there's any that it may make. A later round does unless its listed pattern and every possible stand-in are out of reach. With the same exception, your own cards can meet round 2's request.
-- Proved: the search behind "No cards can meet this" says no exactly when the request isn't singable, even if it was until you erased a layer.
-- Proved: the dealer offers no pattern before it's due, except that it may open with Held breaths if the hand that it's shown can meet none of round 1's three patterns.
-- Only tested: how high the goals are, and that round 1's request is chosen for your own hand, which can always meet it.
+**The set list**
+- It's proved that a new game's list is as described, and that no move changes it. Patterns come no earlier or more often than the rules say, and the rules on reach, warnings and stand-ins hold. An older save's list begins with its requests, and repeats none of them.
+- It's only tested that a deal always has the same list and first request, that lists vary, and that an older save's later rounds have the usual prices.
 
-**A move is accepted exactly when the rules allow it.**
-- Proved: each round deals five cards from a deck with three of each note, and they depend only on the deal's number and the round. Placing and lifting cards never changes their notes, and only a fifth note is refused. A layer can be recorded exactly when it has four.
-- Proved: a round allows one redraw or one erasure, and never both. Until it has had either, you can redraw if fewer than four cards are placed, and erase any past singer if nobody has been erased.
-- Proved: a redraw leaves the placed cards on their beats, and swaps the rest for one fewer from the top of the deck. An erasure leaves your cards alone.
+**Unsaved songs**
+- It's proved that a song that the page knows to be unsaved is discarded only after a yes, and that one is marked as saved only once a download has begun. The compiler checks that nothing else on the page can ask for either.
+- It's only tested that the page knows which song is unsaved, even after a reload or a crash, and marks the right one. Tests also check the question's words, that an unfinished game is asked about, that storing a game never loses or marks a song, and that one is kept if another tab has just finished it.
 
-**A scroll, or a key whose button is disabled, moves no card, and a picked card stays picked.**
-- Only tested: swipes from all over the board, touches that the browser takes over halfway, and every key with each card picked.
+A save is checked for damage each time that it's loaded. Everything else is only tested, including the controls and the first game above. These tests go furthest:
 
-**A saved game is checked each time that it's loaded.** It's set aside, and the first screen opens with no message, if a singer's layer is missing or doubled, a layer isn't four notes on four beats, the hand has the wrong number of cards or two on a beat, there's too little left to redraw from, the request is met already, it has eased a round that's still to come, a goal or a count is too large for the loop, or its set list isn't six long or has a repeat or a pattern that isn't due in a round to come. The best score is kept if it can still be read.
-
-The rest is only tested, including dragging, Escape and the sound.
-- playthrough.tests plays six whole games on the page, with redraws, erasures, pauses and reloads. It compares every beat with a model, and each round's board and points with what was just heard.
-- site/test/loudspeaker.py opens the built site in Chromium, and checks the singer and pitch of each note that reaches Web Audio, even if that's slow to start. It also checks their timing on a slow device, and that the sound starts whether you begin with a finger, the mouse or a key.
-- crashing.tests plays random moves, takes the browser's text storage back to a random moment, and checks that the game reopens as it was left. site/test/crash.py kills Chromium five seconds after a move, and reopens it with files that are slow or refused too. No power cut has been tried.
-- dragging.tests checks that random presses within 12 px, by mouse and by finger, do just what the keys do, and that a finger carries a note whichever way it sets off. Its touch screen is emulated.
-- notice.tests checks at three screen sizes that a message is in view and covers nothing. It checks that a result is in a live region, but no real screen reader has been tried.
-- room.tests checks at those sizes that the request, the set list, the board and the cards' names are in view together, and that none covers another, with an eased request too. Screen readers get a count in its entry's name, and the warning in a live region. On a phone under 800 px high, the choir goes below the Record button to make room.
-- Other tests measure the pitch of every voice, and the notes in a saved song.
+- playthrough.tests plays six whole games on the page, and compares every beat, board and score with a model.
+- crashing.tests takes the browser's storage back to random moments, and site/test/crash.py really kills Chromium.
+- dragging.tests and keys.tests try random presses, swipes and interrupted touches, and every key with each card picked.
+- room.tests and notice.tests check at three screen sizes that the request, the set list, the board, the cards' names and a message are in view together, and that none covers another. Other tests check that results, counts and warnings are marked up for screen readers.
+- site/test/loudspeaker.py checks the singer, pitch and timing of the notes that Web Audio gets, even on a slow device, whether you begin with a finger, the mouse or a key.
 
 ## The code
 
-It's all in site/src.
+It's written in Stet, and `stet release` writes the site to site/dist. These files are in site/src.
 
-| | |
+| Job | Files |
 |-|-|
-| Rules, with no vars or views | music, patterns, judge, hand, reach, dealer, set_list, game, song, cues |
+| Rules, with no vars or views | music, patterns, judge, hand, search, dealer, set_list, game and its part dealing, song, cues |
 | Sound | voice, hall, speaker, conductor, wav, keepsake |
-| State and input | session, backup, deals, dragging, keys, notice |
-| Views | app, welcome, playing, finale, board, threads, cards, request_card, entries, diagram, choir, singers, favors, help |
+| State | session, backup, deals, picking, moves, notice |
+| Input | press, dragging, keys |
+| Views | app, welcome, playing, finale, board, threads, cards, request_card, entries, diagram, choir, singers, remedies, help |
+| Helpers and models for tests | notation, scenes, screens, saves, older_saves, brute_force, ear |
 
-It uses Stet's look, icons, dialogs, shortcuts and data table. It leaves out extra/gestures, which has its own limit for how far a click may slip. It leaves out toasts, which float over the page and stack up, since a small phone has no corner that's free. It leaves out extra/sortable, which reorders lists, since a card here lands on a fixed beat and replaces the one that's there. It leaves out tabs for the set list, since one tab is always selected, and choosing an entry again has to end the look. It also leaves out the shortcuts' help sheet, which would take sixteen rows to say what two sentences do, and tooltips, since the terms of a redraw, an erasure or an easing should show on a phone too. The game isn't in storage's `:unsent` area, which also outlasts a crash, since a page can't tell when that has been put back, and a link has to wait for it.
+The page uses Stet's look, icons, dialogs, shortcuts and data table. It leaves out these parts:
+
+- extra/gestures has its own limit for how far a click may slip.
+- extra/sortable reorders lists, but a card here lands on a fixed beat and replaces the one that's there.
+- Toasts float over the page and stack up, and a small phone has no free corner.
+- Tabs always have one selected, but choosing a set list's entry again has to end the look.
+- Tooltips would hide a remedy's terms on a phone.
+- The shortcuts' help sheet would take sixteen rows to say what two sentences do.
+- Storage's `:unsent` area also outlasts a crash, but a page can't tell when it has been put back, and a link has to wait for that.

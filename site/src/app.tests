@@ -1,6 +1,8 @@
 import test_tabs { css, open_tab }
+import ./notation { anthem }
 import ./saves { open_saved, save_of }
-import ./scenes { open_finale, open_third_round, text_of }
+import ./scenes { Listener, open_finale, open_third_round, play_rounds, text_of }
+import ./speaker { Speaker }
 
 with test_tabs
 
@@ -9,6 +11,31 @@ test "a game begins with five cards and a silent loop" {
   tab.click("Begin")
   expect text_of(tab, "#round, #score") == "Round 1 of 6 | Score 0"
   expect (tab.count(css(".note-card")), tab.count(css(".bead"))) == (5, 0)
+}
+
+test "the README's first game goes as it's shown" with Speaker = Listener {} {
+  tab = open_tab("/?deal=16")
+  expect text_of(tab, ".note-card strong, #progress")
+    == "so | do | mi | re | mi | 0 sung, 2 asked for"
+  var rows = List<Text>()
+  for round, keys in anthem {
+    request = text_of(tab, ".request h2")
+    play_rounds(tab, [keys])
+    rows.push("{request}, {text_of(tab, "#score b")}")
+    if round == 0 {
+      expect tab.is_visible("Request met. Alba joins the choir with 70 points.")
+    }
+  }
+
+  expect rows == [
+    "Rising pairs, 70",
+    "Sweet thirds, 140",
+    "Leaps of faith, 180",
+    "Cascades, 350",
+    "Arches, 580",
+    "Ladders, 810",
+  ]
+  expect text_of(tab, "#song-title") == "Anthem for Six Wistful Hands"
 }
 
 test "the choir shows who has joined, and with how many points" {
