@@ -93,7 +93,7 @@ button.primary:disabled { background: var(--line); color: var(--dim); opacity: 0
 
 /* A short phone has no room for the choir above the board, so it goes below the Record button. */
 @media (width < 60rem) and (height < 50rem) {
-  .stage:has(.set-list) > .choir, .favors { order: 1; }
+  .stage:has(.set-list) > .choir, .remedies { order: 1; }
 }
 
 @media (width < 50rem) {

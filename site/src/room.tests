@@ -102,3 +102,11 @@ test "a finger or a key eases the request, and that moves nothing out of view" {
   tab.press("shift+r")
   expect text_of(tab, "#score") == "Score 230"
 }
+
+test "on a short phone, the choir comes between the Record button and the remedies" {
+  tab = open_on(small_phone, "/?deal=16")
+  tops = [css("#record"), css(".choir"), "Gamble on a redraw", css(".reckoning")].map(
+    it => tab.bounding_box(it).y
+  )
+  expect tops[0] < tops[1] < tops[2] < tops[3]
+}
